@@ -1,0 +1,34 @@
+# Notes
+
+## Open questions
+The brief leaves these open. Each says what the app does until the owner decides.
+
+- **What happens to a count as the weeks go by?** If it stood still while the harvest came closer, food that had been eaten would show up as spare. So each time the harvest comes a week closer, a week's eating comes off the count. A household can recount whenever it likes.
+- **What is spare once the harvest date has come?** Read literally, everything, though the harvest may have failed. The app takes the safer reading: that food is neither spare nor short until the household gives a new date.
+- **Who is a neighbor?** Any household that names the same town or village. Nobody checks that it lives there.
+- **May every food be swapped?** Fish and game rules limit the barter of some harvests, depending on how and where they were taken. The app can't know that, so it reminds whoever proposes a swap, and refuses nothing.
+
+## Rules that must always hold
+### Who may see and do what
+- A visitor can join, sign in and reset a password, and sees nothing else.
+- Someone with no household can start one, or join one that has invited their email address. They see no other household.
+- Everyone in a household has the same say. They see and change its freezer, make and answer its offers, and invite and remove its people.
+- Neighbors see a household's name, its spares and its shortages. They never see its counts, how much it eats, its harvest dates or how long its food lasts.
+- Only the two households in an offer see it. Each sees how to reach the other only once it's accepted.
+- Staff invite people and disable accounts, and admins also give roles. Neither sees more of a freezer or an offer than anyone else does.
+
+### Food
+- A package is spare only beyond what the household will eat before its next harvest. Part of a week counts as a whole week, and part of a package as a whole package.
+- Waiting never makes more food spare.
+- Nobody changes another household's freezer, except by accepting an offer that it made.
+
+### Trades
+- Nothing moves until one household has proposed it and the other has accepted.
+- Nobody gives away food that they can't spare when the offer is accepted, so no trade leaves anyone shorter than they were.
+- Both freezers change together, by just what was offered, or neither does. No package is made or lost.
+- An offer's terms never change, and it's answered only once.
+- Only the household that made an offer can withdraw it, and only the other can accept or decline it.
+
+## Other rules that a user would notice
+- A day begins at midnight in Anchorage.
+- A person belongs to one household at a time.
