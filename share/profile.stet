@@ -1,0 +1,26 @@
+// What a household says about itself. A form shows the message that follows each `where`.
+import unicode
+
+pub type HouseholdName = Text where is_name(it), "Enter a name of up to 60 characters."
+pub type Community = Text where is_name(it), "Enter a town or village of up to 60 characters."
+pub type Contact = Text where it.char_count() <= 200, "Keep this to 200 characters."
+
+fn is_name(text: Str) -> Bool {
+  not unicode.trim(text).is_empty() and text.char_count() <= 60
+}
+
+// Neighbors see the name. Another household sees `contact` only once they've agreed on a trade.
+pub data Profile { name: HouseholdName, community: Community, contact: Contact = "" }
+
+// "St. Mary's" and "st marys" are the same place, so they have the same key.
+pub fn community_key(community: Str) -> Text {
+  var key = ""
+  for letter in unicode.name_key(community).chars {
+    if letter is not ' ' | '.' | '-' | '\'' | '’' { key.push_char(letter) }
+  }
+
+  key
+}
+
+expect community_key(" St. Mary’s") == community_key("st marys")
+expect community_key("Homer") != community_key("Hope")

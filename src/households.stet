@@ -1,0 +1,18 @@
+// Starting a household, and what it says about itself.
+import calls
+import server/backend { Tx, User }
+import ../share/profile { Profile }
+import ./access
+import ./state { Household, Resident, State }
+
+export query mine(user: User, db: State) -> Profile { access.home(db, user).profile }
+
+export mutation start(user: User, edit db: State, edit tx: Tx, profile: Profile) {
+  if access.find_home(db, user) is not none {
+    fail calls.invalid("You already belong to a household.")
+  }
+
+  id = tx.new_id()
+  db.households.insert(id, Household { profile })
+  db.residents.put(user.id, Resident { household_id: id })
+}
