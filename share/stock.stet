@@ -2,7 +2,7 @@
 // it.
 import time { Date }
 
-type Hundredths = Decimal(2)
+pub type Hundredths = Decimal(2)
 
 // A household that opens a package every other week eats 0.5 a week.
 pub type PerWeek = Hundredths where 0 <= it.units <= 9_900, "Enter a number from 0 to 99."

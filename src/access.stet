@@ -3,6 +3,7 @@
 import calls
 import server/backend { User }
 import ../share/profile { Profile }
+import ./freezer { Freezer }
 import ./state { State }
 
 // The household that a caller acts for. Only this module can make one, so an export can't skip the
@@ -21,3 +22,5 @@ pub fn home(db: State, user: User) -> Home {
   find_home(db, user)
     else fail calls.forbidden("You don't belong to a household.").with_code("no_household")
 }
+
+pub fn own_freezer(db: State, mine: Home) -> Freezer { db.open_freezer(mine.id) }

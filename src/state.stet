@@ -1,9 +1,11 @@
 // What the server saves, and the rules that it follows. Rows are held in memory, and each change is
 // synced to a log on disk before the reply is sent.
 import server/members
+import server/private_rows { Private }
 import server/saved_state
 import server/store
 import ../share/profile { Profile, community_key }
+import ./freezer { Freezer }
 import ./roles { Role }
 
 // A form shows the message that follows each `where`.
@@ -36,6 +38,7 @@ pub type State {
 
   // By household id.
   pub households: store.Table<Text, Household, store.InMemory, HouseholdIndexes> = store.Table(),
+  pub freezers: store.Table<Text, Private<Freezer>> = store.Table(),
 }
 
 pub State is store.Tables
@@ -61,7 +64,7 @@ pub State is saved_state.Stored {
   // This runs after every change, whichever mutation, job or sign-up made it. If a rule is broken,
   // nothing is saved.
   fn rules(before: State, after: State, edit tx: saved_state.Tx) {
-    State { names, residents: _, households } = after
+    State { names, residents: _, households, freezers } = after
 
     only_own_name = names.all_changes(before.names, (member_id, _, _) => member_id == tx.user_id)
     tx.guard_rule(
@@ -76,9 +79,24 @@ pub State is saved_state.Stored {
     kept_only_own_profile =
       tx.keeps_rule("only its own people change a household", only_own_profile)
     proved require kept_only_own_profile
+
+    only_own_freezer =
+      freezers.all_changes(before.freezers, (id, _, _) => before.lives_in(tx.user_id, id))
+    kept_only_own_freezer = tx.keeps_rule("only its own people change a freezer", only_own_freezer)
+    proved require kept_only_own_freezer
   }
 }
 
 pub fn State.lives_in(self, user_id: Str, household_id: Str) -> Bool {
   @residents.get(user_id) is some(resident) and resident.household_id == household_id
+}
+
+// This opens anyone's freezer, so a claim in main.stet lists the few functions that may reach it.
+pub fn State.open_freezer(self, household_id: Str) -> Freezer {
+  stored = @freezers.get(household_id) else return Freezer {}
+  stored.read(private_rows.read_as(stored.owner)) else never
+}
+
+pub fn State.put_freezer(edit self, household_id: Str, take contents: Freezer) {
+  @freezers.put(household_id, Private(household_id, contents))
 }

@@ -33,3 +33,8 @@ test "only its own people change a household" {
   expect is_allowed("ann", db => db.households.put("anns", renamed))
   expect not is_allowed("bo", each(0, Role.admin.rank()), db => db.households.put("anns", renamed))
 }
+
+test "only its own people change a freezer" {
+  expect is_allowed("ann", db => db.put_freezer("anns", Freezer {}))
+  expect not is_allowed("bo", each(0, Role.admin.rank()), db => db.put_freezer("anns", Freezer {}))
+}

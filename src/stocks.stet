@@ -1,0 +1,114 @@
+// A household's own freezer: reading it, and adding, recounting and removing a food.
+import calls { Edit, Seen }
+import time { Date }
+import server/backend { Now, User }
+import ../share/foods { Food }
+import ../share/stock { PerWeek, Stock, weeks_until }
+import ./access
+import ./alaska
+import ./state { State }
+
+pub type Count = Int where it >= 0, "Enter 0 or more."
+
+// What a household says about one food.
+pub data Entry { packages: Count, per_week: PerWeek, harvest: Date }
+
+pub type Standing = needs_new_date | short(Int) | enough | spare(Int)
+
+// An entry as it stands today, with what follows from it.
+pub data Forecast {
+  key food: Food,
+  entry: Entry,
+  as_of: Date,
+  weeks_to_harvest: Int,
+  weeks_lasting: Int?,
+  standing: Standing,
+}
+
+pub data Outlook { today: Date, forecasts: List<Forecast> }
+
+const max_count = 9_999
+const max_days_to_harvest = 731
+
+export query outlook(user: User, db: State, now: Now) -> Outlook {
+  (mine, today) = (access.own_freezer(db, access.home(db, user)), alaska.date(now))
+  forecasts = Food.all.filter_map(food => some(forecast(food, try mine.stocks.get(food), today)))
+  Outlook { today, forecasts }
+}
+
+fn forecast(food: Food, saved: Stock, today: Date) -> Forecast {
+  Forecast {
+    food,
+    entry: entry_for(saved, today),
+    as_of: saved.as_of,
+    weeks_to_harvest: max(0, weeks_until(saved.harvest, today)),
+    weeks_lasting: saved.lasts(today),
+    standing: standing(saved, today),
+  }
+}
+
+fn entry_for(saved: Stock, today: Date) -> Entry {
+  Entry { packages: saved.on_hand(today), per_week: saved.per_week, harvest: saved.harvest }
+}
+
+fn standing(saved: Stock, today: Date) -> Standing {
+  if saved.needs_new_date(today) { return :needs_new_date }
+  if saved.shortage(today) > 0 { return :short(saved.shortage(today)) }
+  if saved.spare(today) > 0 { :spare(saved.spare(today)) } else { :enough }
+}
+
+export mutation add(user: User, edit db: State, now: Now, food: Food, entry: Entry) {
+  home = access.home(db, user)
+  var mine = access.own_freezer(db, home)
+  if mine.stocks.has(food) {
+    fail calls.invalid("You already list {food.noun()}. Update that instead.", field: "food")
+  }
+
+  mine.stocks[food] = counted_today(entry, alaska.date(now))
+  db.put_freezer(home.id, mine)
+}
+
+// An Edit can't overwrite a housemate's count, or a trade that was accepted while it was typed.
+export mutation update(
+  user: User,
+  edit db: State,
+  now: Now,
+  food: Food,
+  change: Edit<Entry>,
+) -> Entry {
+  (home, today) = (access.home(db, user), alaska.date(now))
+  var mine = access.own_freezer(db, home)
+  saved = mine.stocks.get(food) else fail calls.not_found("That's no longer in your freezer.")
+  entry = change.over(entry_for(saved, today))
+  mine.stocks[food] = counted_today(entry, today)
+  db.put_freezer(home.id, mine)
+  entry
+}
+
+export mutation remove(user: User, edit db: State, now: Now, food: Food, seen: Seen<Entry>) {
+  home = access.home(db, user)
+  var mine = access.own_freezer(db, home)
+  removed = mine.stocks.swap_remove(food) else return
+  seen.check_unchanged(entry_for(removed, alaska.date(now)))
+  db.put_freezer(home.id, mine)
+}
+
+// The limits only catch slips of the finger. A trade may take a count past its limit, since
+// refusing one for that would tell a neighbor about the count.
+fn counted_today(entry: Entry, today: Date) -> Stock {
+  Entry { packages, per_week, harvest } = entry
+  days = time.days_between(today, harvest)
+  if packages > max_count {
+    fail calls.invalid("Enter up to 9,999 packages.", field: "packages")
+  }
+
+  if days <= 0 {
+    fail calls.invalid("Choose a date after today.", field: "harvest")
+  }
+
+  if days > max_days_to_harvest {
+    fail calls.invalid("Choose a date within two years.", field: "harvest")
+  }
+
+  Stock { packages, per_week, harvest, as_of: today }
+}
