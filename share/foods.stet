@@ -30,7 +30,7 @@ pub table Food  | label: Str          | kind: Kind | package: Str  | month: time
   caribou       | "Caribou"           | :game      | "2 lb pack"   | 9
   deer          | "Deer"              | :game      | "2 lb pack"   | 10
   waterfowl     | "Duck and goose"    | :birds     | "2 lb pack"   | 9
-  ptarmigan     | "Ptarmigan"         | :birds     | "two birds"   | 10
+  ptarmigan     | "Ptarmigan"         | :birds     | "bag of two"  | 10
   blueberries   | "Blueberries"       | :berries   | "quart bag"   | 8
   salmonberries | "Salmonberries"     | :berries   | "quart bag"   | 7
   cranberries   | "Cranberries"       | :berries   | "quart bag"   | 9

@@ -1,5 +1,6 @@
 // A household's own freezer: reading it, and adding, recounting and removing a food.
 import calls { Edit, Seen }
+import fields
 import time { Date }
 import server/backend { Now, User }
 import ../share/foods { Food }
@@ -24,6 +25,8 @@ pub data Forecast {
   weeks_lasting: Int?,
   standing: Standing,
 }
+
+pub Forecast is fields.Fields
 
 pub data Outlook { today: Date, forecasts: List<Forecast> }
 

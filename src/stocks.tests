@@ -1,3 +1,4 @@
+import test_tabs { css }
 import server/scenarios { TestClient, anonymous, kill, start, wait }
 import ../share/stock { day }
 import ./account { joined }
@@ -80,5 +81,81 @@ test "only someone in a household has a freezer" {
   play(() => {
     expect put_away(joined("ann"), :salmon, 30, 2) fails e and e.code == "no_household"
     expect anonymous().send(Server.stocks.outlook()) fails e and e.kind is :signed_out
+  })
+}
+
+// ## Through the page
+
+test "a household adds a food, corrects it and removes it" with test_tabs {
+  play(() => {
+    tab = household("Ann").open_tab("/")
+    expect tab.is_visible("What have you put away?")
+    tab.click("Add food")
+    tab.type("Which food", "blueberries")
+    expect tab.value("When you expect more") == "2027-08-01"
+    tab.type("Packages you have", "12")
+    tab.type("Packages you eat each week", "0.5")
+    tab.type("When you expect more", "2027-02-01")
+    tab.click("Add to freezer")
+    expect tab.texts(css(".field-error")) == ["Choose a date after today."]
+    tab.type("When you expect more", "2027-08-01")
+    tab.click("Add to freezer")
+    expect tab.is_visible("1 spare")
+
+    tab.click("Update blueberries")
+    tab.type("Packages you eat each week", "-1")
+    tab.click("Save")
+    expect tab.is_visible("Enter a number from 0 to 99.")
+    tab.type("Packages you eat each week", "1")
+    tab.click("Save")
+    expect tab.is_visible("10 short")
+
+    tab.click("Update blueberries")
+    tab.click("Remove")
+    tab.click("Stop listing it")
+    expect tab.is_visible("What have you put away?")
+  })
+}
+
+test "the freezer shows each food's figures and bar, and the totals" with test_tabs {
+  play(() => {
+    ann = household("Ann")
+    ann.send(Server.stocks.add(:salmon, entry_of(30, 2, 71)))
+    ann.send(Server.stocks.add(:halibut, entry_of(9, 1.5, 56)))
+    ann.send(Server.stocks.add(:moose, entry_of(5, 2, 28)))
+    ann.send(Server.stocks.add(:blueberries, entry_of(8, 0.5, 112)))
+    ann.send(Server.stocks.add(:rhubarb, entry_of(4, 0, 7)))
+    tab = ann.open_tab("/")
+    expect tab.texts(css(".stats dd")) == ["12 packages", "6 packages", "Moose"]
+    expect tab.texts(css("td .badge"))
+      == ["8 spare", "3 short", "3 short", "Just enough", "4 spare"]
+    expect tab.texts(css("td:nth-child(3)")) == ["30", "9", "5", "8", "4"]
+    expect tab.texts(css("td:nth-child(4)")) == ["2", "1.5", "2", "0.5", "0"]
+    expect tab.texts(css(".runway"))
+      == ["15 weeks", "6 weeks", "2 weeks", "16 weeks", "Not being eaten"]
+    expect tab.texts(css("td:nth-child(6) small"))
+      == ["in 11 weeks", "in 8 weeks", "in 4 weeks", "in 16 weeks", "in 1 week"]
+
+    // The bars are 21 weeks long.
+    expect bar(tab, "Salmon") == ["52%", "0%", "19%"]
+    expect bar(tab, "Halibut") == ["28%", "10%", "0%"]
+  })
+}
+
+fn bar(tab: test_tabs.BrowserTab, food: Str) -> List<Text> {
+  ["fed", "gap", "beyond"].map(part => {
+    style = tab.attribute(css("[data-food={food.lower_ascii()}] .{part}"), "style") else ""
+    Text(style.replace("width:", "").replace(";", "").trim())
+  })
+}
+
+test "a household is asked for a new date once the harvest has come" with test_tabs {
+  play(() => {
+    ann = household("Ann")
+    ann.send(Server.stocks.add(:salmon, entry_of(30, 2, 1)))
+    wait(24h)
+    tab = ann.open_tab("/")
+    expect tab.is_visible("Needs an update") and tab.has_text(css(".alert"), "Update your salmon.")
+    expect tab.texts(css(".stats dd")) == ["0 packages", "0 packages", "Nothing"]
   })
 }

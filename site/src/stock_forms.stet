@@ -1,0 +1,132 @@
+// The dialogs that add a food to the freezer, and update or remove one.
+import calls
+import editing { Draft }
+import locale
+import time { Date }
+import widgets/dialog
+import ../../share/foods { Food, Kind }
+import ../../src/stocks { Entry, Forecast }
+import ./layout { Field }
+
+pub view AddFoodDialog(unlisted: List<Food>, today: Date, on.close) {
+  var chosen = unlisted.first() else Food.salmon
+
+  <dialog.Dialog aria-label="Add a food" on.close={on.close()}>
+    <form
+      on.submit={
+        await Server.stocks.add(form)
+        on.close()
+      }
+    >
+      <h2>"Add a food"</h2>
+      <label>
+        "Which food"
+        <select name="food" value={edit @chosen}>
+          for kind in Kind.all {
+            <optgroup label={kind.label}>
+              for food in unlisted if food.kind == kind {
+                <option value={food.name}>{food.label}</option>
+              }
+            </optgroup>
+          }
+        </select>
+      </label>
+      <Field
+        label="Packages you have"
+        hint={package_hint(@chosen)}
+        name="packages"
+        inputmode="numeric"
+        required
+      />
+      <Field
+        label="Packages you eat each week"
+        hint={per_week_hint}
+        name="per_week"
+        inputmode="decimal"
+        required
+      />
+      <Field
+        label="When you expect more"
+        hint={harvest_hint}
+        name="harvest"
+        type="date"
+        value={@chosen.usual_harvest(today)}
+        required
+      />
+      <footer>
+        <button type="button" on.click={on.close()}>"Cancel"</button>
+        <button class="primary">"Add to freezer"</button>
+      </footer>
+    </form>
+  </dialog.Dialog>
+}
+
+pub view UpdateFoodDialog(forecast: Forecast, on.close) {
+  live food = forecast.food
+  live decision = calls.deciding_on(forecast.entry)
+  var draft = Draft.of(forecast.entry)
+
+  action remove() {
+    skip if running
+
+    detail = "Neighbors will no longer see it as a spare or a shortage."
+    if await dialog.confirm(
+      "Stop listing {@food.noun()}?",
+      detail: detail,
+      accept: "Stop listing it",
+      is_destructive: true,
+    ) {
+      await Server.stocks.remove(@food, @decision.seen)
+      await on.close()
+    }
+  }
+
+  <dialog.Dialog aria-label={@food.label} on.close={on.close()}>
+    <form
+      edits={edit @draft}
+      key={@food}
+      on.submit={
+        await Server.stocks.update(@food, form)
+        on.close()
+      }
+    >
+      <hgroup>
+        <h2>{@food.label}</h2>
+        <p>
+          "Last counted or traded on {locale.date(forecast.as_of)}. Each week's eating since then has been taken off."
+        </p>
+      </hgroup>
+      <Field
+        label="Packages you have"
+        hint={package_hint(@food)}
+        value={edit @draft.packages}
+        inputmode="numeric"
+        required
+      />
+      <Field
+        label="Packages you eat each week"
+        hint={per_week_hint}
+        value={edit @draft.per_week}
+        inputmode="decimal"
+        required
+      />
+      <Field
+        label="When you expect more"
+        hint={harvest_hint}
+        type="date"
+        value={edit @draft.harvest}
+        required
+      />
+      <footer>
+        <button type="button" class="ghost danger apart" on.click={remove()}>"Remove"</button>
+        <button type="button" on.click={on.close()}>"Cancel"</button>
+        <button class="primary">"Save"</button>
+      </footer>
+    </form>
+  </dialog.Dialog>
+}
+
+fn package_hint(food: Food) -> Text { "Count a {food.package} as one. Enter 0 if you've run out." }
+
+const per_week_hint = "For one every other week, enter 0.5."
+const harvest_hint = "If you aren't sure, a later date keeps more for you."
