@@ -1,4 +1,5 @@
 // What a household says about itself. A form shows the message that follows each `where`.
+import text_search
 import unicode
 
 pub type HouseholdName = Text where is_name(it), "Enter a name of up to 60 characters."
@@ -15,7 +16,7 @@ pub data Profile { name: HouseholdName, community: Community, contact: Contact =
 // "St. Mary's" and "st marys" are the same place, so they have the same key.
 pub fn community_key(community: Str) -> Text {
   var key = ""
-  for letter in unicode.name_key(community).chars {
+  for letter in text_search.fold(unicode.trim(community)).chars {
     if letter is not ' ' | '.' | '-' | '\'' | '’' { key.push_char(letter) }
   }
 
@@ -23,4 +24,5 @@ pub fn community_key(community: Str) -> Text {
 }
 
 expect community_key(" St. Mary’s") == community_key("st marys")
+expect community_key("Utqiaġvik") == community_key("UTQIAGVIK")
 expect community_key("Homer") != community_key("Hope")

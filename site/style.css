@@ -3,6 +3,11 @@
 /* Glacier blue. The build works out the rest of the colors from it. */
 @palette { color: #1d6396 }
 
+:root {
+  --font-size: 0.9375rem;
+  --font-heading: Charter, "Bitstream Charter", "Sitka Text", Cambria, Georgia, serif;
+}
+
 .sign-in { width: 100%; max-width: 24rem; margin-inline: auto }
 .signed-out { visibility: hidden }
 .sign-in-again { width: 26rem; border: 0; background: none; box-shadow: none }

@@ -19,9 +19,10 @@ test "a newcomer joins and sets up a household" with scenarios, test_tabs {
     tab.type("Town or village", " ")
     tab.click("Start our household")
     expect tab.is_visible("Enter a town or village of up to 60 characters.")
-    tab.type("Town or village", "Bethel")
+    tab.type("Town or village", "beth")
+    tab.click("Bethel")
     tab.click("Start our household")
-    expect tab.has_text(css("main"), "The Andrews")
+    expect tab.has_text(css("main"), "The Andrews, Bethel")
   })
 }
 

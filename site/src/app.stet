@@ -7,7 +7,7 @@ import ./freezer_screen
 import ./people_screen
 import ./reset_screens
 import ./set_up { SetUp }
-import ./sign_in { SignInForm }
+import ./welcome { Welcome }
 
 const config = site.Config {}
 
@@ -16,7 +16,7 @@ const config = site.Config {}
 view ErrorPage(error: CallError) at else in Layout {
   // If a session has just ended, the layout is already offering a sign-in.
   if error.kind is :signed_out and not Server.session_ended {
-    <SignInForm/>
+    <Welcome/>
   } else if error.code == "no_household" {
     <SetUp/>
   } else {
