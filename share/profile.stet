@@ -13,6 +13,10 @@ fn is_name(text: Str) -> Bool {
 // Neighbors see the name. Another household sees `contact` only once they've agreed on a trade.
 pub data Profile { name: HouseholdName, community: Community, contact: Contact = "" }
 
+pub fn Profile.is_near(self, other: Profile) -> Bool {
+  community_key(@community) == community_key(other.community)
+}
+
 // "St. Mary's" and "st marys" are the same place, so they have the same key.
 pub fn community_key(community: Str) -> Text {
   var key = ""

@@ -1,8 +1,10 @@
 // Who may see and do what. Queries and mutations get their rows from these functions, and don't
 // test the user themselves.
 import calls
+import time { Date }
 import server/backend { User }
-import ../share/profile { Profile }
+import ../share/profile { Profile, community_key }
+import ../share/terms { Listing }
 import ./freezer { Freezer }
 import ./state { State }
 
@@ -24,3 +26,17 @@ pub fn home(db: State, user: User) -> Home {
 }
 
 pub fn own_freezer(db: State, mine: Home) -> Freezer { db.open_freezer(mine.id) }
+
+// All that one household may see of another.
+pub data Neighbor { key id: Text, name: Text, listing: Listing }
+
+pub fn find_neighbor(db: State, mine: Home, id: Str, today: Date) -> Neighbor? {
+  theirs = (try db.households.get(id)).profile
+  if id == mine.id or not theirs.is_near(mine.profile) { return none }
+  Neighbor { id, name: theirs.name, listing: db.open_freezer(id).listing(today) }
+}
+
+pub fn neighbors(db: State, mine: Home, today: Date) -> List<Neighbor> {
+  nearby = db.households.all_with_key(it => it.community, community_key(mine.profile.community))
+  nearby.keys().filter_map(id => find_neighbor(db, mine, id, today))
+}

@@ -1,14 +1,17 @@
+import calls { Edit }
 import server/access_test { Customer }
 import server/scenarios { anonymous }
 import server/two_worlds
+import ../share/foods { Food }
 import ./account { joined, signed_in }
 import ./households { household }
 import ./main { play }
+import ./neighbors { ann_and_bo }
 import ./people { invited }
+import ./stocks { entry_of, put_away }
 
 // This fails if a user can see or change what's another's, or use what's only for staff. It finds
-// each export by itself, so keep it when you replace the example. If the app is meant to share
-// something, list that here.
+// each export by itself.
 test "each route keeps users apart" with scenarios {
   set_time_limit(5m)
   access_test.run(play, set_up_users, [
@@ -18,8 +21,7 @@ test "each route keeps users apart" with scenarios {
 }
 
 // The test above lets a `:shared` route send anything. This one plays a scene twice, changing only
-// a secret, and fails if any route then sends an outsider something different. Copy it for each
-// thing that your app hides, such as a private title or a bid.
+// a secret, and fails if any route then sends an outsider something different.
 test "only staff can tell what a member's email address is" with scenarios {
   set_time_limit(5m)
   two_worlds.run(play, worlds => {
@@ -29,6 +31,24 @@ test "only staff can tell what a member's email address is" with scenarios {
       outsiders: [bo, anonymous()],
       () => admin.post_call(Server.people.invite("Ann", "ann@example.com", :member)),
       () => admin.post_call(Server.people.invite("Ann", "amy@example.com", :member)),
+    )
+  })
+}
+
+// Both of Ann's entries leave 10 spare, and differ in everything else.
+test "nobody else can tell what's in a freezer, beyond its spares and shortages" with scenarios {
+  set_time_limit(5m)
+  two_worlds.run(play, worlds => {
+    ((ann, bo), admin) = (ann_and_bo(), signed_in("admin"))
+    _ = worlds.secretly_either(
+      owner: ann,
+      outsiders: [bo, admin, anonymous()],
+      () => ann.post_call(
+        Server.stocks.update(:salmon, Edit.of(entry_of(30, 2), entry_of(13, 1, 21)))
+      ),
+      () => ann.post_call(
+        Server.stocks.update(:salmon, Edit.of(entry_of(30, 2), entry_of(90, 4, 140)))
+      ),
     )
   })
 }
@@ -47,6 +67,8 @@ fn set_up_users(name: Str) -> Customer {
   expect signed_out.post("/_calls/sign_out", "").status() == 204
   ((clerk, _), (leaver, leaver_id)) =
     (invited("clerk-{name}", :staff), invited("left-{name}", :staff))
+  for food in Food.all { put_away(user, food, 30, 2) }
+  _ = household("next-to-{name}", community: name)
   Customer {
     people: [user],
     staff: [copy admin, copy clerk],  // They may see every user's data.

@@ -4,6 +4,7 @@ import site
 import ./layout { Brand, Layout }
 import ./account_screen
 import ./freezer_screen
+import ./neighbors_screen
 import ./people_screen
 import ./reset_screens
 import ./set_up { SetUp }

@@ -12,3 +12,5 @@
 .kind-birds { --hue: 85 }
 .kind-berries { --hue: 285 }
 .kind-plants { --hue: 145 }
+
+.badges { display: flex; flex-wrap: wrap; gap: 0.35rem }

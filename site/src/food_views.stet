@@ -1,6 +1,7 @@
 // How a food is drawn, wherever it appears.
 import icons { Icon }
 import ../../share/foods { Food }
+import ../../share/terms { Lot }
 
 pub view FoodIcon(food: Food) {
   <span class="food-icon kind-{food.kind.name}">
@@ -13,6 +14,15 @@ pub view FoodIcon(food: Food) {
       :plants => <Icon name={icons.leaf}/>
     }
   </span>
+}
+
+pub view LotBadges(lots: List<Lot>, tone: Literal) {
+  <div class="badges">
+    for lot in lots {
+      <span class="badge {tone}">{lot.label()}</span>
+    }
+    if lots.is_empty() { <span class="muted">"Nothing"</span> }
+  </div>
 }
 
 pub fn weeks_text(weeks: Int) -> Text { weeks.with_noun("week", "weeks") }

@@ -34,6 +34,9 @@ pub view Shell(children: view()) in Layout {
       <Brand/>
       <nav>
         <a href="/" aria-current={current("")}><Icon name={icons.refrigerator}/>"Freezer"</a>
+        <a href="/neighbors" aria-current={current("neighbors")}>
+          <Icon name={icons.users}/>"Neighbors"
+        </a>
       </nav>
       <div class="row">
         <a href="/account">{@name}</a>

@@ -12,6 +12,7 @@ pub view AddFoodDialog(unlisted: List<Food>, today: Date, on.close) {
   var chosen = unlisted.first() else Food.salmon
 
   <dialog.Dialog aria-label="Add a food" on.close={on.close()}>
+    // allow(unchecked-edit): This form only adds, and the date that it starts with is a suggestion.
     <form
       on.submit={
         await Server.stocks.add(form)

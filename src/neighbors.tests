@@ -1,0 +1,50 @@
+import test_tabs { css }
+import server/scenarios { TestClient, becomes_true }
+import ./account { joined }
+import ./households { household }
+import ./main { play }
+import ./stocks { put_away, recount }
+
+with scenarios
+
+// Ann can spare 10 salmon and is 6 blueberries short. Bo can spare 7 blueberries and is 8 salmon
+// short.
+pub fn ann_and_bo() -> (TestClient, TestClient) {
+  (ann, bo) = (household("Ann"), household("Bo"))
+  put_away(ann, :salmon, 30, 2)
+  put_away(ann, :blueberries, 4, 1)
+  put_away(bo, :salmon, 2, 1)
+  put_away(bo, :blueberries, 37, 3)
+  (ann, bo)
+}
+
+test "neighbors are the other households in the same place, however it's spelled" {
+  play(() => {
+    ann = household("Ann", community: "St. Mary's")
+    _ = (household("Bo", community: "st marys"), household("Cy", community: "Nome"))
+    expect ann.send(Server.neighbors.list()).map(it => it.name) == ["Bo's house"]
+    expect joined("mal").send(Server.neighbors.list()) fails e and e.code == "no_household"
+  })
+}
+
+test "the list shows spares and shortages, follows a recount, and finds a food" with test_tabs {
+  play(() => {
+    (ann, bo) = ann_and_bo()
+    put_away(household("Al"), :moose, 13, 1)
+    tab = ann.open_tab("/neighbors")
+    expect tab.texts(css("td:first-child b")) == ["Al's house", "Bo's house"]
+    expect tab.texts(css("td:nth-child(2)")) == ["Moose × 3", "Blueberries × 7"]
+    expect tab.texts(css("td:nth-child(3)")) == ["Nothing", "Salmon × 8"]
+
+    recount(bo, :salmon, 9)
+    expect becomes_true(5s, () => tab.is_visible("Salmon × 1"))
+    tab.type("Find a food or a household", "moose")
+    expect becomes_true(2s, () => tab.texts(css("td:first-child b")) == ["Al's house"])
+  })
+}
+
+test "the first household in a place is told so" with test_tabs {
+  play(() => {
+    expect household("Ann").open_tab("/neighbors").is_visible("You're the first here")
+  })
+}
