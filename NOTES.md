@@ -36,3 +36,4 @@ The brief leaves these open. Each says what the app does until the owner decides
 - A household can enter up to 9,999 packages, eaten at 0 to 99 a week to two decimal places, with a harvest from tomorrow to two years off.
 - Food lasts only for the weeks that it fills, so 5 packages at 2 a week last 2 weeks.
 - Case, accents, spaces and punctuation don't matter in the name of a town or village.
+- A household may be given a food that it doesn't list. It's added to the freezer, and isn't spare until they fill in its harvest date.

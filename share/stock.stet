@@ -78,6 +78,13 @@ pub fn Stock.shortage(self, today: Date) -> Size {
 
 pub fn Stock.lasts(self, today: Date) -> Int? { weeks_lasting(@on_hand(today), @per_week) }
 
+pub fn Stock.plus(self, packages: Int, today: Date) -> Stock {
+  claim result.on_hand(today) == @on_hand(today) + packages
+  claim if packages >= -@spare(today) { result.shortage(today) <= @shortage(today) }
+
+  Stock { ..self, packages: @on_hand(today) + packages, as_of: today }
+}
+
 pub proof fn waiting_makes_nothing_spare(stock: Stock, earlier: Date, later: Date) {
   require time.days_between(stock.as_of, earlier) >= 0 and time.days_between(earlier, later) >= 0
   claim stock.spare(later) <= stock.spare(earlier)
