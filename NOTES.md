@@ -37,3 +37,7 @@ The brief leaves these open. Each says what the app does until the owner decides
 - Food lasts only for the weeks that it fills, so 5 packages at 2 a week last 2 weeks.
 - Case, accents, spaces and punctuation don't matter in the name of a town or village.
 - A household may be given a food that it doesn't list. It's added to the freezer, and isn't spare until they fill in its harvest date.
+- An offer is one food for another, or a gift of one food. A household can also ask for a gift.
+- An open offer sets no food aside, so the same spares can be offered to several neighbors. It expires after 14 days.
+- Two households can have only one open offer for the same foods going the same ways. A household can make 20 offers in any 24 hours.
+- A household's list of offers has all those of the last 14 days, and older ones until there are 50.

@@ -7,14 +7,35 @@ pub data Lot { key food: Food, packages: Amount }
 
 pub fn Lot.label(self) -> Text { "{@food.label} × {@packages.with_commas()}" }
 
+pub fn Lot.phrase(self) -> Text {
+  "{@packages.with_noun("package", "packages")} of {@food.noun()}"
+}
+
 // All that neighbors may know about a freezer.
 pub data Listing { spares: List<Lot>, shortages: List<Lot> }
+
+pub fn Listing.spare(self, food: Food) -> Size {
+  @spares.first_where(lot => lot.food == food)?.packages else 0
+}
+
+// Says why `who`, whose listing this is, can't give a lot. It's none if they can.
+pub fn Listing.objection(self, who: Str, lot: Lot?) -> Text? {
+  Lot { food, packages } = try lot
+  spare = Amount.of(@spare(food)) else return "{who} can't spare any {food.noun()}."
+  if packages <= spare { return none }
+  most = Lot { food, packages: spare }
+  "{who} can spare only {most.phrase()}."
+}
 
 // A trade, from one household's side. A swap has both lots, and a gift has one.
 pub data Terms { gives: Lot? = none, gets: Lot? = none }
   where gives?.food != gets?.food, "Choose one food for a gift, or two different foods for a swap."
 
 pub fn Terms.is_swap(self) -> Bool { @gives is not none and @gets is not none }
+
+pub fn Terms.has_same_foods(self, other: Terms) -> Bool {
+  @gives?.food == other.gives?.food and @gets?.food == other.gets?.food
+}
 
 // The same trade, from the other household's side.
 pub fn Terms.flipped(self) -> Terms { Terms { gives: @gets, gets: @gives } }

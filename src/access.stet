@@ -6,6 +6,7 @@ import server/backend { User }
 import ../share/profile { Profile, community_key }
 import ../share/terms { Listing }
 import ./freezer { Freezer }
+import ./offer { Offer }
 import ./state { State }
 
 // The household that a caller acts for. Only this module can make one, so an export can't skip the
@@ -27,6 +28,8 @@ pub fn home(db: State, user: User) -> Home {
 
 pub fn own_freezer(db: State, mine: Home) -> Freezer { db.open_freezer(mine.id) }
 
+// ## Neighbors
+
 // All that one household may see of another.
 pub data Neighbor { key id: Text, name: Text, listing: Listing }
 
@@ -39,4 +42,52 @@ pub fn find_neighbor(db: State, mine: Home, id: Str, today: Date) -> Neighbor? {
 pub fn neighbors(db: State, mine: Home, today: Date) -> List<Neighbor> {
   nearby = db.households.all_with_key(it => it.community, community_key(mine.profile.community))
   nearby.keys().filter_map(id => find_neighbor(db, mine, id, today))
+}
+
+pub fn neighbor(db: State, mine: Home, id: Str, today: Date) -> Neighbor {
+  find_neighbor(db, mine, id, today)
+    else fail calls.not_found("That household isn't one of your neighbors.")
+}
+
+// ## Offers
+
+pub fn own_offer(db: State, mine: Home, id: Str) -> Offer {
+  claim if succeeds {
+    result.proposer_id == mine.id or result.recipient_id == mine.id
+  }
+
+  if db.offers.get(id) is some(saved)
+      and (saved.proposer_id == mine.id or saved.recipient_id == mine.id) {
+    return saved
+  }
+
+  fail calls.not_found("Your household has no such offer.")
+}
+
+const history_size = 50
+
+// A household's offers by id, newest first. One is left out only if it's too old to be open.
+pub fn recent_offers(db: State, mine: Home, now: Moment) -> Map<Text, Offer> {
+  var found = Map<Text, Offer>()
+  for row in db.offers.all_with_key(it => it.household, mine.id).reversed() {
+    if found.size >= history_size and now >= row.value().expires_at() { break }
+    found[row.key()] = row.value()
+  }
+
+  found
+}
+
+// The other household in an offer.
+pub data Partner { id: Text, name: Text, contact: Text? }
+
+pub fn partner(db: State, mine: Home, saved: Offer) -> Partner {
+  claim if saved.status != :accepted { result.contact is none }
+
+  id = if saved.proposer_id == mine.id { saved.recipient_id } else { saved.proposer_id }
+  theirs = (db.households.get(id) else panic("a household's row is never removed")).profile
+  Partner {
+    id,
+    name: theirs.name,
+    contact: if saved.status == :accepted { theirs.contact } else { none },
+  }
 }

@@ -7,6 +7,7 @@ import ./account { joined, signed_in }
 import ./households { household }
 import ./main { play }
 import ./neighbors { ann_and_bo }
+import ./offers { offer_to, salmon_for_berries }
 import ./people { invited }
 import ./stocks { entry_of, put_away }
 
@@ -68,7 +69,9 @@ fn set_up_users(name: Str) -> Customer {
   ((clerk, _), (leaver, leaver_id)) =
     (invited("clerk-{name}", :staff), invited("left-{name}", :staff))
   for food in Food.all { put_away(user, food, 30, 2) }
-  _ = household("next-to-{name}", community: name)
+  neighbor = household("next-to-{name}", community: name)
+  put_away(neighbor, :blueberries, 30, 1)
+  _ = offer_to(user, "next-to-{name}", salmon_for_berries(1, 1), note: "From {name}")
   Customer {
     people: [user],
     staff: [copy admin, copy clerk],  // They may see every user's data.

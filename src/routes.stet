@@ -5,6 +5,7 @@ import ./account
 import ./account_mail
 import ./households
 import ./neighbors
+import ./offers
 import ./people
 import ./reset
 import ./state { database }
@@ -22,6 +23,7 @@ pub fn add(edit router: backend.Router) {
   account.add_routes(edit router)
   households.add_routes(edit router)
   neighbors.add_routes(edit router)
+  offers.add_routes(edit router)
   people.add_routes(edit router)
   reset.add_routes(edit router)
   stocks.add_routes(edit router)

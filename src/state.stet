@@ -6,7 +6,9 @@ import server/saved_state
 import server/store
 import ../share/profile { Profile, community_key }
 import ./freezer { Freezer }
+import ./offer { Offer }
 import ./roles { Role }
+import ./rules
 
 // A form shows the message that follows each `where`.
 pub type UserName = Text
@@ -31,6 +33,15 @@ pub ResidentIndexes is store.Indexes<Text, Resident> {
   fn add_keys(edit self, _id: Text, resident: Resident) { @household.add(resident.household_id) }
 }
 
+pub data OfferIndexes { household: store.Index<Text> }
+
+pub OfferIndexes is store.Indexes<Text, Offer> {
+  fn add_keys(edit self, _id: Text, saved: Offer) {
+    @household.add(saved.proposer_id)
+    @household.add(saved.recipient_id)
+  }
+}
+
 pub type State {
   // By user id. Show these to others, and not email addresses.
   pub names: store.Table<Text, UserName> = store.Table(),
@@ -39,6 +50,9 @@ pub type State {
   // By household id.
   pub households: store.Table<Text, Household, store.InMemory, HouseholdIndexes> = store.Table(),
   pub freezers: store.Table<Text, Private<Freezer>> = store.Table(),
+
+  // By offer id, which is the order that they were made in.
+  pub offers: store.Table<Text, Offer, store.InMemory, OfferIndexes> = store.Table(),
 }
 
 pub State is store.Tables
@@ -64,7 +78,8 @@ pub State is saved_state.Stored {
   // This runs after every change, whichever mutation, job or sign-up made it. If a rule is broken,
   // nothing is saved.
   fn rules(before: State, after: State, edit tx: saved_state.Tx) {
-    State { names, residents: _, households, freezers } = after
+    // A new table won't compile until it's listed here, as a reminder to give it a rule.
+    State { names, residents: _, households: _, freezers: _, offers: _ } = after
 
     only_own_name = names.all_changes(before.names, (member_id, _, _) => member_id == tx.user_id)
     tx.guard_rule(
@@ -72,18 +87,23 @@ pub State is saved_state.Stored {
       only_own_name or tx.role >= Role.staff.rank(),
     )
 
-    only_own_profile = households.all_changes(before.households, (id, old_row, _) => {
-      old_row is none or before.lives_in(tx.user_id, id)
-    })
+    kept_profiles = tx.keeps_rule(
+      "only its own people change a household",
+      rules.only_own_profile(before, after, tx.user_id),
+    )
+    proved require kept_profiles
 
-    kept_only_own_profile =
-      tx.keeps_rule("only its own people change a household", only_own_profile)
-    proved require kept_only_own_profile
+    kept_freezers = tx.keeps_rule(
+      "only its own people change a freezer",
+      rules.only_own_freezer(before, after, tx.user_id),
+    )
+    proved require kept_freezers
 
-    only_own_freezer =
-      freezers.all_changes(before.freezers, (id, _, _) => before.lives_in(tx.user_id, id))
-    kept_only_own_freezer = tx.keeps_rule("only its own people change a freezer", only_own_freezer)
-    proved require kept_only_own_freezer
+    kept_proposals = tx.keeps_rule(
+      "an offer starts open, in its proposer's name",
+      rules.offers_start_open(before, after, tx.user_id),
+    )
+    proved require kept_proposals
   }
 }
 

@@ -1,5 +1,7 @@
 // These tests break each rule in `State.rules` on purpose. The mutations never do, so nothing else
 // would notice if a rule were weakened or removed.
+import ../share/terms { Terms }
+import ./freezer { lot }
 
 // Ann, Bo and Cy each have a household, whose id is "anns", "bos" or "cys".
 fn village() -> State {
@@ -37,4 +39,23 @@ test "only its own people change a household" {
 test "only its own people change a freezer" {
   expect is_allowed("ann", db => db.put_freezer("anns", Freezer {}))
   expect not is_allowed("bo", each(0, Role.admin.rank()), db => db.put_freezer("anns", Freezer {}))
+}
+
+// Ann offers Bo 5 salmon for 3 blueberries.
+fn anns_offer(status: offer.Status) -> Offer {
+  deal = Terms { gives: lot(5, :salmon), gets: lot(3, :blueberries) }
+  Offer {
+    proposer_id: "anns",
+    recipient_id: "bos",
+    terms: deal,
+    note: "",
+    made_at: Moment.epoch(),
+    status,
+  }
+}
+
+test "an offer starts open, in its proposer's name" {
+  expect is_allowed("ann", db => db.offers.put("new", anns_offer(:open)))
+  expect not is_allowed("bo", db => db.offers.put("new", anns_offer(:open)))
+  expect not is_allowed("ann", db => db.offers.put("new", anns_offer(:declined)))
 }

@@ -1,0 +1,127 @@
+// Proposing a swap or a gift, and reading the offers that a household has made and been made.
+import calls
+import time { Date }
+import server/backend { Now, Tx, User }
+import ../share/terms { Terms }
+import ./access { Home }
+import ./alaska
+import ./offer { Offer }
+import ./state { State }
+
+pub type Note = offer.Note
+
+pub type Stage = yours_to_answer | theirs_to_answer | accepted | declined | withdrawn | expired
+
+// An offer as one of its two households sees it, with `terms` from their side.
+pub data OfferView {
+  key id: Text,
+  partner_id: Text,
+  partner_name: Text,
+  partner_contact: Text?,
+  is_ours: Bool,
+  terms: Terms,
+  note: Text,
+  made_at: Moment,
+  expires_at: Moment,
+  stage: Stage,
+  obstacle: Text?,  // why an open offer couldn't be accepted right now
+}
+
+pub const max_offers_a_day = 20
+
+export query list(user: User, db: State, now: Now) -> List<OfferView> {
+  views(db, access.home(db, user), now)
+}
+
+export query one(user: User, db: State, now: Now, id: Text) -> OfferView {
+  home = access.home(db, user)
+  view_of(db, home, id, access.own_offer(db, home, id), now)
+}
+
+fn views(db: State, home: Home, now: Moment) -> List<OfferView> {
+  access.recent_offers(db, home, now).map((id, saved) => view_of(db, home, id, saved, now))
+}
+
+pub fn view_of(db: State, home: Home, id: Str, saved: Offer, now: Moment) -> OfferView {
+  is_ours = saved.proposer_id == home.id
+  partner = access.partner(db, home, saved)
+  deal = if is_ours { saved.terms } else { saved.terms.flipped() }
+  stage = stage_of(saved.status, is_expired: now >= saved.expires_at(), is_ours: is_ours)
+  OfferView {
+    id,
+    partner_id: partner.id,
+    partner_name: partner.name,
+    partner_contact: partner.contact,
+    is_ours,
+    terms: deal,
+    note: saved.note,
+    made_at: saved.made_at,
+    expires_at: saved.expires_at(),
+    stage,
+    obstacle: if is_open(stage) {
+      obstacle(db, home, partner.id, deal, alaska.date(now))
+    } else {
+      none
+    },
+  }
+}
+
+table stage_of(status: offer.Status, is_expired: Bool, is_ours: Bool) -> Stage {
+  :open      | false | false => :yours_to_answer
+  :open      | false | true  => :theirs_to_answer
+  :open      | true  | _     => :expired
+  :accepted  | _     | _     => :accepted
+  :declined  | _     | _     => :declined
+  :withdrawn | _     | _     => :withdrawn
+}
+
+fn is_open(stage: Stage) -> Bool { stage is :yours_to_answer | :theirs_to_answer }
+
+// Says why a trade can't be made today. It reads only the partner's listing, so trying one amount
+// after another reveals nothing that the neighbors can't already see.
+fn obstacle(db: State, home: Home, partner_id: Str, deal: Terms, today: Date) -> Text? {
+  partner = access.find_neighbor(db, home, partner_id, today)
+    else return "That household is no longer one of your neighbors."
+  mine = access.own_freezer(db, home).listing(today)
+  if mine.objection("You", deal.gives) is some(reason) { return reason }
+  partner.listing.objection(partner.name, deal.gets)
+}
+
+// Returns the offer's id. It sets no food aside, since accepting checks both freezers again.
+export mutation propose(
+  user: User,
+  edit db: State,
+  edit tx: Tx,
+  neighbor_id: Text,
+  deal: Terms,
+  note: Note,
+) -> Text {
+  (home, today) = (access.home(db, user), alaska.date(tx.now))
+  neighbor = access.neighbor(db, home, neighbor_id, today)
+  if obstacle(db, home, neighbor.id, deal, today) is some(reason) { fail calls.invalid(reason) }
+  check_not_too_many(views(db, home, tx.now), neighbor.id, deal, tx.now)
+
+  id = tx.new_id()
+  db.offers.insert(id, Offer {
+    proposer_id: home.id,
+    recipient_id: neighbor.id,
+    terms: deal,
+    note,
+    made_at: tx.now,
+  })
+
+  id
+}
+
+// Both households are shown the same match. If each could propose it, they might trade twice.
+fn check_not_too_many(earlier: [OfferView], neighbor_id: Str, deal: Terms, now: Moment) {
+  if earlier.any(
+    it => is_open(it.stage) and it.partner_id == neighbor_id and it.terms.has_same_foods(deal)
+  ) {
+    fail calls.invalid("There's already an open offer like this between you. Look under Offers.")
+  }
+
+  if earlier.count(it => it.is_ours and it.made_at > now - 24h) >= max_offers_a_day {
+    fail calls.invalid("You've made {max_offers_a_day} offers in a day. Try again tomorrow.")
+  }
+}
