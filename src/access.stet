@@ -6,7 +6,7 @@ import server/backend { User }
 import ../share/profile { Profile, community_key }
 import ../share/terms { Listing }
 import ./freezer { Freezer }
-import ./offer { Offer }
+import ./offer { Offer, Status }
 import ./state { State }
 
 // The household that a caller acts for. Only this module can make one, so an export can't skip the
@@ -62,6 +62,23 @@ pub fn own_offer(db: State, mine: Home, id: Str) -> Offer {
   }
 
   fail calls.not_found("Your household has no such offer.")
+}
+
+// Returns the offer if this household is the one that may give it that answer.
+pub fn offer_to_answer(db: State, mine: Home, id: Str, answer: Status) -> Offer {
+  saved = own_offer(db, mine, id)
+  if answer_refusal(answer, is_proposer: saved.proposer_id == mine.id) is some(reason) {
+    fail calls.forbidden(reason)
+  }
+
+  saved
+}
+
+table answer_refusal(answer: Status, is_proposer: Bool) -> Str? {
+  :withdrawn | true  => none
+  :withdrawn | false => "Only the household that made an offer can withdraw it."
+  _          | true  => "Your household made this offer, so the other one has to answer it."
+  _          | false => none
 }
 
 const history_size = 50

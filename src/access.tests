@@ -3,13 +3,16 @@ import server/access_test { Customer }
 import server/scenarios { anonymous }
 import server/two_worlds
 import ../share/foods { Food }
+import ../share/terms { Terms }
 import ./account { joined, signed_in }
+import ./freezer { lot }
 import ./households { household }
 import ./main { play }
 import ./neighbors { ann_and_bo }
 import ./offers { offer_to, salmon_for_berries }
 import ./people { invited }
 import ./stocks { entry_of, put_away }
+import ./answers
 
 // This fails if a user can see or change what's another's, or use what's only for staff. It finds
 // each export by itself.
@@ -51,6 +54,11 @@ test "nobody else can tell what's in a freezer, beyond its spares and shortages"
         Server.stocks.update(:salmon, Edit.of(entry_of(30, 2), entry_of(90, 4, 140)))
       ),
     )
+
+    // Nor does trading with her tell him anything, whether or not it works.
+    expect offer_to(bo, "Ann", Terms { gets: lot(14, :salmon) }) fails _
+    bo.send(Server.answers.accept(offer_to(ann, "Bo", salmon_for_berries(8, 6))))
+    _ = offer_to(bo, "Ann", Terms { gets: lot(2, :salmon) })
   })
 }
 
@@ -72,6 +80,10 @@ fn set_up_users(name: Str) -> Customer {
   neighbor = household("next-to-{name}", community: name)
   put_away(neighbor, :blueberries, 30, 1)
   _ = offer_to(user, "next-to-{name}", salmon_for_berries(1, 1), note: "From {name}")
+  gift = Terms { gives: lot(1, :blueberries) }
+  user.send(Server.answers.accept(offer_to(neighbor, name, gift)))
+  user.send(Server.answers.decline(offer_to(neighbor, name, gift)))
+  _ = offer_to(neighbor, name, gift)
   Customer {
     people: [user],
     staff: [copy admin, copy clerk],  // They may see every user's data.

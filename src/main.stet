@@ -17,8 +17,13 @@ import ./people
 import ./routes
 import ./state { database }
 
-// Nothing else can look inside a saved freezer.
-claim never uses private_rows.read_as except [access.own_freezer, access.find_neighbor]
+// Nothing else can look inside a saved freezer. Of these, only the first returns one.
+claim never uses private_rows.read_as except [
+  access.own_freezer,
+  access.find_neighbor,
+  state.State.trade,
+  state.State.rules,
+]
 
 fn main() {
   system.private_file_modes()  // so that this machine's other users can't read what it saves

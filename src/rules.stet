@@ -1,5 +1,10 @@
 // The rules that every change has to follow. Each compares the State before a change with the State
 // after it. state.stet enforces them, and has them proved.
+import time { Date }
+import ../share/foods { Food }
+import ../share/stock { Stock }
+import ../share/terms { Terms }
+import ./offer { Offer }
 import ./state { State }
 
 pub fn only_own_profile(before: State, after: State, user_id: Str) -> Bool {
@@ -9,7 +14,19 @@ pub fn only_own_profile(before: State, after: State, user_id: Str) -> Bool {
 }
 
 pub fn only_own_freezer(before: State, after: State, user_id: Str) -> Bool {
-  after.freezers.all_changes(before.freezers, (id, _, _) => before.lives_in(user_id, id))
+  after.freezers.all_changes(before.freezers, (id, _, _) => {
+    before.lives_in(user_id, id) or has_offer_accepted(before, after, id)
+  })
+}
+
+fn has_offer_accepted(before: State, after: State, proposer_id: Str) -> Bool {
+  not after.offers.all_changes(before.offers, (_, was, current) => {
+    just_accepted(was, current)?.proposer_id != proposer_id
+  })
+}
+
+fn just_accepted(was: Offer?, current: Offer?) -> Offer? {
+  if was?.status != :accepted and current?.status == :accepted { current } else { none }
 }
 
 pub fn offers_start_open(before: State, after: State, user_id: Str) -> Bool {
@@ -17,4 +34,42 @@ pub fn offers_start_open(before: State, after: State, user_id: Str) -> Bool {
     (none, some(made)) => made.status == :open and before.lives_in(user_id, made.proposer_id)
     else => true
   })
+}
+
+pub fn answered_once(before: State, after: State, user_id: Str) -> Bool {
+  after.offers.all_changes(before.offers, (_, was, current) => {
+    made = was else return true
+    answered = current else return false
+    answerer_id = if answered.status == :withdrawn { made.proposer_id } else { made.recipient_id }
+    made.status == :open
+      and answered == Offer { ..made, status: answered.status }
+      and before.lives_in(user_id, answerer_id)
+  })
+}
+
+pub fn accepting_trades_spares(before: State, after: State, today: Date) -> Bool {
+  after.offers.all_changes(before.offers, (_, was, current) => {
+    agreed = just_accepted(was, current) else return true
+    has_traded(before, after, agreed.proposer_id, agreed.terms, today)
+      and has_traded(before, after, agreed.recipient_id, agreed.terms.flipped(), today)
+  })
+}
+
+pub fn has_traded(
+  before: State,
+  after: State,
+  household_id: Str,
+  deal: Terms,
+  today: Date,
+) -> Bool {
+  (was, current) = (before.open_freezer(household_id), after.open_freezer(household_id))
+  was.can_spare(deal.gives, today) and Food.all.all(food => {
+    has_gained(was.stock(food, today), current.stock(food, today), deal.gain(food), today)
+  })
+}
+
+fn has_gained(was: Stock, current: Stock, packages: Int, today: Date) -> Bool {
+  current.on_hand(today) - was.on_hand(today) == packages
+    and current.per_week == was.per_week
+    and current.harvest == was.harvest
 }

@@ -1,10 +1,12 @@
 // What the server saves, and the rules that it follows. Rows are held in memory, and each change is
 // synced to a log on disk before the reply is sent.
+import time { Date }
 import server/members
 import server/private_rows { Private }
 import server/saved_state
 import server/store
 import ../share/profile { Profile, community_key }
+import ./alaska
 import ./freezer { Freezer }
 import ./offer { Offer }
 import ./roles { Role }
@@ -94,7 +96,7 @@ pub State is saved_state.Stored {
     proved require kept_profiles
 
     kept_freezers = tx.keeps_rule(
-      "only its own people change a freezer",
+      "nobody changes another's freezer, except by accepting its offer",
       rules.only_own_freezer(before, after, tx.user_id),
     )
     proved require kept_freezers
@@ -104,6 +106,18 @@ pub State is saved_state.Stored {
       rules.offers_start_open(before, after, tx.user_id),
     )
     proved require kept_proposals
+
+    kept_answers = tx.keeps_rule(
+      "an offer is answered once, unchanged, by the right household",
+      rules.answered_once(before, after, tx.user_id),
+    )
+    proved require kept_answers
+
+    kept_trades = tx.keeps_rule(
+      "accepting moves only spares, and changes both freezers",
+      rules.accepting_trades_spares(before, after, alaska.date(tx.now)),
+    )
+    proved require kept_trades
   }
 }
 
@@ -118,5 +132,18 @@ pub fn State.open_freezer(self, household_id: Str) -> Freezer {
 }
 
 pub fn State.put_freezer(edit self, household_id: Str, take contents: Freezer) {
+  claim identical(@open_freezer(household_id), contents)
+
   @freezers.put(household_id, Private(household_id, contents))
+}
+
+// Moves an offer's food between the two freezers. It panics unless both can spare their part.
+pub fn State.trade(edit self, agreed: Offer, today: Date) {
+  claim rules.has_traded(old self, self, agreed.proposer_id, agreed.terms, today)
+  claim rules.has_traded(old self, self, agreed.recipient_id, agreed.terms.flipped(), today)
+
+  proposers = @open_freezer(agreed.proposer_id).after_trade(agreed.terms, today)
+  recipients = @open_freezer(agreed.recipient_id).after_trade(agreed.terms.flipped(), today)
+  @put_freezer(agreed.proposer_id, proposers)
+  @put_freezer(agreed.recipient_id, recipients)
 }

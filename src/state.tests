@@ -1,24 +1,33 @@
 // These tests break each rule in `State.rules` on purpose. The mutations never do, so nothing else
 // would notice if a rule were weakened or removed.
+import ../share/stock { day }
 import ../share/terms { Terms }
-import ./freezer { lot }
+import ./freezer { holding, lot }
 
-// Ann, Bo and Cy each have a household, whose id is "anns", "bos" or "cys".
-fn village() -> State {
+// Ann, Bo and Cy each have a household, whose id is "anns", "bos" or "cys". Ann and Bo each need
+// 10 packages, so they can just spare what's in Ann's open offer.
+fn village(anns_salmon: Size = 15) -> State {
   var db = State {}
   for name in ["ann", "bo", "cy"] {
     db.households.insert("{name}s", named("A house"))
     db.residents.insert(name, Resident { household_id: "{name}s" })
   }
 
+  db.put_freezer("anns", holding([(:salmon, anns_salmon)]))
+  db.put_freezer("bos", holding([(:blueberries, 13)]))
+  db.offers.insert("open", anns_offer(:open))
+  db.offers.insert("declined", anns_offer(:declined))
   db
 }
 
 fn named(name: Str) -> Household { Household { profile: Profile { name, community: "Bethel" } } }
 
 fn is_allowed(user_id: Str, role: Int = 0, make_edit: fn(edit State)) -> Bool {
-  before = village()
-  var after = copy before, tx = saved_state.fake_tx(user_id, Moment.epoch(), role)
+  is_allowed_in(village(), user_id, role, make_edit)
+}
+
+fn is_allowed_in(before: State, user_id: Str, role: Int, make_edit: fn(edit State)) -> Bool {
+  var after = copy before, tx = saved_state.fake_tx(user_id, day(0).start_of_day() + 20h, role)
   make_edit(edit after)
   saved_state.run_rules(before, after, edit tx)
   tx.broken_rule is none
@@ -36,9 +45,13 @@ test "only its own people change a household" {
   expect not is_allowed("bo", each(0, Role.admin.rank()), db => db.households.put("anns", renamed))
 }
 
-test "only its own people change a freezer" {
+test "nobody changes another's freezer, except by accepting its offer" {
   expect is_allowed("ann", db => db.put_freezer("anns", Freezer {}))
   expect not is_allowed("bo", each(0, Role.admin.rank()), db => db.put_freezer("anns", Freezer {}))
+  expect not is_allowed("bo", db => {
+    force_acceptance(edit db, "open")
+    db.put_freezer("cys", Freezer {})
+  })
 }
 
 // Ann offers Bo 5 salmon for 3 blueberries.
@@ -58,4 +71,39 @@ test "an offer starts open, in its proposer's name" {
   expect is_allowed("ann", db => db.offers.put("new", anns_offer(:open)))
   expect not is_allowed("bo", db => db.offers.put("new", anns_offer(:open)))
   expect not is_allowed("ann", db => db.offers.put("new", anns_offer(:declined)))
+}
+
+fn force_acceptance(edit db: State, id: Str) {
+  db.trade(anns_offer(:open), day(0))
+  db.offers.put(id, anns_offer(:accepted))
+}
+
+test "an offer is answered once, unchanged, by the right household" {
+  expect is_allowed("bo", db => force_acceptance(edit db, "open"))
+  expect is_allowed("ann", db => db.offers.put("open", anns_offer(:withdrawn)))
+  expect not is_allowed(each("ann", "cy"), db => force_acceptance(edit db, "open"))
+  expect not is_allowed("ann", db => db.offers.put("open", anns_offer(:declined)))
+  expect not is_allowed("bo", db => db.offers.put("open", anns_offer(:withdrawn)))
+  expect not is_allowed("bo", db => force_acceptance(edit db, "declined"))
+  expect not is_allowed("bo", db => db.offers.remove("open"))
+
+  as_a_gift = Offer { ..anns_offer(:open), terms: Terms { gives: lot(5, :salmon) } }
+  expect not is_allowed("bo", db => db.offers.put("open", as_a_gift))
+}
+
+test "accepting moves only spares, and changes both freezers" {
+  skipped = each("anns", "bos")
+  expect not is_allowed("bo", db => {
+    untouched = db.open_freezer(skipped)
+    force_acceptance(edit db, "open")
+    db.put_freezer(skipped, untouched)
+  })
+
+  expect not is_allowed_in(village(anns_salmon: 14), "bo", 0, db => {
+    db.put_freezer("anns", holding([(:salmon, 15)]))
+    force_acceptance(edit db, "open")
+    var one_short = db.open_freezer("anns")
+    one_short.stocks[:salmon] = one_short.stock(:salmon, day(0)).plus(-1, day(0))
+    db.put_freezer("anns", one_short)
+  })
 }
