@@ -33,6 +33,8 @@ pub data Terms { gives: Lot? = none, gets: Lot? = none }
 
 pub fn Terms.is_swap(self) -> Bool { @gives is not none and @gets is not none }
 
+pub fn Terms.packages_moved(self) -> Int { (@gives?.packages else 0) + (@gets?.packages else 0) }
+
 pub fn Terms.has_same_foods(self, other: Terms) -> Bool {
   @gives?.food == other.gives?.food and @gets?.food == other.gets?.food
 }

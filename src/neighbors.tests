@@ -3,7 +3,9 @@ import server/scenarios { TestClient, becomes_true }
 import ./account { joined }
 import ./households { household }
 import ./main { play }
+import ./offers { offer_to, salmon_for_berries }
 import ./stocks { put_away, recount }
+import ./answers
 
 with scenarios
 
@@ -24,6 +26,18 @@ test "neighbors are the other households in the same place, however it's spelled
     _ = (household("Bo", community: "st marys"), household("Cy", community: "Nome"))
     expect ann.send(Server.neighbors.list()).map(it => it.name) == ["Bo's house"]
     expect joined("mal").send(Server.neighbors.list()) fails e and e.code == "no_household"
+  })
+}
+
+test "a match is hidden from both households while it's on offer" {
+  play(() => {
+    (ann, bo) = ann_and_bo()
+    expect ann.send(Server.neighbors.matches()).map(it => it.terms) == [salmon_for_berries(6, 6)]
+    id = offer_to(ann, "Bo", salmon_for_berries(2, 2))
+    expect ann.send(Server.neighbors.matches()).is_empty()
+    expect bo.send(Server.neighbors.matches()).is_empty()
+    bo.send(Server.answers.accept(id))
+    expect ann.send(Server.neighbors.matches()).map(it => it.terms) == [salmon_for_berries(4, 4)]
   })
 }
 

@@ -38,7 +38,7 @@ export query one(user: User, db: State, now: Now, id: Text) -> OfferView {
   view_of(db, home, id, access.own_offer(db, home, id), now)
 }
 
-fn views(db: State, home: Home, now: Moment) -> List<OfferView> {
+pub fn views(db: State, home: Home, now: Moment) -> List<OfferView> {
   access.recent_offers(db, home, now).map((id, saved) => view_of(db, home, id, saved, now))
 }
 
@@ -114,10 +114,12 @@ export mutation propose(
 }
 
 // Both households are shown the same match. If each could propose it, they might trade twice.
+pub fn OfferView.duplicates(self, neighbor_id: Str, deal: Terms) -> Bool {
+  is_open(@stage) and @partner_id == neighbor_id and @terms.has_same_foods(deal)
+}
+
 fn check_not_too_many(earlier: [OfferView], neighbor_id: Str, deal: Terms, now: Moment) {
-  if earlier.any(
-    it => is_open(it.stage) and it.partner_id == neighbor_id and it.terms.has_same_foods(deal)
-  ) {
+  if earlier.any(it => it.duplicates(neighbor_id, deal)) {
     fail calls.invalid("There's already an open offer like this between you. Look under Offers.")
   }
 
