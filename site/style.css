@@ -20,6 +20,11 @@ fieldset[name=code] { display: contents }
 .two-lines { display: grid; min-width: 0 }
 .two-lines small { color: var(--muted-foreground) }
 .field { display: grid; gap: 0.25rem; align-content: start }
+.cards { display: grid; grid-template-columns: repeat(auto-fill, minmax(min(100%, 28rem), 1fr)); gap: 1rem; align-items: start }
+.cards h3, h1 { overflow-wrap: anywhere }
+.reading-width { width: 100%; max-width: 44rem; margin-inline: auto }
+.note { white-space: pre-line; overflow-wrap: anywhere }
+.count { margin-inline-start: 0.4em; padding: 0.05em 0.5em; border-radius: 1em; font-size: 0.85em; color: var(--primary-foreground); background: var(--primary) }
 .apart { margin-inline-end: auto }
 
 @media (width < 40rem) {

@@ -1,6 +1,7 @@
 import calls { Edit }
 import tasks
-import server/scenarios { TestClient, anonymous, kill, start, wait }
+import test_tabs { css }
+import server/scenarios { TestClient, anonymous, becomes_true, kill, start, wait }
 import ../share/terms { Terms }
 import ./account { signed_in }
 import ./freezer { lot }
@@ -144,5 +145,70 @@ test "a crash or a failing disk never leaves half of a swap, or makes it twice" 
     expect counts(ann, bo) is [30, 4, 2, 37] | [27, 6, 5, 35]
     same_call.send(accepting)
     expect counts(ann, bo) == [27, 6, 5, 35]
+  })
+}
+
+// ## Through the page
+
+test "Bo accepts a swap, and both see how many weeks their food now lasts" with test_tabs {
+  play(() => {
+    (ann, bo) = ann_and_bo()
+    id = offer_to(ann, "Bo", salmon_for_berries(5, 6), note: "Caught in July")
+    (hers, his) = (ann.open_tab("/offers"), bo.open_tab("/offers"))
+    expect his.texts(css(".count")) == ["1"] and hers.count(css(".count")) == 0
+    expect his.is_visible("“Caught in July”") and not hers.is_visible("Accept")
+    expect his.texts(css(".lot")) == ["6 packages of blueberries", "5 packages of salmon"]
+    expect his.texts(css(".lasts")) == ["Lasts 12 → 10 weeks", "Lasts 2 → 7 weeks"]
+    expect his.texts(css(".status")) == ["Enough until the harvest", "3 short before the harvest"]
+
+    his.click("Accept")
+    expect his.address() == "/offers/{id}" and his.count(css(".count")) == 0
+    expect his.texts(css(".lasts")) == ["Now lasts 10 weeks", "Now lasts 7 weeks"]
+    expect becomes_true(5s, () => hers.is_visible("Accepted"))
+    expect hers.texts(css(".trade-side small")) == ["You gave", "You got"]
+    expect hers.texts(css(".lasts")) == ["Now lasts 12 weeks", "Now lasts 10 weeks"]
+    expect hers.has_text(css("main"), "Ask for Bo on channel 68")
+  })
+}
+
+test "a gift says who offered it or asked for it, and can be declined or withdrawn" with test_tabs {
+  play(() => {
+    (ann, bo) = ann_and_bo()
+    _ = offer_to(ann, "Bo", Terms { gives: lot(1, :salmon) })
+    put_away(ann, :moose, 20, 1)
+    _ = offer_to(bo, "Ann", Terms { gets: lot(1, :moose) })
+    expect bo.open_tab("/offers").texts(css("h3"))
+      == ["Ann's house offered you a gift", "You asked Ann's house for a gift"]
+    tab = ann.open_tab("/offers")
+    expect tab.texts(css("h3"))
+      == ["Bo's house asked you for a gift", "You offered Bo's house a gift"]
+    tab.click("Decline")
+    tab.click("Withdraw")
+    expect tab.texts(css("article .badge")) == ["Declined", "Withdrawn"]
+    expect tab.count(css(".lasts")) == 0
+  })
+}
+
+test "someone whose Accept is overtaken by a recount is told why nothing moved" with test_tabs {
+  play(() => {
+    (ann, bo) = ann_and_bo()
+    tab = bo.open_tab("/offers/{offer_to(ann, "Bo", salmon_for_berries(8, 6))}")
+    tab.set_network(:late_request(2s))
+    tab.click("Accept")
+    recount(ann, :salmon, 20)
+    refusal = "Ann's house can't spare any salmon. Neither freezer was changed."
+    expect becomes_true(10s, () => tab.is_visible(refusal))
+    expect tab.is_disabled("Accept") and counts(ann, bo) == [20, 4, 2, 37]
+  })
+}
+
+test "a swap is made once, whatever the network does" with test_tabs {
+  play(() => {
+    (ann, bo) = ann_and_bo()
+    tab = bo.open_tab("/offers/{offer_to(ann, "Bo", salmon_for_berries(3, 2))}")
+    tab.set_network(each(:lost_request(1), :lost_reply(1), :repeat(5s)))
+    tab.click("Accept")
+    wait(45s)
+    expect tab.is_visible("Accepted") and counts(ann, bo) == [27, 6, 5, 35]
   })
 }

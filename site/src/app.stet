@@ -5,6 +5,7 @@ import ./layout { Brand, Layout }
 import ./account_screen
 import ./freezer_screen
 import ./neighbors_screen
+import ./offers_screens
 import ./people_screen
 import ./reset_screens
 import ./set_up { SetUp }

@@ -2,8 +2,10 @@
 import icons { Icon }
 import router
 import widgets/dialog
+import widgets/toasts
 import ../../src/account
 import ../../src/households
+import ../../src/offers
 import ./sign_in { SignInAgain }
 
 // Goes around every screen, including those for visitors.
@@ -12,7 +14,9 @@ pub view Layout(children: view()) {
   if Server.session_ended { <SignInAgain/> }
 
   // An invisible screen keeps its typing and its scroll position.
-  <div class.signed-out={Server.session_ended}>children()<dialog.ConfirmDialog/></div>
+  <div class.signed-out={Server.session_ended}>
+    children()<dialog.ConfirmDialog/><toasts.ToastList/>
+  </div>
 
   // The last title wins, and the screen's may be private.
   if Server.session_ended { <title>"Sign in again"</title> }
@@ -26,6 +30,8 @@ pub view Plain(children: view()) in Layout {
 // Goes around the screens of someone who belongs to a household.
 pub view Shell(children: view()) in Layout {
   live name = await Server.account.my_name()
+  live our_offers = await Server.offers.list()
+  live to_answer = @our_offers.count(it => it.stage == :yours_to_answer)
 
   task live { await Server.follow_changes() }
 
@@ -36,6 +42,12 @@ pub view Shell(children: view()) in Layout {
         <a href="/" aria-current={current("")}><Icon name={icons.refrigerator}/>"Freezer"</a>
         <a href="/neighbors" aria-current={current("neighbors")}>
           <Icon name={icons.users}/>"Neighbors"
+        </a>
+        <a href="/offers" aria-current={current("offers")}>
+          <Icon name={icons.inbox}/>
+          <span>
+            "Offers" if @to_answer > 0 { <span class="count">"{@to_answer}"</span> }
+          </span>
         </a>
       </nav>
       <div class="row">

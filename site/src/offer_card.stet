@@ -1,0 +1,91 @@
+// One offer, with the answers that this household can give it.
+import avatar { Avatar }
+import locale
+import router
+import widgets/relative_time { RelativeTime }
+import widgets/toasts
+import ../../src/answers
+import ../../src/offers { OfferView, Stage }
+import ../../src/stocks { Forecast }
+import ./trade_sides { Progress, TradeSides }
+
+pub view OfferCard(offer: OfferView, forecasts: List<Forecast>) {
+  <article class="card stack">
+    <div class="with-icon">
+      <Avatar name={offer.partner_name}/>
+      <div class="two-lines apart">
+        <h3>{headline(offer)}</h3>
+        <small>
+          <RelativeTime at={offer.made_at} is_past={true}/>
+          if progress_at(offer.stage) == :planned {
+            " · open until {locale.moment_date(offer.expires_at, :month_and_day)}"
+          }
+        </small>
+      </div>
+      <StageBadge stage={offer.stage}/>
+    </div>
+    <TradeSides deal={offer.terms} forecasts={forecasts} progress={progress_at(offer.stage)}/>
+    if not offer.note.is_blank() { <p class="note">"“{offer.note}”"</p> }
+    if offer.obstacle is some(reason) {
+      <p class="alert warning">"This can't go ahead right now. {reason}"</p>
+    }
+    if offer.partner_contact is some(contact) and not contact.is_blank() {
+      <p class="note"><b>"To arrange the handoff: "</b>{contact}</p>
+    }
+    <Answers offer={offer}/>
+  </article>
+}
+
+view Answers(offer: OfferView) {
+  if offer.stage == :yours_to_answer {
+    <div class="row">
+      <button
+        class="primary"
+        disabled={offer.obstacle is not none}
+        on.click={await accept(offer.id)}
+      >
+        "Accept"
+      </button>
+      <button on.click={await Server.answers.decline(offer.id)}>"Decline"</button>
+    </div>
+  } else if offer.stage == :theirs_to_answer {
+    <div class="row">
+      <button on.click={await Server.answers.withdraw(offer.id)}>"Withdraw"</button>
+    </div>
+  }
+}
+
+fn accept(id: Text) {
+  await Server.answers.accept(id)
+  toasts.show("Both freezers have been updated.", kind: :success)
+  router.push("/offers/{id}")
+}
+
+fn headline(offer: OfferView) -> Text {
+  name = offer.partner_name
+  match (offer.is_ours, offer.terms.gives, offer.terms.gets) {
+    (true, some(_), some(_)) => "You proposed a swap to {name}"
+    (true, some(_), none) => "You offered {name} a gift"
+    (true, none, _) => "You asked {name} for a gift"
+    (false, some(_), some(_)) => "{name} proposed a swap"
+    (false, some(_), none) => "{name} asked you for a gift"
+    (false, none, _) => "{name} offered you a gift"
+  }
+}
+
+table progress_at(stage: Stage) -> Progress {
+  :yours_to_answer or :theirs_to_answer => :planned
+  :accepted                             => :done
+  :declined or :withdrawn or :expired   => :off
+}
+
+view StageBadge(stage: Stage) {
+  match stage {
+    :yours_to_answer => <span class="badge primary">"Your turn"</span>
+    :theirs_to_answer => <span class="badge">"Waiting"</span>
+    :accepted => <span class="badge success">"Accepted"</span>
+    :declined => <span class="badge">"Declined"</span>
+    :withdrawn => <span class="badge">"Withdrawn"</span>
+    :expired => <span class="badge">"Expired"</span>
+  }
+}

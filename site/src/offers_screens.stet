@@ -1,0 +1,66 @@
+// All of a household's offers, and one by itself.
+import icons { Icon }
+import ../../src/offers { OfferView }
+import ../../src/stocks { Forecast }
+import ./layout { Shell }
+import ./offer_card { OfferCard }
+
+view OffersScreen() at "/offers" in Shell {
+  live all = await Server.offers.list()
+  live outlook = await Server.stocks.outlook()
+
+  <title>"Offers"</title>
+  <header>
+    <hgroup><h1>"Offers"</h1><p>"Nothing leaves a freezer until an offer is accepted."</p></hgroup>
+  </header>
+  if @all.is_empty() {
+    <div class="empty">
+      <Icon name={icons.inbox}/>
+      <h2>"No offers yet"</h2>
+      <p>"The swaps and gifts that you or your neighbors propose will be here."</p>
+    </div>
+  }
+  <OfferGroup
+    title="Waiting for you"
+    shown={@all.filter(it => it.stage == :yours_to_answer)}
+    forecasts={@outlook.forecasts}
+  />
+  <OfferGroup
+    title="Waiting for them"
+    shown={@all.filter(it => it.stage == :theirs_to_answer)}
+    forecasts={@outlook.forecasts}
+  />
+  <OfferGroup
+    title="Traded"
+    shown={@all.filter(it => it.stage == :accepted)}
+    forecasts={@outlook.forecasts}
+  />
+  <OfferGroup
+    title="Closed"
+    shown={@all.filter(it => it.stage is :declined | :withdrawn | :expired)}
+    forecasts={@outlook.forecasts}
+  />
+}
+
+view OfferGroup(title: Str, shown: List<OfferView>, forecasts: List<Forecast>) {
+  if shown.is_empty() { return }
+
+  <section>
+    <h2>{title}</h2>
+    <div class="cards">
+      for offer in shown { <OfferCard offer={offer} forecasts={forecasts}/> }
+    </div>
+  </section>
+}
+
+view OfferScreen(id: Text) at "/offers/{id}" in Shell {
+  live offer = await Server.offers.one(id)
+  live outlook = await Server.stocks.outlook()
+
+  <title>"An offer"</title>
+  <div class="stack reading-width">
+    <a href="/offers">"All offers"</a>
+    <h1>"You and {@offer.partner_name}"</h1>
+    <OfferCard offer={@offer} forecasts={@outlook.forecasts}/>
+  </div>
+}
