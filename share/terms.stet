@@ -18,6 +18,10 @@ pub fn Listing.spare(self, food: Food) -> Size {
   @spares.first_where(lot => lot.food == food)?.packages else 0
 }
 
+pub fn Listing.shortage(self, food: Food) -> Size {
+  @shortages.first_where(lot => lot.food == food)?.packages else 0
+}
+
 // Says why `who`, whose listing this is, can't give a lot. It's none if they can.
 pub fn Listing.objection(self, who: Str, lot: Lot?) -> Text? {
   Lot { food, packages } = try lot

@@ -57,6 +57,54 @@ test "the list shows spares and shortages, follows a recount, and finds a food" 
   })
 }
 
+test "matches are grouped, largest first, and one leads to its offer" with test_tabs {
+  play(() => {
+    ((ann, bo), cy, di) = (ann_and_bo(), household("Cy"), household("Di"))
+    put_away(cy, :salmon, 9, 1)
+    put_away(di, :salmon, 0, 3)
+    put_away(household("Ed"), :blueberries, 12, 1)
+    tab = ann.open_tab("/matches")
+    expect tab.texts(css("h3")) == ["Bo's house", "Ed's house", "Di's house", "Cy's house"]
+    expect tab.texts(css(".lot")) == [
+      "6 packages of salmon",
+      "6 packages of blueberries",
+      "2 packages of blueberries",
+      "10 packages of salmon",
+      "1 package of salmon",
+    ]
+
+    tab.click("Ask for this")
+    expect tab.texts(css(".lasts")) == ["Lasts 4 → 6 weeks"]
+    tab.click("Cancel")
+    tab.click("Propose this swap")
+    expect tab.texts(css(".lasts")) == ["Lasts 15 → 12 weeks", "Lasts 4 → 10 weeks"]
+    tab.type("Packages to give", "8")
+    tab.type("A note, if you like", "Sunday?")
+    tab.click("Send the offer")
+    expect tab.is_visible("You proposed a swap to Bo's house")
+    [received] = bo.send(Server.offers.list()) else panic("there should be one offer")
+    expect received.terms == salmon_for_berries(8, 6).flipped() and received.note == "Sunday?"
+  })
+}
+
+test "a household writes its own offer, and is told what's wrong with it" with test_tabs {
+  play(() => {
+    tab = ann_and_bo().0.open_tab("/neighbors")
+    tab.click("Trade with Bo's house")
+    tab.click("Send the offer")
+    expect tab.is_visible("Choose one food for a gift, or two different foods for a swap.")
+    expect tab.texts(css("option")).has("Salmon (2 lb fillet): 10 spare, 8 needed")
+    tab.type("Food to give", "salmon")
+    expect tab.value("Packages to give") == "8"
+    tab.type("Packages to give", "11")
+    expect tab.is_visible("You can spare only 10 packages of salmon.")
+    tab.type("Packages to give", "10")
+    tab.click("Send the offer")
+    expect tab.is_visible("You offered Bo's house a gift")
+      and tab.is_visible("10 packages of salmon")
+  })
+}
+
 test "the first household in a place is told so" with test_tabs {
   play(() => {
     expect household("Ann").open_tab("/neighbors").is_visible("You're the first here")

@@ -5,6 +5,7 @@ import time { Date }
 import server/backend { Now, User }
 import ../share/foods { Food }
 import ../share/stock { PerWeek, Stock, weeks_until }
+import ../share/terms { Listing }
 import ./access
 import ./alaska
 import ./state { State }
@@ -28,7 +29,7 @@ pub data Forecast {
 
 pub Forecast is fields.Fields
 
-pub data Outlook { today: Date, forecasts: List<Forecast> }
+pub data Outlook { today: Date, forecasts: List<Forecast>, listing: Listing }
 
 const max_count = 9_999
 const max_days_to_harvest = 731
@@ -36,7 +37,7 @@ const max_days_to_harvest = 731
 export query outlook(user: User, db: State, now: Now) -> Outlook {
   (mine, today) = (access.own_freezer(db, access.home(db, user)), alaska.date(now))
   forecasts = Food.all.filter_map(food => some(forecast(food, try mine.stocks.get(food), today)))
-  Outlook { today, forecasts }
+  Outlook { today, forecasts, listing: mine.listing(today) }
 }
 
 fn forecast(food: Food, saved: Stock, today: Date) -> Forecast {

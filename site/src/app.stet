@@ -4,9 +4,11 @@ import site
 import ./layout { Brand, Layout }
 import ./account_screen
 import ./freezer_screen
+import ./matches_screen
 import ./neighbors_screen
 import ./offers_screens
 import ./people_screen
+import ./propose_screen
 import ./reset_screens
 import ./set_up { SetUp }
 import ./welcome { Welcome }

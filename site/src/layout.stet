@@ -40,6 +40,9 @@ pub view Shell(children: view()) in Layout {
       <Brand/>
       <nav>
         <a href="/" aria-current={current("")}><Icon name={icons.refrigerator}/>"Freezer"</a>
+        <a href="/matches" aria-current={current("matches")}>
+          <Icon name={icons.arrow_left_right}/>"Matches"
+        </a>
         <a href="/neighbors" aria-current={current("neighbors")}>
           <Icon name={icons.users}/>"Neighbors"
         </a>

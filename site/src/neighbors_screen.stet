@@ -54,6 +54,7 @@ view NeighborTable(rows: List<NeighborRow>) {
     column("name", "Household", width: 280),
     column("spares", "Can spare", sortable: false, cell_class: "wrap"),
     column("shortages", "Short of", sortable: false, cell_class: "wrap"),
+    data_table.actions_column("Actions", width: 88),
   ]
   live table = data_table.table(rows, row => row.neighbor.id, @columns, default_sort: "name")
 
@@ -63,6 +64,13 @@ view NeighborTable(rows: List<NeighborRow>) {
       match field {
         "spares" => <LotBadges lots={row.neighbor.listing.spares} tone="success"/>
         "shortages" => <LotBadges lots={row.neighbor.listing.shortages} tone="danger"/>
+        "actions" => <a
+          class="button small"
+          href="/neighbors/{row.neighbor.id}"
+          aria-label="Trade with {row.name}"
+        >
+          "Trade"
+        </a>
         else => <div class="with-icon"><Avatar name={row.name}/><b>{row.name}</b></div>
       }
     }
