@@ -42,3 +42,4 @@ The brief leaves these open. Each says what the app does until the owner decides
 - Two households can have only one open offer for the same foods going the same ways. A household can make 20 offers in any 24 hours.
 - A household's list of offers has all those of the last 14 days, and older ones until there are 50.
 - A suggested swap is package for package, and as large as both spares and both shortages allow. Where only one household can help, a gift is suggested. The proposer may choose any amounts that are spare.
+- An offer can't be accepted while the two households aren't neighbors, as when one has moved.

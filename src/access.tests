@@ -21,6 +21,8 @@ test "each route keeps users apart" with scenarios {
   access_test.run(play, set_up_users, [
     :shared("/_calls/account/join"),
     :shared("/_calls/reset/*"),
+    // Two households that move to the same place become neighbors, and see each other's names.
+    :shared_input("POST /_calls/households/update", "community"),
   ])
 }
 

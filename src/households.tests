@@ -1,7 +1,10 @@
 import test_tabs { css, open_tab }
 import server/scenarios { TestClient, anonymous }
 import ./account { join_by_form, joined }
+import ./answers
 import ./main { play }
+import ./neighbors { ann_and_bo }
+import ./offers { offer_to, salmon_for_berries }
 
 // Has someone join and start a household, which is called "Ann's house" for Ann.
 pub fn household(name: Str, community: Str = "Bethel") -> TestClient {
@@ -32,5 +35,29 @@ test "nobody starts a second household, or one without an account" with scenario
     expect household("Ann").send(starting) fails e
       and e.message == "You already belong to a household."
     expect anonymous().send(starting) fails e and e.kind is :signed_out
+  })
+}
+
+test "a household that moves away can't be traded with" with scenarios, test_tabs {
+  play(() => {
+    (ann, bo) = ann_and_bo()
+    id = offer_to(ann, "Bo", salmon_for_berries(2, 2))
+    tab = ann.open_tab("/household")
+    tab.type("Town or village", "Kwethluk")
+    tab.click("Save")
+    expect tab.is_visible("Your details have been saved.")
+    expect bo.send(Server.neighbors.list()).is_empty()
+    expect bo.send(Server.answers.accept(id)) fails e
+      and e.message.contains("no longer one of your neighbors")
+  })
+}
+
+test "signing out clears the household from every tab" with scenarios, test_tabs {
+  play(() => {
+    ann = household("Ann")
+    (first, second) = (ann.open_tab("/household"), ann.open_tab("/offers"))
+    second.click("Account menu")
+    second.click("Sign out")
+    expect first.is_visible("Sign in") and not first.is_visible("Your household")
   })
 }

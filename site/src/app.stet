@@ -4,6 +4,7 @@ import site
 import ./layout { Brand, Layout }
 import ./account_screen
 import ./freezer_screen
+import ./household_screen
 import ./matches_screen
 import ./neighbors_screen
 import ./offers_screens

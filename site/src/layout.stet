@@ -1,7 +1,9 @@
 // What the screens share.
+import avatar { Avatar }
 import icons { Icon }
 import router
 import widgets/dialog
+import widgets/menus
 import widgets/toasts
 import ../../src/account
 import ../../src/households
@@ -52,14 +54,22 @@ pub view Shell(children: view()) in Layout {
             "Offers" if @to_answer > 0 { <span class="count">"{@to_answer}"</span> }
           </span>
         </a>
+        <a href="/household" aria-current={current("household")}>
+          <Icon name={icons.house}/>"Household"
+        </a>
       </nav>
-      <div class="row">
-        <a href="/account">{@name}</a>
-        <button class="ghost" on.click={Server.sign_out("/")}>"Sign out"</button>
-      </div>
+      <div class="row"><AccountMenu name={@name}/></div>
     </header>
     <main class="flow">children()</main>
   </div>
+}
+
+view AccountMenu(name: Str) {
+  <menus.Menu class="ghost icon" aria-label="Account menu">
+    view label() { <Avatar name={name}/> }
+    <menus.MenuLink href="/account">"Your account"</menus.MenuLink>
+    <menus.MenuItem on.click={Server.sign_out("/")}>"Sign out"</menus.MenuItem>
+  </menus.Menu>
 }
 
 fn current(section: Str) -> Literal? {
