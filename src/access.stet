@@ -3,17 +3,18 @@
 import calls
 import time { Date }
 import server/backend { User }
+import server/members { Members }
 import ../share/profile { Profile, community_key }
 import ../share/terms { Listing }
 import ./freezer { Freezer }
 import ./offer { Offer, Status }
-import ./state { State }
+import ./state { Invitation, State }
 
 // The household that a caller acts for. Only this module can make one, so an export can't skip the
 // check, or ask as someone else.
 pub check Home { pub readonly id: Text, pub readonly profile: Profile }
 
-pub fn find_home(db: State, user: User) -> Home? {
+fn find_home(db: State, user: User) -> Home? {
   claim if result is some(found) { db.lives_in(user.id, found.id) }
 
   id = (try db.residents.get(user.id)).household_id
@@ -26,7 +27,33 @@ pub fn home(db: State, user: User) -> Home {
     else fail calls.forbidden("You don't belong to a household.").with_code("no_household")
 }
 
+pub fn check_has_no_home(db: State, user: User) {
+  if db.residents.has(user.id) { fail calls.invalid("You already belong to a household.") }
+}
+
 pub fn own_freezer(db: State, mine: Home) -> Freezer { db.open_freezer(mine.id) }
+
+// ## Housemates
+
+pub fn housemate_ids(db: State, mine: Home) -> List<Text> { db.resident_ids(mine.id) }
+
+pub fn check_is_housemate(db: State, mine: Home, user_id: Str) {
+  if not db.lives_in(user_id, mine.id) { fail calls.not_found("They aren't in your household.") }
+}
+
+pub fn invited_addresses(db: State, mine: Home) -> List<Text> {
+  db.invitations.all().under(mine.id).keys().map(key => key.1)
+}
+
+// The invitations to the user's own address, by household id.
+pub fn invitations_for(db: State, accounts: Members, user: User) -> Map<Text, Invitation> {
+  var found = Map<Text, Invitation>()
+  for row in db.invitations.all_with_key(it => it.address, state.address_of(accounts, user.id)) {
+    found[row.key().0] = row.value()
+  }
+
+  found
+}
 
 // ## Neighbors
 
@@ -35,7 +62,7 @@ pub data Neighbor { key id: Text, name: Text, listing: Listing }
 
 pub fn find_neighbor(db: State, mine: Home, id: Str, today: Date) -> Neighbor? {
   theirs = (try db.households.get(id)).profile
-  if id == mine.id or not theirs.is_near(mine.profile) { return none }
+  if id == mine.id or not theirs.is_near(mine.profile) or not db.is_active(id) { return none }
   Neighbor { id, name: theirs.name, listing: db.open_freezer(id).listing(today) }
 }
 
@@ -101,7 +128,7 @@ pub fn partner(db: State, mine: Home, saved: Offer) -> Partner {
   claim if saved.status != :accepted { result.contact is none }
 
   id = if saved.proposer_id == mine.id { saved.recipient_id } else { saved.proposer_id }
-  theirs = (db.households.get(id) else panic("a household's row is never removed")).profile
+  theirs = db.profile_of(id)
   Partner {
     id,
     name: theirs.name,

@@ -6,7 +6,8 @@ import ../share/foods { Food }
 import ../share/terms { Terms }
 import ./account { joined, signed_in }
 import ./freezer { lot }
-import ./households { household }
+import ./households { household, start_household }
+import ./housemates { move_in, send_invitation }
 import ./main { play }
 import ./neighbors { ann_and_bo }
 import ./offers { offer_to, salmon_for_berries }
@@ -73,11 +74,12 @@ const only_for_admins = """
 // This is called for each of two users, on one server. If the test can't make an export work, it
 // prints a line to add here, and a release waits for that.
 fn set_up_users(name: Str) -> Customer {
-  (user, signed_out, admin) =
-    (household(name, community: name), joined("old-{name}"), signed_in("admin"))
+  (user, signed_out, admin) = (joined(name), joined("old-{name}"), signed_in("admin"))
   expect signed_out.post("/_calls/sign_out", "").status() == 204
   ((clerk, _), (leaver, leaver_id)) =
     (invited("clerk-{name}", :staff), invited("left-{name}", :staff))
+  start_household(leaver, name, name)
+  move_in(leaver, user, name)
   for food in Food.all { put_away(user, food, 30, 2) }
   neighbor = household("next-to-{name}", community: name)
   put_away(neighbor, :blueberries, 30, 1)
@@ -87,6 +89,7 @@ fn set_up_users(name: Str) -> Customer {
   user.send(Server.answers.accept(offer_to(neighbor, name, gift)))
   user.send(Server.answers.decline(offer_to(neighbor, name, gift)))
   _ = offer_to(neighbor, name, gift)
+  send_invitation(neighbor, name)
   Customer {
     people: [user],
     staff: [copy admin, copy clerk],  // They may see every user's data.

@@ -8,10 +8,7 @@ import ./state { Household, Resident, State }
 export query mine(user: User, db: State) -> Profile { access.home(db, user).profile }
 
 export mutation start(user: User, edit db: State, edit tx: Tx, profile: Profile) {
-  if access.find_home(db, user) is not none {
-    fail calls.invalid("You already belong to a household.")
-  }
-
+  access.check_has_no_home(db, user)
   id = tx.new_id()
   db.households.insert(id, Household { profile })
   db.residents.put(user.id, Resident { household_id: id })

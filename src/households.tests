@@ -9,9 +9,13 @@ import ./offers { offer_to, salmon_for_berries }
 // Has someone join and start a household, which is called "Ann's house" for Ann.
 pub fn household(name: Str, community: Str = "Bethel") -> TestClient {
   client = joined(name)
+  start_household(client, name, community)
+  client
+}
+
+pub fn start_household(client: TestClient, name: Str, community: Str) {
   profile = Profile { name: "{name}'s house", community, contact: "Ask for {name} on channel 68" }
   client.send(Server.households.start(profile))
-  client
 }
 
 test "a newcomer joins and sets up a household" with scenarios, test_tabs {

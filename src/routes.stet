@@ -5,6 +5,7 @@ import ./account
 import ./account_mail
 import ./answers
 import ./households
+import ./housemates
 import ./neighbors
 import ./offers
 import ./people
@@ -24,6 +25,7 @@ pub fn add(edit router: backend.Router) {
   account.add_routes(edit router)
   answers.add_routes(edit router)
   households.add_routes(edit router)
+  housemates.add_routes(edit router)
   neighbors.add_routes(edit router)
   offers.add_routes(edit router)
   people.add_routes(edit router)

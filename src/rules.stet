@@ -5,11 +5,28 @@ import ../share/foods { Food }
 import ../share/stock { Stock }
 import ../share/terms { Terms }
 import ./offer { Offer }
-import ./state { State }
+import ./state { Resident, State }
 
 pub fn only_own_profile(before: State, after: State, user_id: Str) -> Bool {
   after.households.all_changes(before.households, (id, was, _) => {
     was is none or before.lives_in(user_id, id)
+  })
+}
+
+pub fn only_own_invitations(before: State, after: State, user_id: Str) -> Bool {
+  after.invitations.all_changes(before.invitations, (key, _, current) => {
+    current is none or before.lives_in(user_id, key.0)
+  })
+}
+
+// Whoever starts a household needs no invitation to it.
+pub fn joins_by_invitation(before: State, after: State, user_id: Str, address: Str) -> Bool {
+  after.residents.all_changes(before.residents, (id, was, current) => match (was, current) {
+    (_, some(Resident { household_id })) => id == user_id
+      and (not before.households.has(household_id)
+        or before.invitations.has((household_id, address)))
+    (some(Resident { household_id }), none) => before.lives_in(user_id, household_id)
+    (none, none) => true
   })
 }
 

@@ -35,6 +35,14 @@ pub ResidentIndexes is store.Indexes<Text, Resident> {
   fn add_keys(edit self, _id: Text, resident: Resident) { @household.add(resident.household_id) }
 }
 
+pub data Invitation { inviter_id: Text, inviter_email: Text }
+
+pub data InvitationIndexes { address: store.Index<Text> }
+
+pub InvitationIndexes is store.Indexes<(Text, Text), Invitation> {
+  fn add_keys(edit self, key: (Text, Text), _invitation: Invitation) { @address.add(key.1) }
+}
+
 pub data OfferIndexes { household: store.Index<Text> }
 
 pub OfferIndexes is store.Indexes<Text, Offer> {
@@ -52,6 +60,10 @@ pub type State {
   // By household id.
   pub households: store.Table<Text, Household, store.InMemory, HouseholdIndexes> = store.Table(),
   pub freezers: store.Table<Text, Private<Freezer>> = store.Table(),
+
+  // By household id, and then the `address_key` of whoever is invited.
+  pub invitations: store.Table<(Text, Text), Invitation, store.InMemory, InvitationIndexes> =
+    store.Table(),
 
   // By offer id, which is the order that they were made in.
   pub offers: store.Table<Text, Offer, store.InMemory, OfferIndexes> = store.Table(),
@@ -81,7 +93,7 @@ pub State is saved_state.Stored {
   // nothing is saved.
   fn rules(before: State, after: State, edit tx: saved_state.Tx) {
     // A new table won't compile until it's listed here, as a reminder to give it a rule.
-    State { names, residents: _, households: _, freezers: _, offers: _ } = after
+    State { names, residents: _, households: _, freezers: _, invitations: _, offers: _ } = after
 
     only_own_name = names.all_changes(before.names, (member_id, _, _) => member_id == tx.user_id)
     tx.guard_rule(
@@ -94,6 +106,19 @@ pub State is saved_state.Stored {
       rules.only_own_profile(before, after, tx.user_id),
     )
     proved require kept_profiles
+
+    kept_invitations = tx.keeps_rule(
+      "only its own people invite someone to a household",
+      rules.only_own_invitations(before, after, tx.user_id),
+    )
+    proved require kept_invitations
+
+    address = address_of(tx.members, tx.user_id)
+    kept_residents = tx.keeps_rule(
+      "people join by invitation, and only a housemate removes them",
+      rules.joins_by_invitation(before, after, tx.user_id, address),
+    )
+    proved require kept_residents
 
     kept_freezers = tx.keeps_rule(
       "nobody changes another's freezer, except by accepting its offer",
@@ -123,6 +148,25 @@ pub State is saved_state.Stored {
 
 pub fn State.lives_in(self, user_id: Str, household_id: Str) -> Bool {
   @residents.get(user_id) is some(resident) and resident.household_id == household_id
+}
+
+pub fn State.resident_ids(self, household_id: Str) -> List<Text> {
+  @residents.all_with_key(it => it.household, household_id).keys()
+}
+
+// Whether anyone is there to answer an offer.
+pub fn State.is_active(self, household_id: Str) -> Bool {
+  @residents.count_by(it => it.household, household_id) > 0
+}
+
+pub fn State.profile_of(self, household_id: Str) -> Profile {
+  (@households.get(household_id) else panic("a household's row is never removed")).profile
+}
+
+pub fn address_key(address: Str) -> Text { address.lower_ascii() }
+
+pub fn address_of(accounts: members.Members, user_id: Str) -> Text {
+  address_key(accounts.get(user_id)?.name else "")
 }
 
 // This opens anyone's freezer, so a claim in main.stet lists the few functions that may reach it.

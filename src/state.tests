@@ -15,6 +15,7 @@ fn village(anns_salmon: Size = 15) -> State {
 
   db.put_freezer("anns", holding([(:salmon, anns_salmon)]))
   db.put_freezer("bos", holding([(:blueberries, 13)]))
+  db.invitations.insert(("anns", ""), Invitation { inviter_id: "ann", inviter_email: "" })
   db.offers.insert("open", anns_offer(:open))
   db.offers.insert("declined", anns_offer(:declined))
   db
@@ -43,6 +44,21 @@ test "only its own people change a household" {
   renamed = named("Fish camp")
   expect is_allowed("ann", db => db.households.put("anns", renamed))
   expect not is_allowed("bo", each(0, Role.admin.rank()), db => db.households.put("anns", renamed))
+}
+
+test "only its own people invite someone to a household" {
+  invitation = Invitation { inviter_id: "ann", inviter_email: "ann@example.com" }
+  expect is_allowed("ann", db => db.invitations.put(("anns", "di@example.com"), invitation))
+  expect not is_allowed("bo", db => db.invitations.put(("anns", "di@example.com"), invitation))
+}
+
+// A fake Tx has no accounts, so every caller's address is "", which only Ann has invited.
+test "people join by invitation, and only a housemate removes them" {
+  expect is_allowed("di", db => db.residents.put("di", Resident { household_id: "anns" }))
+  expect not is_allowed("di", db => db.residents.put("di", Resident { household_id: "bos" }))
+  expect not is_allowed("ann", db => db.residents.put("bo", Resident { household_id: "anns" }))
+  expect is_allowed("ann", db => db.residents.remove("ann"))
+  expect not is_allowed("bo", db => db.residents.remove("ann"))
 }
 
 test "nobody changes another's freezer, except by accepting its offer" {

@@ -34,6 +34,8 @@ view ProposeScreen(
   }
 
   <title>"Make an offer"</title>
+
+  // allow(unchecked-edit): This form only adds an offer, and replaces nothing.
   <form class="reading-width" on.submit={await propose(form)}>
     <hgroup>
       <h1>"Make an offer to {@neighbor.name}"</h1>

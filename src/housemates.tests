@@ -1,0 +1,80 @@
+import server/scenarios { TestClient }
+import ./account { joined }
+import ./answers
+import ./households { household }
+import ./main { play }
+import ./neighbors { ann_and_bo }
+import ./offers { id_of, offer_to, salmon_for_berries }
+import ./stocks { count_of }
+
+with scenarios
+
+pub fn send_invitation(host: TestClient, name: Str) {
+  host.send(Server.housemates.invite(Email.read("{name}@example.com") else never))
+}
+
+pub fn move_in(host: TestClient, guest: TestClient, name: Str) {
+  send_invitation(host, name)
+  guest.send(Server.housemates.join(guest.send(Server.housemates.my_invitations())[0].household_id))
+}
+
+fn own_id(client: TestClient) -> Text {
+  (client.send(Server.housemates.roster()).people.first_where(it => it.is_you) else never).id
+}
+
+test "a housemate shares the freezer and the offers, until they're removed" {
+  play(() => {
+    ((ann, bo), cy) = (ann_and_bo(), joined("Cy"))
+    move_in(bo, cy, "CY")
+    id = offer_to(ann, "Bo", salmon_for_berries(8, 6))
+    cy.send(Server.answers.accept(id))
+    expect count_of(cy, :salmon) == 10 and count_of(bo, :salmon) == 10
+
+    send_invitation(cy, "Cy")
+    bo.send(Server.housemates.remove(own_id(cy)))
+    expect cy.send(Server.stocks.outlook()) fails e and e.code == "no_household"
+    expect cy.send(Server.housemates.join(id_of(ann, "Bo"))) fails e and e.kind is :not_found
+  })
+}
+
+test "a housemate can't accept their own household's offer" {
+  play(() => {
+    ((ann, _), cy) = (ann_and_bo(), joined("Cy"))
+    move_in(ann, cy, "Cy")
+    id = offer_to(ann, "Bo", salmon_for_berries(8, 6))
+    expect cy.send(Server.answers.accept(id)) fails e and e.kind is :forbidden
+  })
+}
+
+test "nobody joins by another's invitation, a canceled one, or while they have a household" {
+  play(() => {
+    ((ann, bo), cy, mal) = (ann_and_bo(), joined("Cy"), joined("Mal"))
+    joining = Server.housemates.join(id_of(bo, "Ann"))
+    for name in ["Bo", "Cy"] { send_invitation(ann, name) }
+    expect mal.send(Server.housemates.my_invitations()).is_empty()
+    expect mal.send(joining) fails e and e.kind is :not_found
+    expect bo.send(joining) fails e and e.message == "You already belong to a household."
+    ann.send(Server.housemates.cancel_invitation("cy@example.com"))
+    expect cy.send(joining) fails e and e.kind is :not_found
+  })
+}
+
+test "a household has up to ten invitations waiting" {
+  play(() => {
+    ann = household("Ann")
+    for number in 1..=10 { send_invitation(ann, "cousin{number}") }
+    expect send_invitation(ann, "Cy") fails e and e.message.contains("Cancel one first.")
+  })
+}
+
+test "a household closes when its last person leaves, and no neighbor can make them" {
+  play(() => {
+    (ann, bo) = ann_and_bo()
+    id = offer_to(ann, "Bo", salmon_for_berries(8, 6))
+    leaving = Server.housemates.remove(own_id(ann))
+    expect bo.send(leaving) fails e and e.kind is :not_found
+    ann.send(leaving)
+    expect bo.send(Server.neighbors.list()).is_empty()
+    expect bo.send(Server.answers.accept(id)) fails e and e.message.contains("no longer one of")
+  })
+}
