@@ -1,4 +1,5 @@
-import server/scenarios { TestClient }
+import test_tabs { css }
+import server/scenarios { TestClient, becomes_true }
 import ./account { joined }
 import ./answers
 import ./households { household }
@@ -76,5 +77,23 @@ test "a household closes when its last person leaves, and no neighbor can make t
     ann.send(leaving)
     expect bo.send(Server.neighbors.list()).is_empty()
     expect bo.send(Server.answers.accept(id)) fails e and e.message.contains("no longer one of")
+  })
+}
+
+test "Ann invites Cy, who joins and later leaves" with test_tabs {
+  play(() => {
+    (hers, his) = (household("Ann").open_tab("/household"), joined("Cy").open_tab("/household"))
+    hers.type("A housemate's email", "cy@example.com")
+    hers.click("Invite")
+    expect hers.is_visible("Cancel the invitation to cy@example.com")
+    expect becomes_true(10s, () => his.is_visible("Join Ann's house"))
+    scenarios.wait(1s)
+    his.click("Join Ann's house")
+    expect his.texts(css(".housemate")) == ["Ann", "Cy (you)"]
+
+    his.click("Leave this household")
+    his.click("Yes, leave")
+    expect his.is_visible("Set up your household")
+    expect becomes_true(5s, () => hers.texts(css("li .housemate, li small")) == ["Ann (you)"])
   })
 }
