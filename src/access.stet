@@ -45,11 +45,16 @@ pub fn invited_addresses(db: State, mine: Home) -> List<Text> {
   db.invitations.all().under(mine.id).keys().map(key => key.1)
 }
 
+// An invitation doesn't count while whoever made it is disabled.
+pub fn is_invited(db: State, key: (Text, Text)) -> Bool {
+  db.invitations.get(key) is some(invitation) and not db.disabled_at.has(invitation.inviter_id)
+}
+
 // The invitations to the user's own address, by household id.
 pub fn invitations_for(db: State, accounts: Members, user: User) -> Map<Text, Invitation> {
   var found = Map<Text, Invitation>()
   for row in db.invitations.all_with_key(it => it.address, state.address_of(accounts, user.id)) {
-    found[row.key().0] = row.value()
+    if is_invited(db, row.key()) { found[row.key().0] = row.value() }
   }
 
   found

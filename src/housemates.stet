@@ -52,7 +52,7 @@ export mutation cancel_invitation(user: User, edit db: State, address: Text) {
 export mutation join(user: User, edit db: State, edit tx: Tx, household_id: Text) {
   access.check_has_no_home(db, user)
   key = (household_id, state.address_of(tx.members, tx.user_id))
-  if not db.invitations.has(key) {
+  if not access.is_invited(db, key) {
     fail calls.not_found("You have no invitation from that household.")
   }
 

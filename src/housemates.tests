@@ -1,11 +1,12 @@
 import test_tabs { css }
 import server/scenarios { TestClient, becomes_true }
-import ./account { joined }
+import ./account { joined, signed_in }
 import ./answers
 import ./households { household }
 import ./main { play }
 import ./neighbors { ann_and_bo }
 import ./offers { id_of, offer_to, salmon_for_berries }
+import ./people
 import ./stocks { count_of }
 
 with scenarios
@@ -77,6 +78,22 @@ test "a household closes when its last person leaves, and no neighbor can make t
     ann.send(leaving)
     expect bo.send(Server.neighbors.list()).is_empty()
     expect bo.send(Server.answers.accept(id)) fails e and e.message.contains("no longer one of")
+  })
+}
+
+test "a household can't be seen, traded with or joined while its only person is disabled" {
+  play(() => {
+    ((ann, bo), admin) = (ann_and_bo(), signed_in("admin"))
+    (anns_id, offer_id) = (own_id(ann), offer_to(ann, "Bo", salmon_for_berries(8, 6)))
+    joining = Server.housemates.join(id_of(bo, "Ann"))
+    send_invitation(ann, "Cy")
+    admin.send(Server.people.set_disabled(anns_id, true))
+    expect bo.send(Server.neighbors.list()).is_empty()
+    expect bo.send(Server.answers.accept(offer_id)) fails e and e.message.contains("no longer")
+    expect joined("Cy").send(joining) fails e and e.kind is :not_found
+
+    admin.send(Server.people.set_disabled(anns_id, false))
+    bo.send(Server.answers.accept(offer_id))
   })
 }
 

@@ -56,6 +56,7 @@ pub type State {
   // By user id. Show these to others, and not email addresses.
   pub names: store.Table<Text, UserName> = store.Table(),
   pub residents: store.Table<Text, Resident, store.InMemory, ResidentIndexes> = store.Table(),
+  pub disabled_at: store.Table<Text, Moment> = store.Table(),
 
   // By household id.
   pub households: store.Table<Text, Household, store.InMemory, HouseholdIndexes> = store.Table(),
@@ -93,13 +94,25 @@ pub State is saved_state.Stored {
   // nothing is saved.
   fn rules(before: State, after: State, edit tx: saved_state.Tx) {
     // A new table won't compile until it's listed here, as a reminder to give it a rule.
-    State { names, residents: _, households: _, freezers: _, invitations: _, offers: _ } = after
+    State {
+      names,
+      disabled_at,
+      residents: _,
+      households: _,
+      freezers: _,
+      invitations: _,
+      offers: _,
+    } = after
 
     only_own_name = names.all_changes(before.names, (member_id, _, _) => member_id == tx.user_id)
     tx.guard_rule(
       "only staff can set someone else's name",
       only_own_name or tx.role >= Role.staff.rank(),
     )
+
+    only_staff_disable =
+      disabled_at.all_changes(before.disabled_at, (_, _, _) => tx.role >= Role.staff.rank())
+    tx.guard_rule("only staff disable or enable someone", only_staff_disable)
 
     kept_profiles = tx.keeps_rule(
       "only its own people change a household",
@@ -156,7 +169,7 @@ pub fn State.resident_ids(self, household_id: Str) -> List<Text> {
 
 // Whether anyone is there to answer an offer.
 pub fn State.is_active(self, household_id: Str) -> Bool {
-  @residents.count_by(it => it.household, household_id) > 0
+  @resident_ids(household_id).any(id => not @disabled_at.has(id))
 }
 
 pub fn State.profile_of(self, household_id: Str) -> Profile {

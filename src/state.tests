@@ -40,6 +40,11 @@ test "only staff can set someone else's name" {
   expect is_allowed("bo", Role.staff.rank(), db => db.names.put("ann", "Ann"))
 }
 
+test "only staff disable or enable someone" {
+  expect is_allowed("bo", Role.staff.rank(), db => db.disabled_at.put("ann", Moment.epoch()))
+  expect not is_allowed("bo", db => db.disabled_at.put("ann", Moment.epoch()))
+}
+
 test "only its own people change a household" {
   renamed = named("Fish camp")
   expect is_allowed("ann", db => db.households.put("anns", renamed))
