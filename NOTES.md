@@ -46,3 +46,4 @@ The brief leaves these open. Each says what the app does until the owner decides
 - A household can have ten invitations waiting. One isn't mailed, but shows when its guest signs in, and it ends if whoever made it leaves.
 - When a household's last person leaves, its freezer and contact details are erased, and it's no longer anyone's neighbor.
 - A household whose people are all disabled is nobody's neighbor, and a disabled person's invitations don't work.
+- Everyone in a household is emailed when it's made an offer, and when one of its own is accepted.

@@ -5,6 +5,7 @@ import server/backend { Tx, User }
 import ./access { Home }
 import ./alaska
 import ./offer { Offer, Status }
+import ./offer_mail
 import ./offers
 import ./state { State }
 
@@ -18,6 +19,7 @@ export mutation accept(user: User, edit db: State, edit tx: Tx, id: Text) {
 
   db.trade(saved, alaska.date(tx.now))
   db.offers.put(id, Offer { ..saved, status: :accepted })
+  offer_mail.queue(db, edit tx, :accepted, id, saved.proposer_id)
 }
 
 export mutation decline(user: User, edit db: State, edit tx: Tx, id: Text) {

@@ -6,6 +6,7 @@ import ../share/terms { Terms }
 import ./access { Home }
 import ./alaska
 import ./offer { Offer }
+import ./offer_mail
 import ./state { State }
 
 pub type Note = offer.Note
@@ -110,6 +111,7 @@ export mutation propose(
     made_at: tx.now,
   })
 
+  offer_mail.queue(db, edit tx, :proposed, id, neighbor.id)
   id
 }
 

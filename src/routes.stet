@@ -7,6 +7,7 @@ import ./answers
 import ./households
 import ./housemates
 import ./neighbors
+import ./offer_mail
 import ./offers
 import ./people
 import ./reset
@@ -34,6 +35,7 @@ pub fn add(edit router: backend.Router) {
   backend.add_sign_out(edit router, database)
   router.background(() => account_mail.send_codes(database))
   router.background(() => account_mail.send_links(database))
+  router.background(() => offer_mail.send_queued())
 }
 
 // Says who sent each request.
