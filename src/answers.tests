@@ -157,7 +157,7 @@ test "Bo accepts a swap, and both see how many weeks their food now lasts" with 
     (hers, his) = (ann.open_tab("/offers"), bo.open_tab("/offers"))
     expect his.texts(css(".count")) == ["1"] and hers.count(css(".count")) == 0
     expect his.is_visible("“Caught in July”") and not hers.is_visible("Accept")
-    expect his.texts(css(".lot")) == ["6 packages of blueberries", "5 packages of salmon"]
+    expect his.texts(css(".lot")) == ["Blueberries × 6", "Salmon × 5"]
     expect his.texts(css(".lasts")) == ["Lasts 12 → 10 weeks", "Lasts 2 → 7 weeks"]
     expect his.texts(css(".status")) == ["Enough until the harvest", "3 short before the harvest"]
 
@@ -165,7 +165,7 @@ test "Bo accepts a swap, and both see how many weeks their food now lasts" with 
     expect his.address() == "/offers/{id}" and his.count(css(".count")) == 0
     expect his.texts(css(".lasts")) == ["Now lasts 10 weeks", "Now lasts 7 weeks"]
     expect becomes_true(5s, () => hers.is_visible("Accepted"))
-    expect hers.texts(css(".trade-side small")) == ["You gave", "You got"]
+    expect hers.texts(css(".direction")) == ["You gave", "You got"]
     expect hers.texts(css(".lasts")) == ["Now lasts 12 weeks", "Now lasts 10 weeks"]
     expect hers.has_text(css("main"), "Ask for Bo on channel 68")
   })

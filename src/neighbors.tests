@@ -52,7 +52,7 @@ test "the list shows spares and shortages, follows a recount, and finds a food" 
 
     recount(bo, :salmon, 9)
     expect becomes_true(5s, () => tab.is_visible("Salmon × 1"))
-    tab.type("Find a food or a household", "moose")
+    tab.type("Find a food or name", "moose")
     expect becomes_true(2s, () => tab.texts(css("td:first-child b")) == ["Al's house"])
   })
 }
@@ -66,11 +66,11 @@ test "matches are grouped, largest first, and one leads to its offer" with test_
     tab = ann.open_tab("/matches")
     expect tab.texts(css("h3")) == ["Bo's house", "Ed's house", "Di's house", "Cy's house"]
     expect tab.texts(css(".lot")) == [
-      "6 packages of salmon",
-      "6 packages of blueberries",
-      "2 packages of blueberries",
-      "10 packages of salmon",
-      "1 package of salmon",
+      "Salmon × 6",
+      "Blueberries × 6",
+      "Blueberries × 2",
+      "Salmon × 10",
+      "Salmon × 1",
     ]
 
     tab.click("Ask for this")
@@ -100,8 +100,7 @@ test "a household writes its own offer, and is told what's wrong with it" with t
     expect tab.is_visible("You can spare only 10 packages of salmon.")
     tab.type("Packages to give", "10")
     tab.click("Send the offer")
-    expect tab.is_visible("You offered Bo's house a gift")
-      and tab.is_visible("10 packages of salmon")
+    expect tab.is_visible("You offered Bo's house a gift") and tab.is_visible("Salmon × 10")
   })
 }
 

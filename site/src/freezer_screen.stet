@@ -22,6 +22,7 @@ view FreezerScreen() at "/" in Shell {
       <h1>"Your freezer"</h1>
       <p>"{@profile.name}, {@profile.community}. Only your household sees these counts."</p>
     </hgroup>
+    if not @forecasts.is_empty() { <a class="button" href="/matches">"Find a trade"</a> }
     <button class="primary" disabled={@unlisted.is_empty()} on.click={@is_adding = true}>
       <Icon name={icons.plus}/>"Add food"
     </button>
@@ -66,7 +67,7 @@ view UpdateReminder(forecasts: List<Forecast>) {
 
   if not @due.is_empty() {
     <p class="alert warning">
-      "Update your {locale.list(@due)}. Until you say when you expect more, none of it counts as spare or short."
+      "Update your {locale.list(@due)}. None of it is spare or short until you say how much you eat and when you expect more."
     </p>
   }
 }

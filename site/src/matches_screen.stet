@@ -59,7 +59,7 @@ view MatchGroup(group: Group, matches: List<Match>, forecasts: List<Forecast>) {
 
   if matches.is_empty() { return }
 
-  <section>
+  <section class="group">
     <h2>{group.title}</h2>
     <div class="cards">
       for i, found in matches[..min(@limit, matches.size)] key i {

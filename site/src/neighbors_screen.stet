@@ -58,7 +58,7 @@ view NeighborTable(rows: List<NeighborRow>) {
   ]
   live table = data_table.table(rows, row => row.neighbor.id, @columns, default_sort: "name")
 
-  <data_table.Search table={@table} label="Find a food or a household"/>
+  <data_table.Search table={@table} label="Find a food or name"/>
   <data_table.Table table={@table} label="Neighbors">
     view cell(row, field) {
       match field {

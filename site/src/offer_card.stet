@@ -16,7 +16,7 @@ pub view OfferCard(offer: OfferView, forecasts: List<Forecast>) {
       <div class="two-lines apart">
         <h3>{headline(offer)}</h3>
         <small>
-          <RelativeTime at={offer.made_at} is_past={true}/>
+          "Sent " <RelativeTime at={offer.made_at} is_past={true}/>
           if progress_at(offer.stage) == :planned {
             " · open until {locale.moment_date(offer.expires_at, :month_and_day)}"
           }

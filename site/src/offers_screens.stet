@@ -45,7 +45,7 @@ view OffersScreen() at "/offers" in Shell {
 view OfferGroup(title: Str, shown: List<OfferView>, forecasts: List<Forecast>) {
   if shown.is_empty() { return }
 
-  <section>
+  <section class="group">
     <h2>{title}</h2>
     <div class="cards">
       for offer in shown { <OfferCard offer={offer} forecasts={forecasts}/> }

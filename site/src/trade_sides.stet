@@ -7,18 +7,22 @@ import ../../src/stocks { Forecast }
 import ./food_views { FoodIcon, weeks_text }
 
 // A trade that's done is already in the forecasts, and one that's off never will be.
-pub type Progress = planned | done | off
+pub table Progress | give: Str              | get: Str {
+  planned          | "You give"             | "You get"
+  done             | "You gave"             | "You got"
+  off              | "You would have given" | "You would have gotten"
+}
 
 pub view TradeSides(deal: Terms, forecasts: List<Forecast>, progress: Progress = :planned) {
   <div class="sides">
     if deal.gives is some(lot) {
-      <Side lot={lot} label={if progress == :done { "You gave" } else { "You give" }}>
+      <Side lot={lot} label={progress.give}>
         <Effect food={lot.food} gain={-lot.packages} forecasts={forecasts} progress={progress}/>
       </Side>
     }
     if deal.is_swap() { <Icon name={icons.arrow_left_right} class="arrows"/> }
     if deal.gets is some(lot) {
-      <Side lot={lot} label={if progress == :done { "You got" } else { "You get" }}>
+      <Side lot={lot} label={progress.get}>
         <Effect food={lot.food} gain={lot.packages} forecasts={forecasts} progress={progress}/>
       </Side>
     }
@@ -28,7 +32,12 @@ pub view TradeSides(deal: Terms, forecasts: List<Forecast>, progress: Progress =
 view Side(lot: Lot, label: Str, children: view()) {
   <div class="trade-side">
     <FoodIcon food={lot.food}/>
-    <div class="two-lines"><small>{label}</small><b class="lot">{lot.phrase()}</b>children()</div>
+    <div class="two-lines">
+      <small class="direction">{label}</small>
+      <b class="lot">{lot.label()}</b>
+      <small>"Each is a {lot.food.package}"</small>
+      children()
+    </div>
   </div>
 }
 
@@ -54,7 +63,7 @@ view Verdict(forecast: Forecast, packages: Int) {
   live shortage = eaten_in(forecast.weeks_to_harvest, forecast.entry.per_week) - packages
 
   if forecast.standing is :needs_new_date {
-    <span class="status warning">"Needs an update in your freezer"</span>
+    <a class="lasts" href="/">"Update it in your freezer"</a>
   } else if @shortage > 0 {
     <span class="status warning">"{@shortage.with_commas()} short before the harvest"</span>
   } else {

@@ -7,6 +7,7 @@
 
 main { display: flex; flex-wrap: wrap; align-items: center; align-content: center; gap: 2rem 4rem; max-width: 64rem; margin-inline: auto; padding: 2rem 1.25rem }
 .pitch { display: grid; flex: 1 1 22rem; gap: 1.25rem }
+h1, p { margin: 0 }
 h1 { font-size: clamp(2rem, 5vw, 3.25rem); line-height: 1.08 }
 p { font-size: 1.2rem }
 ul { display: grid; gap: 0.75rem; margin: 0; padding: 0 }
