@@ -104,6 +104,18 @@ test "a household writes its own offer, and is told what's wrong with it" with t
   })
 }
 
+test "a swap with a bad amount isn't previewed or sent as a gift" with test_tabs {
+  play(() => {
+    (ann, _) = ann_and_bo()
+    tab = ann.open_tab("/matches")
+    tab.click("Propose this swap")
+    tab.type("Packages to get", each("", "0", "99999999999999999999"))
+    expect tab.count(css(".lot")) != 1
+    tab.click("Send the offer")
+    expect ann.send(Server.offers.list()).is_empty()
+  })
+}
+
 test "the first household in a place is told so" with test_tabs {
   play(() => {
     expect household("Ann").open_tab("/neighbors").is_visible("You're the first here")

@@ -14,6 +14,8 @@ data Pick { food: Food?, packages: Amount? }
 
 fn Pick.lot(self) -> Lot? { Lot { food: try @food, packages: try @packages } }
 
+fn Pick.lacks_amount(self) -> Bool { @food is not none and @packages is none }
+
 view ProposeScreen(
   id: Text,
   give: Food? = none,
@@ -24,7 +26,7 @@ view ProposeScreen(
   live outlook = await Server.stocks.outlook()
   var giving = Pick { food: give, packages }
   var getting = Pick { food: get, packages }
-  live deal = terms_for(@giving.lot(), @getting.lot())
+  live deal = terms_for(@giving, @getting)
 
   fn propose(note: Note) {
     chosen = @deal
@@ -68,7 +70,10 @@ view ProposeScreen(
   </form>
 }
 
-fn terms_for(gives: Lot?, gets: Lot?) -> Terms? {
+// A swap with one amount missing mustn't be taken for a gift.
+fn terms_for(giving: Pick, getting: Pick) -> Terms? {
+  if giving.lacks_amount() or getting.lacks_amount() { return none }
+  (gives, gets) = (giving.lot(), getting.lot())
   if gives?.food == gets?.food { none } else { Terms { gives, gets } }
 }
 
