@@ -71,6 +71,7 @@ pub fn Stock.spare(self, today: Date) -> Size {
 }
 
 pub fn Stock.shortage(self, today: Date) -> Size {
+  claim result == max(0, eaten_in(weeks_until(@harvest, today), @per_week) - @on_hand(today))
   claim result == 0 or @spare(today) == 0
 
   max(0, @needed(today) - @on_hand(today))

@@ -47,7 +47,13 @@ pub fn Terms.has_same_foods(self, other: Terms) -> Bool {
 pub fn Terms.flipped(self) -> Terms { Terms { gives: @gets, gets: @gives } }
 
 // How many more packages of a food this side has afterward.
-pub fn Terms.gain(self, food: Food) -> Int { packages_of(@gets, food) - packages_of(@gives, food) }
+pub fn Terms.gain(self, food: Food) -> Int {
+  claim if @gets is some(lot) and lot.food == food { result == lot.packages }
+  claim if @gives is some(lot) and lot.food == food { result == -lot.packages }
+  claim if @gets?.food != food and @gives?.food != food { result == 0 }
+
+  packages_of(@gets, food) - packages_of(@gives, food)
+}
 
 fn packages_of(lot: Lot?, food: Food) -> Int {
   if lot is some(it) and it.food == food { it.packages } else { 0 }
