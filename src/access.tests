@@ -65,6 +65,26 @@ test "nobody else can tell what's in a freezer, beyond its spares and shortages"
   })
 }
 
+test "a long history is cut short, but never at an offer that could be open" {
+  var db = State {}
+  gift = Terms { gives: lot(1, :salmon) }
+  for hour in 0..60 {
+    made_at = Moment.epoch() + 1h * hour
+    db.offers.insert(hour.zero_pad(2), Offer {
+      proposer_id: "bos",
+      recipient_id: "anns",
+      terms: gift,
+      note: "",
+      made_at,
+    })
+  }
+
+  anns = Home { id: "anns", profile: Profile { name: "Ann's house", community: "Bethel" } }
+  expect recent_offers(db, anns, Moment.epoch() + 60h).size == 60
+  later = recent_offers(db, anns, Moment.epoch() + 1000h)
+  expect later.size == 50 and later.has("59") and not later.has("09")
+}
+
 // List what a lower role may use after `except`, so that a route that's added later is refused too.
 const only_for_admins = """
   /_calls/people/* except /_calls/people/list /_calls/people/invite /_calls/people/withdraw

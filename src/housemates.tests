@@ -72,10 +72,13 @@ test "a household has up to ten invitations waiting" {
 test "a household closes when its last person leaves, and no neighbor can make them" {
   play(() => {
     (ann, bo) = ann_and_bo()
+    earlier = offer_to(ann, "Bo", salmon_for_berries(1, 1))
+    bo.send(Server.answers.accept(earlier))
     id = offer_to(ann, "Bo", salmon_for_berries(8, 6))
     leaving = Server.housemates.remove(own_id(ann))
     expect bo.send(leaving) fails e and e.kind is :not_found
     ann.send(leaving)
+    expect bo.send(Server.offers.one(earlier)).partner_contact == ""
     expect bo.send(Server.neighbors.list()).is_empty()
     expect bo.send(Server.answers.accept(id)) fails e and e.message.contains("no longer one of")
   })

@@ -77,6 +77,17 @@ test "a count lasts through a restart, goes down each week, and starts again fro
   })
 }
 
+test "the week doesn't turn over until midnight in Alaska" {
+  play(() => {
+    ann = household("Ann")
+    ann.send(Server.stocks.add(:salmon, entry_of(30, 2, 8)))
+    wait(23h)
+    expect count_of(ann, :salmon) == 30
+    wait(1h)
+    expect count_of(ann, :salmon) == 28
+  })
+}
+
 test "only someone in a household has a freezer" {
   play(() => {
     expect put_away(joined("ann"), :salmon, 30, 2) fails e and e.code == "no_household"
@@ -135,6 +146,8 @@ test "the freezer shows each food's figures and bar, and the totals" with test_t
       == ["15 weeks", "6 weeks", "2 weeks", "16 weeks", "Not being eaten"]
     expect tab.texts(css("td:nth-child(6) small"))
       == ["in 11 weeks", "in 8 weeks", "in 4 weeks", "in 16 weeks", "in 1 week"]
+
+    expect tab.texts(css("td:nth-child(6)"))[0].starts_with("May 11, 2027")
 
     // The bars are 21 weeks long.
     expect bar(tab, "Salmon") == ["52%", "0%", "19%"]
