@@ -6,6 +6,7 @@ The brief leaves these open. Each says what the app does until the owner decides
 - **What happens to a count as the weeks go by?** If it stood still while the harvest came closer, food that had been eaten would show up as spare. So each time the harvest comes a week closer, a week's eating comes off the count. A household can recount whenever it likes.
 - **What is spare once the harvest date has come?** Read literally, everything, though the harvest may have failed. The app takes the safer reading: that food is neither spare nor short until the household gives a new date.
 - **Who is a neighbor?** Any household that names the same town or village. Nobody checks that it lives there.
+- **How much may a neighbor work out?** Counts are never sent, but true spares and shortages hint at them over time. A spare disappears on its harvest date, and once a food has run out, its shortage falls by a week's eating each week. The app shows exact figures anyway, since the suggested amounts depend on them.
 - **May every food be swapped?** Fish and game rules limit the barter of some harvests, depending on how and where they were taken. The app can't know that, so it reminds whoever proposes a swap, and refuses nothing.
 
 ## Rules that must always hold
@@ -13,7 +14,7 @@ The brief leaves these open. Each says what the app does until the owner decides
 - A visitor can join, sign in and reset a password, and sees nothing else.
 - Someone with no household can start one, or join one that has invited their email address. They see no other household.
 - Everyone in a household has the same say. They see and change its freezer, make and answer its offers, and invite and remove its people.
-- Neighbors see a household's name, its spares and its shortages. They never see its counts, how much it eats, its harvest dates or how long its food lasts.
+- Neighbors see a household's name, its spares and its shortages. They're never shown its counts, how much it eats, its harvest dates or how long its food lasts.
 - Only the two households in an offer see it. Each sees how to reach the other only once it's accepted.
 - Staff invite people and disable accounts, and admins also give roles. Neither sees more of a freezer or an offer than anyone else does.
 
