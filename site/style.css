@@ -10,6 +10,7 @@
 
 /* The frame */
 .shell { background: linear-gradient(var(--selected), transparent 20rem) no-repeat }
+.brand { line-height: 1.1 }
 main .brand { display: flex; align-items: center; gap: 0.5rem; font: 700 1.2rem var(--font-heading); text-decoration: none }
 main.narrow { max-width: 42rem }
 main.narrow form, main > .alert { max-width: none }
@@ -48,12 +49,20 @@ main section { border-top: 1px solid var(--border) }
 .cards { display: grid; gap: 1rem }
 article.card :is(h3, p) { margin: 0 }
 
-@media (width >= 60rem) {
+@media (width >= 72rem) {
   .group { display: grid; grid-template-columns: 16rem 1fr; gap: 1rem 2rem; padding-top: 1.5rem }
   .group > div { grid-column: 2; margin: 0 }
 }
 
-@media (width < 40rem) {
+/* A tablet has no room for the tables' columns, so it gets one column of cards, as a phone does. */
+@media (width < 72rem) {
+  .shell > main { max-width: 38rem }
+  .toasts { --toasts-inset: auto 1rem 5rem auto }
+  main > header > hgroup { flex-basis: 100% }
   .stats { grid-template-columns: repeat(3, auto); gap: 0.75rem }
-  .stats dd { font-size: 1rem }
+  .stats dd { font-size: clamp(1rem, 3vw, 1.4rem) }
+}
+
+@media (48rem <= width < 58rem) {
+  header .brand span { position: absolute; clip-path: inset(50%) }
 }

@@ -8,17 +8,17 @@ import ./runway { Runway, RunwayKey, weeks_to_draw }
 
 pub view FreezerTable(forecasts: List<Forecast>, on.update: Food) {
   live columns = [
-    column("food", "Food"),
+    column("food", "Food", width: 200),
     column("standing", "Until the harvest", cell_class: "card-top", has_data: false),
     column("entry.packages", "Packages"),
     column("entry.per_week", "Each week"),
-    column("runway", "Lasts", width: 280, has_data: false),
+    column("runway", "Lasts", width: 240, has_data: false),
     column("entry.harvest", "Next harvest"),
     data_table.actions_column("Actions", width: 96),
   ]
   live table = data_table.table(forecasts, it => it.food.name, @columns, is_paged: false)
 
-  <data_table.Table table={@table} label="Your food">
+  <data_table.Table table={@table} label="Your food" class="in-pane">
     view cell(forecast, field) {
       (food, entry) = (forecast.food, forecast.entry)
       match field {

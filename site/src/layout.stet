@@ -77,7 +77,9 @@ fn current(section: Str) -> Literal? {
 }
 
 pub view Brand() {
-  <a class="brand" href="/"><Icon name={icons.snowflake}/>"Enough Until Next Season"</a>
+  <a class="brand" href="/">
+    <Icon name={icons.snowflake}/><span>"Enough Until Next Season"</span>
+  </a>
 }
 
 // An input and its label. If what's typed is refused, Stet puts the reason after the label, inside

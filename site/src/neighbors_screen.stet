@@ -59,7 +59,7 @@ view NeighborTable(rows: List<NeighborRow>) {
   live table = data_table.table(rows, row => row.neighbor.id, @columns, default_sort: "name")
 
   <data_table.Search table={@table} label="Find a food or name"/>
-  <data_table.Table table={@table} label="Neighbors">
+  <data_table.Table table={@table} label="Neighbors" class="in-pane">
     view cell(row, field) {
       match field {
         "spares" => <LotBadges lots={row.neighbor.listing.spares} tone="success"/>

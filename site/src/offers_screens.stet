@@ -60,7 +60,7 @@ view OfferScreen(id: Text) at "/offers/{id}" in Shell {
   <title>"An offer"</title>
   <div class="stack reading-width">
     <a href="/offers">"All offers"</a>
-    <h1>"You and {@offer.partner_name}"</h1>
+    <h1>"A trade with {@offer.partner_name}"</h1>
     <OfferCard offer={@offer} forecasts={@outlook.forecasts}/>
   </div>
 }
