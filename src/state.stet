@@ -159,6 +159,9 @@ pub State is saved_state.Stored {
 }
 
 pub fn State.lives_in(self, user_id: Str, household_id: Str) -> Bool {
+  // The rules and the exports both call this, so only this claim would notice a mistake in it.
+  claim result == (@residents.get(user_id)?.household_id == household_id)
+
   @residents.get(user_id) is some(resident) and resident.household_id == household_id
 }
 
