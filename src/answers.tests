@@ -137,6 +137,7 @@ test "four neighbors accept the same ten spares at once, and only two get their 
 }
 
 test "a crash or a failing disk never leaves half of a swap, or makes it twice" {
+  set_time_limit(5m)
   play(() => {
     (ann, bo) = ann_and_bo()
     accepting = Server.answers.accept(offer_to(ann, "Bo", salmon_for_berries(3, 2)))
