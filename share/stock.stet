@@ -40,8 +40,20 @@ fn Stock.still_to_eat(self, day: Date) -> Int { eaten_in(weeks_until(@harvest, d
 
 // A week's eating comes off the count each time the harvest comes a week closer.
 pub fn Stock.on_hand(self, today: Date) -> Size {
+  spec weeks_then = weeks_until(@harvest, @as_of)
+  spec weeks_now = weeks_until(@harvest, today)
+  spec hundredths_eaten = max(0, weeks_then - weeks_now) * @per_week.units
+
   claim result <= @packages
-  claim if today == @as_of { result == @packages }
+  claim if time.days_between(@as_of, today) <= 0 {
+    result == @packages
+  } else {
+    result == max(0, @packages - eaten_in(weeks_then, @per_week) + eaten_in(weeks_now, @per_week))
+  }
+
+  // However many weeks pass, rounding never adds up to a whole package, either way.
+  claim (@packages - result - 1) * 100 < hundredths_eaten
+  claim result == 0 or (@packages - result + 1) * 100 > hundredths_eaten
 
   eaten = max(0, @still_to_eat(@as_of) - @still_to_eat(today))
   max(0, @packages - eaten)
@@ -89,4 +101,16 @@ pub fn Stock.plus(self, packages: Int, today: Date) -> Stock {
 pub proof fn waiting_makes_nothing_spare(stock: Stock, earlier: Date, later: Date) {
   require time.days_between(stock.as_of, earlier) >= 0 and time.days_between(earlier, later) >= 0
   claim stock.spare(later) <= stock.spare(earlier)
+  claim stock.needs_new_date(later) or stock.spare(later) == stock.spare(earlier)
+}
+
+// A trade dates the count afresh, which mustn't skip a week's eating or take it off twice.
+pub proof fn redating_changes_no_count(stock: Stock, traded: Date, later: Date) {
+  require time.days_between(stock.as_of, traded) >= 0 and time.days_between(traded, later) >= 0
+  claim stock.plus(0, traded).on_hand(later) == stock.on_hand(later)
+}
+
+pub proof fn a_giver_never_runs_short(stock: Stock, given: Size, traded: Date, later: Date) {
+  require 0 < given <= stock.spare(traded) and time.days_between(traded, later) >= 0
+  claim stock.plus(-given, traded).shortage(later) == 0
 }

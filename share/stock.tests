@@ -40,6 +40,17 @@ test "the count goes down as the weeks pass, and the spares stay as they were" {
   expect stock.spare(day(each(0..70))) == 10
 }
 
+test "half a package a week takes one off every other week" {
+  stock = counted(3, 0.5, 70)
+  expect [0, 7, 14, 21, 28, 42, 700].map(number => stock.on_hand(day(number)))
+    == [3, 3, 2, 2, 1, 0, 0]
+}
+
+test "a clock that's set back puts no food back, and makes none spare" {
+  stock = counted(30, 2, 70)
+  expect stock.on_hand(day(-14)) == 30 and stock.spare(day(-14)) == 6
+}
+
 test "a household that has run out is short only for the weeks that are left" {
   stock = counted(4, 2, 70)
   expect stock.shortage(day(0)) == 16
