@@ -14,6 +14,19 @@ pub fn Lot.phrase(self) -> Text {
 // All that neighbors may know about a freezer.
 pub data Listing { spares: List<Lot>, shortages: List<Lot> }
 
+// No food is listed twice, or as both spare and short.
+pub spec fn Listing.has_each_food_once(self) -> Bool {
+  has_no_repeats(@spares) and has_no_repeats(@shortages) and every spare in @spares {
+    every shortage in @shortages { spare.food != shortage.food }
+  }
+}
+
+pub spec fn has_no_repeats(lots: [Lot]) -> Bool {
+  every i in 0..lots.size {
+    every j in 0..i { lots[j].food != lots[i].food }
+  }
+}
+
 pub fn Listing.spare(self, food: Food) -> Size {
   @spares.first_where(lot => lot.food == food)?.packages else 0
 }
@@ -24,6 +37,8 @@ pub fn Listing.shortage(self, food: Food) -> Size {
 
 // Says why `who`, whose listing this is, can't give a lot. It's none if they can.
 pub fn Listing.objection(self, who: Str, lot: Lot?) -> Text? {
+  claim (result is none) == if lot is some(asked) { asked.packages <= @spare(asked.food) }
+
   Lot { food, packages } = try lot
   spare = Amount.of(@spare(food)) else return "{who} can't spare any {food.noun()}."
   if packages <= spare { return none }

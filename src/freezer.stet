@@ -2,7 +2,7 @@
 import time { Date }
 import ../share/foods { Food }
 import ../share/stock { Stock }
-import ../share/terms { Amount, Listing, Lot, Terms }
+import ../share/terms { Amount, Listing, Lot, Terms, has_no_repeats }
 
 pub data Freezer { stocks: Map<Food, Stock> = Map() }
 
@@ -21,18 +21,39 @@ pub fn Freezer.listing(self, today: Date) -> Listing {
   claim every lot in result.spares { lot.packages == @spare(lot.food, today) }
   claim every lot in result.shortages { lot.packages == @shortage(lot.food, today) }
 
+  // Nothing is left out, or listed twice.
+  claim every food: Food { result.spare(food) == @spare(food, today) }
+  claim every food: Food { result.shortage(food) == @shortage(food, today) }
+  claim result.has_each_food_once()
+
   listed = Food.all.filter(food => @stocks.has(food))
   Listing {
-    spares: listed.filter_map(food => lot_of(food, @spare(food, today))),
-    shortages: listed.filter_map(food => lot_of(food, @shortage(food, today))),
+    spares: lots_of(listed, food => @spare(food, today)),
+    shortages: lots_of(listed, food => @shortage(food, today)),
   }
 }
 
-fn lot_of(food: Food, packages: Size) -> Lot? { Lot { food, packages: try Amount.of(packages) } }
+fn lots_of(foods: [Food], amount: fn(Food) -> Size) -> List<Lot> {
+  proved require every i in 0..foods.size {
+    every j in 0..i { foods[j] != foods[i] }
+  }
+
+  claim every lot in result { lot.packages == amount(lot.food) }
+  claim every food in foods {
+    amount(food) == 0 or any lot in result { lot.food == food }
+  }
+
+  claim has_no_repeats(result)
+
+  foods.filter_map(food => some(Lot { food, packages: try Amount.of(amount(food)) }))
+}
 
 // ## Trading
 
 pub fn Freezer.can_spare(self, lot: Lot?, today: Date) -> Bool {
+  // The rule about accepting calls this, so only this claim would notice a mistake in it.
+  claim result == if lot is some(given) { given.packages <= @stock(given.food, today).spare(today) }
+
   given = lot else return true
   given.packages <= @spare(given.food, today)
 }
