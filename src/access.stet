@@ -66,14 +66,48 @@ pub fn invitations_for(db: State, accounts: Members, user: User) -> Map<Text, In
 pub data Neighbor { key id: Text, name: Text, listing: Listing }
 
 pub fn find_neighbor(db: State, mine: Home, id: Str, today: Date) -> Neighbor? {
+  claim (result is not none)
+    == (id != mine.id
+      and db.households.row(id) is some(found)
+      and community_key(found.profile.community) == community_key(mine.profile.community)
+      and db.is_active(id))
+  claim if result is some(found) {
+    found.id == id and identical(found.listing, db.open_freezer(id).listing(today))
+  }
+
   theirs = (try db.households.get(id)).profile
   if id == mine.id or not theirs.is_near(mine.profile) or not db.is_active(id) { return none }
   Neighbor { id, name: theirs.name, listing: db.open_freezer(id).listing(today) }
 }
 
 pub fn neighbors(db: State, mine: Home, today: Date) -> List<Neighbor> {
+  // The index finds every neighbor, and nobody else.
+  claim every found in result {
+    identical(find_neighbor(db, mine, found.id, today), some(found))
+  }
+
+  claim every id: Text {
+    if find_neighbor(db, mine, id, today) is not none {
+      any found in result { found.id == id }
+    }
+  }
+
+  claim every found in result { found.listing.has_each_food_once() }
+
   nearby = db.households.all_with_key(it => it.community, community_key(mine.profile.community))
-  nearby.keys().filter_map(id => find_neighbor(db, mine, id, today))
+  ids = nearby.keys()
+  prove every id: Text {
+    if db.households.row(id) is some(theirs)
+        and community_key(theirs.profile.community) == community_key(mine.profile.community) {
+      ids.has(id)
+    }
+  }
+
+  prove every id: Text {
+    if find_neighbor(db, mine, id, today) is not none { ids.has(id) }
+  }
+
+  ids.filter_map(id => find_neighbor(db, mine, id, today))
 }
 
 pub fn neighbor(db: State, mine: Home, id: Str, today: Date) -> Neighbor {

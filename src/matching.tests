@@ -21,3 +21,9 @@ test "households that can't help each other get no suggestion" {
   expect suggest(same, same).is_empty()
   expect suggest(same, Listing { spares: [], shortages: [] }).is_empty()
 }
+
+test "a household that can only help is told of a gift for each food, largest first" {
+  mine = Listing { spares: [lot(9, :salmon), lot(4, :cod), lot(8, :crab)], shortages: [] }
+  theirs = Listing { spares: [lot(5, :moose)], shortages: [lot(2, :salmon), lot(7, :cod)] }
+  expect suggest(mine, theirs) == [Terms { gives: lot(4, :cod) }, Terms { gives: lot(2, :salmon) }]
+}

@@ -171,6 +171,8 @@ pub fn State.resident_ids(self, household_id: Str) -> List<Text> {
 
 // Whether anyone is there to answer an offer.
 pub fn State.is_active(self, household_id: Str) -> Bool {
+  claim result == any id: Text { @lives_in(id, household_id) and not @disabled_at.has(id) }
+
   @resident_ids(household_id).any(id => not @disabled_at.has(id))
 }
 
