@@ -17,4 +17,9 @@ pub data Offer {
 // A household shouldn't be held to something that it said last season.
 const lifetime = 24h * 14
 
-pub fn Offer.expires_at(self) -> Moment { @made_at + lifetime }
+pub fn Offer.expires_at(self) -> Moment {
+  // The rules and the exports both call this, so only this claim would notice a longer lifetime.
+  claim result == @made_at + 336h
+
+  @made_at + lifetime
+}

@@ -64,6 +64,31 @@ pub fn answered_once(before: State, after: State, user_id: Str) -> Bool {
   })
 }
 
+// An offer that was dated later than it's made would stay open for too long.
+pub fn answered_in_time(before: State, after: State, now: Moment) -> Bool {
+  after.offers.all_changes(before.offers, (_, was, current) => match was {
+    none => current?.made_at == now
+    some(made) => now < made.expires_at()
+  })
+}
+
+pub fn only_between_neighbors(before: State, after: State) -> Bool {
+  after.offers.all_changes(before.offers, (_, was, current) => {
+    if was is none and current is some(made) {
+      return is_neighbor_of(before, made.recipient_id, made.proposer_id)
+    }
+
+    agreed = just_accepted(was, current) else return true
+    is_neighbor_of(before, agreed.proposer_id, agreed.recipient_id)
+  })
+}
+
+fn is_neighbor_of(db: State, their_id: Str, own_id: Str) -> Bool {
+  theirs = db.households.get(their_id) else return false
+  own = db.households.get(own_id) else return false
+  theirs.profile.is_near(own.profile) and db.is_active(their_id)
+}
+
 pub fn accepting_trades_spares(before: State, after: State, today: Date) -> Bool {
   after.offers.all_changes(before.offers, (_, was, current) => {
     agreed = just_accepted(was, current) else return true

@@ -150,6 +150,18 @@ pub State is saved_state.Stored {
     )
     proved require kept_answers
 
+    kept_deadlines = tx.keeps_rule(
+      "an offer is dated when it's made, and answered before it expires",
+      rules.answered_in_time(before, after, tx.now),
+    )
+    proved require kept_deadlines
+
+    kept_neighbors = tx.keeps_rule(
+      "an offer is made and accepted only between neighbors",
+      rules.only_between_neighbors(before, after),
+    )
+    proved require kept_neighbors
+
     kept_trades = tx.keeps_rule(
       "accepting moves only spares, and changes both freezers",
       rules.accepting_trades_spares(before, after, alaska.date(tx.now)),

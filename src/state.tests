@@ -21,14 +21,19 @@ fn village(anns_salmon: Size = 15) -> State {
   db
 }
 
-fn named(name: Str) -> Household { Household { profile: Profile { name, community: "Bethel" } } }
+fn named(name: Str, community: Str = "Bethel") -> Household {
+  Household { profile: Profile { name, community } }
+}
+
+// When each change is made, which is on day 0 in Alaska too.
+fn now() -> Moment { day(0).start_of_day() + 20h }
 
 fn is_allowed(user_id: Str, role: Int = 0, make_edit: fn(edit State)) -> Bool {
   is_allowed_in(village(), user_id, role, make_edit)
 }
 
 fn is_allowed_in(before: State, user_id: Str, role: Int, make_edit: fn(edit State)) -> Bool {
-  var after = copy before, tx = saved_state.fake_tx(user_id, day(0).start_of_day() + 20h, role)
+  var after = copy before, tx = saved_state.fake_tx(user_id, now(), role)
   make_edit(edit after)
   saved_state.run_rules(before, after, edit tx)
   tx.broken_rule is none
@@ -78,14 +83,7 @@ test "nobody changes another's freezer, except by accepting its offer" {
 // Ann offers Bo 5 salmon for 3 blueberries.
 fn anns_offer(status: offer.Status) -> Offer {
   deal = Terms { gives: lot(5, :salmon), gets: lot(3, :blueberries) }
-  Offer {
-    proposer_id: "anns",
-    recipient_id: "bos",
-    terms: deal,
-    note: "",
-    made_at: Moment.epoch(),
-    status,
-  }
+  Offer { proposer_id: "anns", recipient_id: "bos", terms: deal, note: "", made_at: now(), status }
 }
 
 test "an offer starts open, in its proposer's name" {
@@ -110,6 +108,46 @@ test "an offer is answered once, unchanged, by the right household" {
 
   as_a_gift = Offer { ..anns_offer(:open), terms: Terms { gives: lot(5, :salmon) } }
   expect not is_allowed("bo", db => db.offers.put("open", as_a_gift))
+}
+
+test "an offer is dated when it's made, and answered before it expires" {
+  misdated = Offer { ..anns_offer(:open), made_at: now() + each(1ms, -1ms) }
+  expect not is_allowed("ann", db => db.offers.put("new", misdated))
+
+  for (age, is_in_time) in [(24h * 14 - 1ms, true), (24h * 14, false)] {
+    waiting = Offer { ..anns_offer(:open), made_at: now() - age }
+    var before = village()
+    before.offers.put("open", waiting)
+    expect is_in_time == is_allowed_in(before, "bo", 0, db => {
+      db.trade(waiting, day(0))
+      db.offers.put("open", Offer { ..waiting, status: :accepted })
+    })
+  }
+}
+
+type Departure = moves_away | leaves | is_disabled
+
+fn village_after(name: Str, departure: Departure) -> State {
+  var db = village()
+  match departure {
+    :moves_away => db.households.put("{name}s", named("A house", community: "Nome"))
+    :leaves => _ = db.residents.remove(name)
+    :is_disabled => db.disabled_at.put(name, now())
+  }
+
+  db
+}
+
+test "an offer is made and accepted only between neighbors" {
+  for departure in Departure.all {
+    (without_ann, without_bo) = (village_after("ann", departure), village_after("bo", departure))
+    expect not is_allowed_in(without_bo, "ann", 0, db => db.offers.put("new", anns_offer(:open)))
+    expect not is_allowed_in(without_ann, "bo", 0, db => force_acceptance(edit db, "open"))
+    expect is_allowed_in(without_ann, "bo", 0, db => db.offers.put("open", anns_offer(:declined)))
+  }
+
+  bo_in_nome = village_after("bo", :moves_away)
+  expect not is_allowed_in(bo_in_nome, "bo", 0, db => force_acceptance(edit db, "open"))
 }
 
 test "accepting moves only spares, and changes both freezers" {
