@@ -13,9 +13,19 @@ pub fn only_own_profile(before: State, after: State, user_id: Str) -> Bool {
   })
 }
 
+// An invitation ends when its inviter leaves, so it mustn't be in someone else's name.
 pub fn only_own_invitations(before: State, after: State, user_id: Str) -> Bool {
   after.invitations.all_changes(before.invitations, (key, _, current) => {
-    current is none or before.lives_in(user_id, key.0)
+    made = current else return true
+    made.inviter_id == user_id and before.lives_in(user_id, key.0)
+  })
+}
+
+pub fn only_own_cancellations(before: State, after: State, user_id: Str, address: Str) -> Bool {
+  after.invitations.all_changes(before.invitations, ((household_id, guest), _, current) => {
+    current is not none
+      or before.lives_in(user_id, household_id)
+      or (guest == address and after.lives_in(user_id, household_id))
   })
 }
 

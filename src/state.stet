@@ -126,6 +126,12 @@ pub State is saved_state.Stored {
     proved require kept_invitations
 
     address = address_of(tx.members, tx.user_id)
+    kept_cancellations = tx.keeps_rule(
+      "an invitation is removed only by its household, or by its guest's joining",
+      rules.only_own_cancellations(before, after, tx.user_id, address),
+    )
+    proved require kept_cancellations
+
     kept_residents = tx.keeps_rule(
       "people join by invitation, and only a housemate removes them",
       rules.joins_by_invitation(before, after, tx.user_id, address),

@@ -15,7 +15,10 @@ fn village(anns_salmon: Size = 15) -> State {
 
   db.put_freezer("anns", holding([(:salmon, anns_salmon)]))
   db.put_freezer("bos", holding([(:blueberries, 13)]))
-  db.invitations.insert(("anns", ""), Invitation { inviter_id: "ann", inviter_email: "" })
+  for address in ["", "ed@example.com"] {
+    db.invitations.insert(("anns", address), Invitation { inviter_id: "ann", inviter_email: "" })
+  }
+
   db.offers.insert("open", anns_offer(:open))
   db.offers.insert("declined", anns_offer(:declined))
   db
@@ -60,6 +63,12 @@ test "only its own people invite someone to a household" {
   invitation = Invitation { inviter_id: "ann", inviter_email: "ann@example.com" }
   expect is_allowed("ann", db => db.invitations.put(("anns", "di@example.com"), invitation))
   expect not is_allowed("bo", db => db.invitations.put(("anns", "di@example.com"), invitation))
+
+  from_bo = Invitation { ..invitation, inviter_id: "bo" }
+  expect not is_allowed(
+    each("ann", "bo"),
+    db => db.invitations.put(("anns", "di@example.com"), from_bo),
+  )
 }
 
 // A fake Tx has no accounts, so every caller's address is "", which only Ann has invited.
@@ -69,6 +78,22 @@ test "people join by invitation, and only a housemate removes them" {
   expect not is_allowed("ann", db => db.residents.put("bo", Resident { household_id: "anns" }))
   expect is_allowed("ann", db => db.residents.remove("ann"))
   expect not is_allowed("bo", db => db.residents.remove("ann"))
+}
+
+fn join_anns(edit db: State, used_address: Str) {
+  db.residents.put("di", Resident { household_id: "anns" })
+  db.invitations.remove(("anns", used_address))
+}
+
+test "an invitation is removed only by its household, or by its guest's joining" {
+  expect is_allowed("ann", db => db.invitations.remove(("anns", "")))
+  expect is_allowed("di", db => join_anns(edit db, ""))
+  expect not is_allowed("di", db => join_anns(edit db, "ed@example.com"))
+  expect not is_allowed(
+    each("bo", "di"),
+    each(0, Role.admin.rank()),
+    db => db.invitations.remove(("anns", "")),
+  )
 }
 
 test "nobody changes another's freezer, except by accepting its offer" {
