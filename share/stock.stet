@@ -98,6 +98,7 @@ pub fn Stock.plus(self, packages: Int, today: Date) -> Stock {
   Stock { ..self, packages: @on_hand(today) + packages, as_of: today }
 }
 
+// The server dates each count the day that it's saved, which is a rule in src/rules.stet.
 pub proof fn waiting_makes_nothing_spare(stock: Stock, earlier: Date, later: Date) {
   require time.days_between(stock.as_of, earlier) >= 0 and time.days_between(earlier, later) >= 0
   claim stock.spare(later) <= stock.spare(earlier)

@@ -81,6 +81,11 @@ fn is_open(stage: Stage) -> Bool { stage is :yours_to_answer | :theirs_to_answer
 // Says why a trade can't be made today. It reads only the partner's listing, so trying one amount
 // after another reveals nothing that the neighbors can't already see.
 fn obstacle(db: State, home: Home, partner_id: Str, deal: Terms, today: Date) -> Text? {
+  claim (result is none)
+    == (access.find_neighbor(db, home, partner_id, today) is not none
+      and db.open_freezer(home.id).can_spare(deal.gives, today)
+      and db.open_freezer(partner_id).can_spare(deal.gets, today))
+
   partner = access.find_neighbor(db, home, partner_id, today)
     else return "That household is no longer one of your neighbors."
   mine = access.own_freezer(db, home).listing(today)

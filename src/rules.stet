@@ -4,6 +4,7 @@ import time { Date }
 import ../share/foods { Food }
 import ../share/stock { Stock }
 import ../share/terms { Terms }
+import ./freezer { Freezer }
 import ./offer { Offer }
 import ./state { Resident, State }
 
@@ -54,6 +55,18 @@ fn has_offer_accepted(before: State, after: State, proposer_id: Str) -> Bool {
 
 fn just_accepted(was: Offer?, current: Offer?) -> Offer? {
   if was?.status != :accepted and current?.status == :accepted { current } else { none }
+}
+
+// A count that was dated in the future would stand still until then, and what had been eaten
+// meanwhile would show up as spare.
+pub fn counts_dated_today(before: State, after: State, today: Date) -> Bool {
+  after.freezers.all_changes(before.freezers, (id, _, _) => {
+    are_changes_dated(before.open_freezer(id), after.open_freezer(id), today)
+  })
+}
+
+pub fn are_changes_dated(was: Freezer, current: Freezer, today: Date) -> Bool {
+  current.stocks.all((food, saved) => saved.as_of == today or was.stocks.get(food) == saved)
 }
 
 pub fn offers_start_open(before: State, after: State, user_id: Str) -> Bool {

@@ -144,6 +144,13 @@ pub State is saved_state.Stored {
     )
     proved require kept_freezers
 
+    today = alaska.date(tx.now)
+    kept_dates = tx.keeps_rule(
+      "a count is dated the day that it's saved",
+      rules.counts_dated_today(before, after, today),
+    )
+    proved require kept_dates
+
     kept_proposals = tx.keeps_rule(
       "an offer starts open, in its proposer's name",
       rules.offers_start_open(before, after, tx.user_id),
@@ -170,7 +177,7 @@ pub State is saved_state.Stored {
 
     kept_trades = tx.keeps_rule(
       "accepting moves only spares, and changes both freezers",
-      rules.accepting_trades_spares(before, after, alaska.date(tx.now)),
+      rules.accepting_trades_spares(before, after, today),
     )
     proved require kept_trades
   }
@@ -220,6 +227,15 @@ pub fn State.put_freezer(edit self, household_id: Str, take contents: Freezer) {
 pub fn State.trade(edit self, agreed: Offer, today: Date) {
   claim rules.has_traded(old self, self, agreed.proposer_id, agreed.terms, today)
   claim rules.has_traded(old self, self, agreed.recipient_id, agreed.terms.flipped(), today)
+  claim every id: Text {
+    rules.are_changes_dated((old self).open_freezer(id), @open_freezer(id), today)
+  }
+
+  claim every id: Text {
+    id == agreed.proposer_id
+      or id == agreed.recipient_id
+      or identical(@freezers.row(id), (old @freezers).row(id))
+  }
 
   proposers = @open_freezer(agreed.proposer_id).after_trade(agreed.terms, today)
   recipients = @open_freezer(agreed.recipient_id).after_trade(agreed.terms.flipped(), today)

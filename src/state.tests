@@ -1,6 +1,7 @@
 // These tests break each rule in `State.rules` on purpose. The mutations never do, so nothing else
 // would notice if a rule were weakened or removed.
-import ../share/stock { day }
+import ../share/foods { Food }
+import ../share/stock { Stock, counted, day }
 import ../share/terms { Terms }
 import ./freezer { holding, lot }
 
@@ -103,6 +104,13 @@ test "nobody changes another's freezer, except by accepting its offer" {
     force_acceptance(edit db, "open")
     db.put_freezer("cys", Freezer {})
   })
+}
+
+test "a count is dated the day that it's saved" {
+  (food, dated) = (each(Food.salmon, Food.moose), each(-1, 0, 1))
+  var recounted = village().open_freezer("anns")
+  recounted.stocks[food] = Stock { ..counted(9, 1, 70), as_of: day(dated) }
+  expect is_allowed("ann", db => db.put_freezer("anns", recounted)) == (dated == 0)
 }
 
 // Ann offers Bo 5 salmon for 3 blueberries.

@@ -1,5 +1,5 @@
 import test_tabs { css }
-import server/scenarios { TestClient, anonymous, kill, start, wait }
+import server/scenarios { TestClient, anonymous, kill, move_clock, start, wait }
 import ../share/stock { day }
 import ./account { joined }
 import ./households { household }
@@ -85,6 +85,18 @@ test "the week doesn't turn over until midnight in Alaska" {
     expect count_of(ann, :salmon) == 30
     wait(1h)
     expect count_of(ann, :salmon) == 28
+  })
+}
+
+test "after the server's clock is set back, a household can still add and recount" {
+  play(() => {
+    ann = household("Ann")
+    put_away(ann, :salmon, 30, 2)
+    move_clock(24h * -14)
+    put_away(ann, :moose, 5, 1)
+    expect forecast_of(ann, :salmon).standing == :spare(6)
+    recount(ann, :salmon, 31)
+    expect forecast_of(ann, :salmon).as_of == day(-14)
   })
 }
 
