@@ -1,7 +1,9 @@
 import calls { Edit }
 import tasks
-import test_tabs { css }
-import server/scenarios { TestClient, anonymous, becomes_true, kill, start, wait }
+import test_tabs { BrowserTab, css }
+import server/scenarios { TestClient, anonymous, becomes_true, kill, move_clock, start, wait }
+import ../share/foods { Food }
+import ../share/stock { Hundredths }
 import ../share/terms { Terms }
 import ./account { signed_in }
 import ./freezer { lot }
@@ -170,6 +172,61 @@ test "Bo accepts a swap, and both see how many weeks their food now lasts" with 
     expect hers.texts(css(".lasts")) == ["Now lasts 12 weeks", "Now lasts 10 weeks"]
     expect hers.texts(css(".status")) == ["Enough until the harvest", "Enough until the harvest"]
     expect hers.has_text(css("main"), "Ask for Bo on channel 68")
+  })
+}
+
+type Few = Int where 0 <= it <= 40
+type Quarters = Int where 0 <= it <= 12
+type DaysOpen = Int where 0 <= it <= 13
+
+// One household's part in a swap. It has plenty of the food that it gives, and anything of the
+// other.
+data Side { given: Few, kept: Few, has: Few, quarters_a_week: Quarters, harvest_day: Few }
+
+fn stocked_for(name: Str, side: Side, gives: Food, gets: Food) -> TestClient {
+  (client, per_week) = (household(name), Hundredths.units(side.quarters_a_week * 25))
+  plenty = side.given + 1 + side.kept + side.quarters_a_week * 2
+  client.send(Server.stocks.add(gives, entry_of(plenty, per_week, 56 - side.harvest_day)))
+  client.send(Server.stocks.add(gets, entry_of(side.has, per_week, side.harvest_day + 1)))
+  client
+}
+
+// What a card says of the food after the trade, whether it "Lasts 2 → 7 weeks" or "Now lasts" that.
+fn outcome_on(tab: BrowserTab) -> List<Text> {
+  tab.texts(css(".lasts, .status"))
+    .map(line => Text((line.cut_text("→ ").1 else line).replace("Now lasts ", "")))
+}
+
+test "each household's preview is what it sees after acceptance" (
+  anns: Side,
+  bos: Side,
+  days: DaysOpen,
+) with test_tabs {
+  set_time_limit(2m)
+  play(() => {
+    ann = stocked_for("Ann", anns, gives: :salmon, gets: :blueberries)
+    bo = stocked_for("Bo", bos, gives: :blueberries, gets: :salmon)
+    id = offer_to(ann, "Bo", salmon_for_berries(anns.given + 1, bos.given + 1))
+    move_clock(24h * days)
+    (hers, his) = (ann.open_tab("/offers/{id}"), bo.open_tab("/offers/{id}"))
+    previews = [outcome_on(hers), outcome_on(his)]
+    expect previews.map(lines => Int(lines.size))
+      == [anns, bos].map(side => if side.quarters_a_week == 0 { 2 } else { 4 })
+
+    his.click("Accept")
+    expect becomes_true(5s, () => hers.is_visible("Accepted") and his.is_visible("Accepted"))
+    expect [outcome_on(hers), outcome_on(his)] == previews
+  })
+}
+
+test "a food that a household doesn't list has no preview, and then asks for an update"
+    with test_tabs {
+  play(() => {
+    ((ann, _), cy) = (ann_and_bo(), household("Cy"))
+    tab = cy.open_tab("/offers/{offer_to(ann, "Cy", Terms { gives: lot(3, :salmon) })}")
+    expect outcome_on(tab).is_empty()
+    tab.click("Accept")
+    expect outcome_on(tab) == ["Update it in your freezer"] and count_of(cy, :salmon) == 3
   })
 }
 

@@ -1,6 +1,7 @@
 // All the food that one household has put away.
 import time { Date }
 import ../share/foods { Food }
+import ../share/forecasting { Forecast, forecast }
 import ../share/stock { Stock }
 import ../share/terms { Amount, Listing, Lot, Terms, has_no_repeats }
 
@@ -87,4 +88,15 @@ pub fn Freezer.after_trade(self, deal: Terms, today: Date) -> Freezer {
 
 pub proof fn no_package_is_made_or_lost(deal: Terms, food: Food) {
   claim deal.gain(food) + deal.flipped().gain(food) == 0
+}
+
+// Nothing calls this. It proves that the page's preview of a trade is the forecast that the server
+// gives afterward, apart from the count's date, which a preview doesn't show.
+pub fn a_preview_comes_true(mine: Freezer, deal: Terms, food: Food, today: Date) -> Bool {
+  claim result
+
+  if not mine.can_spare(deal.gives, today) { return true }
+  before = forecast(food, mine.stock(food, today), today)
+  after = forecast(food, mine.after_trade(deal, today).stock(food, today), today)
+  before.after_trade(deal) == Forecast { ..after, as_of: before.as_of }
 }

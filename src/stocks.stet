@@ -1,33 +1,14 @@
 // A household's own freezer: reading it, and adding, recounting and removing a food.
 import calls { Edit, Seen }
-import fields
 import time { Date }
 import server/backend { Now, User }
 import ../share/foods { Food }
-import ../share/stock { PerWeek, Stock, weeks_until }
+import ../share/forecasting { Entry, Forecast, entry_for, forecast }
+import ../share/stock { Stock }
 import ../share/terms { Listing }
 import ./access
 import ./alaska
 import ./state { State }
-
-pub type Count = Int where it >= 0, "Enter 0 or more."
-
-// What a household says about one food.
-pub data Entry { packages: Count, per_week: PerWeek, harvest: Date }
-
-pub type Standing = needs_new_date | short(Int) | enough | spare(Int)
-
-// An entry as it stands today, with what follows from it.
-pub data Forecast {
-  key food: Food,
-  entry: Entry,
-  as_of: Date,
-  weeks_to_harvest: Int,
-  weeks_lasting: Int?,
-  standing: Standing,
-}
-
-pub Forecast is fields.Fields
 
 pub data Outlook { today: Date, forecasts: List<Forecast>, listing: Listing }
 
@@ -38,27 +19,6 @@ export query outlook(user: User, db: State, now: Now) -> Outlook {
   (mine, today) = (access.own_freezer(db, access.home(db, user)), alaska.date(now))
   forecasts = Food.all.filter_map(food => some(forecast(food, try mine.stocks.get(food), today)))
   Outlook { today, forecasts, listing: mine.listing(today) }
-}
-
-fn forecast(food: Food, saved: Stock, today: Date) -> Forecast {
-  Forecast {
-    food,
-    entry: entry_for(saved, today),
-    as_of: saved.as_of,
-    weeks_to_harvest: max(0, weeks_until(saved.harvest, today)),
-    weeks_lasting: saved.lasts(today),
-    standing: standing(saved, today),
-  }
-}
-
-fn entry_for(saved: Stock, today: Date) -> Entry {
-  Entry { packages: saved.on_hand(today), per_week: saved.per_week, harvest: saved.harvest }
-}
-
-fn standing(saved: Stock, today: Date) -> Standing {
-  if saved.needs_new_date(today) { return :needs_new_date }
-  if saved.shortage(today) > 0 { return :short(saved.shortage(today)) }
-  if saved.spare(today) > 0 { :spare(saved.spare(today)) } else { :enough }
 }
 
 export mutation add(user: User, edit db: State, now: Now, food: Food, entry: Entry) {

@@ -1,6 +1,7 @@
 import test_tabs { css }
 import server/scenarios { TestClient, anonymous, kill, move_clock, start, wait }
-import ../share/stock { day }
+import ../share/forecasting { Count }
+import ../share/stock { PerWeek, day }
 import ./account { joined }
 import ./households { household }
 import ./main { play }

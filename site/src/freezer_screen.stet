@@ -2,8 +2,9 @@
 import icons { Icon }
 import locale
 import ../../share/foods { Food }
+import ../../share/forecasting { Forecast }
 import ../../src/households
-import ../../src/stocks { Forecast }
+import ../../src/stocks
 import ./freezer_table { FreezerTable }
 import ./layout { Shell }
 import ./stock_forms { AddFoodDialog, UpdateFoodDialog }

@@ -2,7 +2,7 @@
 import locale
 import extra/data_table { column }
 import ../../share/foods { Food }
-import ../../src/stocks { Forecast, Standing }
+import ../../share/forecasting { Forecast, Standing }
 import ./food_views { FoodIcon, weeks_text }
 import ./runway { Runway, RunwayKey, weeks_to_draw }
 

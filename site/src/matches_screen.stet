@@ -1,8 +1,9 @@
 // The trades that the app suggests.
 import avatar { Avatar }
 import icons { Icon }
+import ../../share/forecasting { Forecast }
 import ../../src/neighbors { Match }
-import ../../src/stocks { Forecast }
+import ../../src/stocks
 import ./layout { Shell }
 import ./trade_sides { TradeSides }
 

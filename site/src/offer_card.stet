@@ -4,9 +4,9 @@ import locale
 import router
 import widgets/relative_time { RelativeTime }
 import widgets/toasts
+import ../../share/forecasting { Forecast }
 import ../../src/answers
 import ../../src/offers { OfferView, Stage }
-import ../../src/stocks { Forecast }
 import ./trade_sides { Progress, TradeSides }
 
 pub view OfferCard(offer: OfferView, forecasts: List<Forecast>) {

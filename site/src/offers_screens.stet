@@ -1,7 +1,8 @@
 // All of a household's offers, and one by itself.
 import icons { Icon }
+import ../../share/forecasting { Forecast }
 import ../../src/offers { OfferView }
-import ../../src/stocks { Forecast }
+import ../../src/stocks
 import ./layout { Shell }
 import ./offer_card { OfferCard }
 

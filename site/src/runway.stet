@@ -1,5 +1,5 @@
 // A bar that runs from today into the future, and shows whether a food reaches its next harvest.
-import ../../src/stocks { Forecast }
+import ../../share/forecasting { Forecast }
 import ./food_views { weeks_text }
 
 // All of a freezer's bars share a scale, which leaves room for spares after the latest harvest.

@@ -5,7 +5,8 @@ import locale
 import time { Date }
 import widgets/dialog
 import ../../share/foods { Food, Kind }
-import ../../src/stocks { Entry, Forecast }
+import ../../share/forecasting { Entry, Forecast }
+import ../../src/stocks
 import ./layout { Field }
 
 pub view AddFoodDialog(unlisted: List<Food>, today: Date, on.close) {

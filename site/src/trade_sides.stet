@@ -1,9 +1,8 @@
 // What a household gives and gets in a trade, and how long that leaves its food lasting.
 import icons { Icon }
 import ../../share/foods { Food }
-import ../../share/stock { eaten_in, weeks_lasting }
+import ../../share/forecasting { Forecast, Standing }
 import ../../share/terms { Lot, Terms }
-import ../../src/stocks { Forecast }
 import ./food_views { FoodIcon, weeks_text }
 
 // A trade that's done is already in the forecasts, and one that's off never will be.
@@ -17,13 +16,13 @@ pub view TradeSides(deal: Terms, forecasts: List<Forecast>, progress: Progress =
   <div class="sides">
     if deal.gives is some(lot) {
       <Side lot={lot} label={progress.give}>
-        <Effect food={lot.food} gain={-lot.packages} forecasts={forecasts} progress={progress}/>
+        <Effect food={lot.food} deal={deal} forecasts={forecasts} progress={progress}/>
       </Side>
     }
     if deal.is_swap() { <Icon name={icons.arrow_left_right} class="arrows"/> }
     if deal.gets is some(lot) {
       <Side lot={lot} label={progress.get}>
-        <Effect food={lot.food} gain={lot.packages} forecasts={forecasts} progress={progress}/>
+        <Effect food={lot.food} deal={deal} forecasts={forecasts} progress={progress}/>
       </Side>
     }
   </div>
@@ -41,32 +40,30 @@ view Side(lot: Lot, label: Str, children: view()) {
   </div>
 }
 
-view Effect(food: Food, gain: Int, forecasts: List<Forecast>, progress: Progress) {
-  forecast = forecasts.first_where(it => it.food == food) else return
-  packages = forecast.entry.packages + if progress == :planned { gain } else { 0 }
+view Effect(food: Food, deal: Terms, forecasts: List<Forecast>, progress: Progress) {
+  if progress == :off { return }
 
-  if progress == :off or packages < 0 { return }
+  current = forecasts.first_where(it => it.food == food) else return
+  traded = (if progress == :done { current } else { current.after_trade(deal) }) else return
 
-  if weeks_lasting(packages, forecast.entry.per_week) is some(weeks) {
+  if traded.weeks_lasting is some(weeks) {
     <span class="lasts">
       if progress == :done {
         "Now lasts " <b>{weeks_text(weeks)}</b>
       } else {
-        "Lasts {forecast.weeks_lasting else 0} → " <b>{weeks_text(weeks)}</b>
+        "Lasts {current.weeks_lasting else 0} → " <b>{weeks_text(weeks)}</b>
       }
     </span>
   }
-  <Verdict forecast={forecast} packages={packages}/>
+  <Verdict standing={traded.standing}/>
 }
 
-view Verdict(forecast: Forecast, packages: Int) {
-  live shortage = eaten_in(forecast.weeks_to_harvest, forecast.entry.per_week) - packages
-
-  if forecast.standing is :needs_new_date {
-    <a class="lasts" href="/">"Update it in your freezer"</a>
-  } else if @shortage > 0 {
-    <span class="status warning">"{@shortage.with_commas()} short before the harvest"</span>
-  } else {
-    <span class="status success">"Enough until the harvest"</span>
+view Verdict(standing: Standing) {
+  match standing {
+    :needs_new_date => <a class="lasts" href="/">"Update it in your freezer"</a>
+    :short(packages) => <span class="status warning">
+      "{packages.with_commas()} short before the harvest"
+    </span>
+    :enough | :spare(_) => <span class="status success">"Enough until the harvest"</span>
   }
 }
