@@ -94,8 +94,9 @@ pub fn neighbors(db: State, mine: Home, today: Date) -> List<Neighbor> {
 
   claim every found in result { found.listing.has_each_food_once() }
 
-  nearby = db.households.all_with_key(it => it.community, community_key(mine.profile.community))
-  ids = nearby.keys()
+  claim identical(result, nearby_ids(db, mine).filter_map(id => find_neighbor(db, mine, id, today)))
+
+  ids = nearby_ids(db, mine)
   prove every id: Text {
     if db.households.row(id) is some(theirs)
         and community_key(theirs.profile.community) == community_key(mine.profile.community) {
@@ -108,6 +109,10 @@ pub fn neighbors(db: State, mine: Home, today: Date) -> List<Neighbor> {
   }
 
   ids.filter_map(id => find_neighbor(db, mine, id, today))
+}
+
+pub fn nearby_ids(db: State, mine: Home) -> List<Text> {
+  db.households.all_with_key(it => it.community, community_key(mine.profile.community)).keys()
 }
 
 pub fn neighbor(db: State, mine: Home, id: Str, today: Date) -> Neighbor {

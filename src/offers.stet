@@ -40,6 +40,12 @@ export query one(user: User, db: State, now: Now, id: Text) -> OfferView {
 }
 
 pub fn views(db: State, home: Home, now: Moment) -> List<OfferView> {
+  spec recent = access.recent_offers(db, home, now).entry_list()
+  claim result.size == recent.size
+  claim every i in 0..result.size {
+    identical(result[i], view_of(db, home, recent[i].key, recent[i].value, now))
+  }
+
   access.recent_offers(db, home, now).map((id, saved) => view_of(db, home, id, saved, now))
 }
 
@@ -102,22 +108,27 @@ export mutation propose(
   deal: Terms,
   note: Note,
 ) -> Text {
-  (home, today) = (access.home(db, user), alaska.date(tx.now))
-  neighbor = access.neighbor(db, home, neighbor_id, today)
-  if obstacle(db, home, neighbor.id, deal, today) is some(reason) { fail calls.invalid(reason) }
-  check_not_too_many(views(db, home, tx.now), neighbor.id, deal, tx.now)
+  home = access.home(db, user)
+  check_proposal(db, home, neighbor_id, deal, tx.now)
 
   id = tx.new_id()
   db.offers.insert(id, Offer {
     proposer_id: home.id,
-    recipient_id: neighbor.id,
+    recipient_id: neighbor_id,
     terms: deal,
     note,
     made_at: tx.now,
   })
 
-  offer_mail.queue(db, edit tx, :proposed, id, neighbor.id)
+  offer_mail.queue(db, edit tx, :proposed, id, neighbor_id)
   id
+}
+
+pub fn check_proposal(db: State, home: Home, neighbor_id: Str, deal: Terms, now: Moment) {
+  today = alaska.date(now)
+  _ = access.neighbor(db, home, neighbor_id, today)
+  if obstacle(db, home, neighbor_id, deal, today) is some(reason) { fail calls.invalid(reason) }
+  check_not_too_many(views(db, home, now), neighbor_id, deal, now)
 }
 
 // Both households are shown the same match. If each could propose it, they might trade twice.
