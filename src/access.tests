@@ -9,7 +9,6 @@ import ./freezer { lot }
 import ./households { household, start_household }
 import ./housemates { move_in, send_invitation }
 import ./main { play }
-import ./neighbors { ann_and_bo }
 import ./offers { offer_to, salmon_for_berries }
 import ./people { invited }
 import ./stocks { entry_of, put_away }
@@ -39,29 +38,6 @@ test "only staff can tell what a member's email address is" with scenarios {
       () => admin.post_call(Server.people.invite("Ann", "ann@example.com", :member)),
       () => admin.post_call(Server.people.invite("Ann", "amy@example.com", :member)),
     )
-  })
-}
-
-// Both of Ann's entries leave 10 spare, and differ in everything else.
-test "nobody else can tell what's in a freezer, beyond its spares and shortages" with scenarios {
-  set_time_limit(5m)
-  two_worlds.run(play, worlds => {
-    ((ann, bo), admin) = (ann_and_bo(), signed_in("admin"))
-    _ = worlds.secretly_either(
-      owner: ann,
-      outsiders: [bo, admin, anonymous()],
-      () => ann.post_call(
-        Server.stocks.update(:salmon, Edit.of(entry_of(30, 2), entry_of(13, 1, 21)))
-      ),
-      () => ann.post_call(
-        Server.stocks.update(:salmon, Edit.of(entry_of(30, 2), entry_of(90, 4, 140)))
-      ),
-    )
-
-    // Nor does trading with her tell him anything, whether or not it works.
-    expect offer_to(bo, "Ann", Terms { gets: lot(14, :salmon) }) fails _
-    bo.send(Server.answers.accept(offer_to(ann, "Bo", salmon_for_berries(8, 6))))
-    _ = offer_to(bo, "Ann", Terms { gets: lot(2, :salmon) })
   })
 }
 

@@ -1,0 +1,86 @@
+// Each of these plays a scene twice, changing only a secret, and fails if any route then sends an
+// outsider something different.
+import calls { Edit }
+import server/scenarios { Reply, TestClient, anonymous, checkpoint, move_clock }
+import server/two_worlds
+import ../share/foods { Food }
+import ../share/forecasting { Entry }
+import ./account { joined, mailed_code, signed_in }
+import ./freezer { lot }
+import ./housemates { send_invitation }
+import ./main { play }
+import ./neighbors { ann_and_bo }
+import ./offers { id_of, offer_to, salmon_for_berries }
+import ./reset
+import ./stocks { entry_of, put_away }
+
+with scenarios
+
+// two_worlds can't make up an invitation or a mailed code. So here each outsider tries to set a
+// password, to join Ann's household, and to join the host's, which has invited Di.
+fn try_to_get_in(outsiders: [TestClient], host: TestClient, host_id: Str) {
+  send_invitation(host, "Di")
+  (_, since) = (joined("mal"), checkpoint())
+  anonymous().send(Server.reset.send_link("mal@example.com"))
+  (code, anns_id) = (mailed_code("mal", since), id_of(host, "Ann"))
+  for outsider in outsiders {
+    _ = outsider.post_call(Server.reset.set_password(code, "another-password"))
+    expect outsider.send(Server.housemates.join(anns_id)) fails _
+    _ = outsider.post_call(Server.housemates.join(host_id))
+  }
+}
+
+fn restock(
+  ann: TestClient,
+  salmon: Entry,
+  blueberries: Entry,
+  added: List<(Food, Entry)>,
+) -> Reply {
+  for (food, entry) in added {
+    expect ann.post_call(Server.stocks.add(food, entry)).status() == 200
+  }
+
+  expect ann.post_call(Server.stocks.update(:blueberries, Edit.of(entry_of(4, 1), blueberries)))
+      .status()
+    == 200
+  ann.post_call(Server.stocks.update(:salmon, Edit.of(entry_of(30, 2), salmon)))
+}
+
+// Two days on, both of Ann's freezers have 10 salmon to spare and are 6 blueberries short. The
+// harvest date has come for her moose and crab, and she has just enough of any cod or deer.
+test "nobody else can tell what's in a freezer, beyond its spares and shortages" {
+  set_time_limit(5m)
+  two_worlds.run(play, worlds => {
+    (ann, bo) = ann_and_bo()
+    outsiders = [bo, joined("Di"), signed_in("admin"), anonymous()]
+    unseen = [Food.moose, :crab, :cod, :deer]
+    for food in unseen { put_away(bo, food, 30, 1) }
+    _ = worlds.secretly_either(
+      owner: ann,
+      outsiders: outsiders,
+      () => restock(ann, salmon: entry_of(13, 1, 21), blueberries: entry_of(0, 2, 21), added: [
+        (:moose, entry_of(0, 3, 1)),
+        (:deer, entry_of(2, 1, 14)),
+      ]),
+      () => restock(ann, salmon: entry_of(90, 4, 140), blueberries: entry_of(54, 3, 140), added: [
+        (:moose, entry_of(500, 1, 2)),
+        (:crab, entry_of(40, 1, 1)),
+        (:cod, entry_of(10, 1)),
+        (:deer, entry_of(40, 4)),
+      ]),
+    )
+    move_clock(48h)
+
+    // Nor does trading with her tell him anything, whether or not it works.
+    for food in unseen {
+      expect offer_to(bo, "Ann", Terms { gets: lot(1, food) }) fails _
+      _ = offer_to(bo, "Ann", Terms { gives: lot(1, food) })
+    }
+
+    expect offer_to(bo, "Ann", Terms { gets: lot(1, :blueberries) }) fails _
+    expect offer_to(bo, "Ann", Terms { gets: lot(14, :salmon) }) fails _
+    bo.send(Server.answers.accept(offer_to(ann, "Bo", salmon_for_berries(8, 6))))
+    _ = offer_to(bo, "Ann", Terms { gets: lot(2, :salmon) })
+    try_to_get_in(outsiders, bo, id_of(ann, "Bo"))
+  })
+}
