@@ -5,14 +5,16 @@ import server/scenarios { Reply, TestClient, anonymous, checkpoint, move_clock }
 import server/two_worlds
 import ../share/foods { Food }
 import ../share/forecasting { Entry }
+import ../share/profile { Profile }
 import ./account { joined, mailed_code, signed_in }
 import ./freezer { lot }
+import ./households { household }
 import ./housemates { send_invitation }
 import ./main { play }
 import ./neighbors { ann_and_bo }
 import ./offers { id_of, offer_to, salmon_for_berries }
 import ./reset
-import ./stocks { entry_of, put_away }
+import ./stocks { entry_of, put_away, recount }
 
 with scenarios
 
@@ -81,6 +83,67 @@ test "nobody else can tell what's in a freezer, beyond its spares and shortages"
     expect offer_to(bo, "Ann", Terms { gets: lot(14, :salmon) }) fails _
     bo.send(Server.answers.accept(offer_to(ann, "Bo", salmon_for_berries(8, 6))))
     _ = offer_to(bo, "Ann", Terms { gets: lot(2, :salmon) })
+    try_to_get_in(outsiders, bo, id_of(ann, "Bo"))
+  })
+}
+
+test "nobody else can tell an offer's terms or note, or who made it" {
+  set_time_limit(5m)
+  two_worlds.run(play, worlds => {
+    ((ann, bo), cy) = (ann_and_bo(), household("Cy"))
+    (anns_id, bos_id) = (id_of(cy, "Ann"), id_of(cy, "Bo"))
+    outsiders = [cy, joined("Di"), signed_in("admin"), anonymous()]
+    put_away(cy, :salmon, 2, 1)
+    put_away(cy, :blueberries, 37, 3)
+    _ = worlds.secretly_either(
+      owner: bo,
+      outsiders: outsiders,
+      () => ann.post_call(
+        Server.offers.propose(bos_id, salmon_for_berries(10, 7), "Caught in July")
+      ),
+      () => bo.post_call(
+        Server.offers.propose(anns_id, Terms { gets: lot(1, :salmon) }, "We're low")
+      ),
+    )
+
+    // Cy goes after the same spares.
+    _ = offer_to(cy, "Ann", salmon_for_berries(10, 7).flipped())
+    _ = offer_to(cy, "Ann", Terms { gets: lot(1, :salmon) })
+    _ = offer_to(cy, "Bo", Terms { gets: lot(7, :blueberries) })
+    try_to_get_in(outsiders, cy, id_of(ann, "Cy"))
+  })
+}
+
+test "nobody can tell how to reach a household until an offer between them is accepted" {
+  set_time_limit(5m)
+  two_worlds.run(play, worlds => {
+    ((ann, bo), cy) = (ann_and_bo(), household("Cy"))
+    outsiders = [bo, joined("Di"), signed_in("admin"), anonymous()]
+    was = ann.send(Server.households.mine())
+    _ = worlds.secretly_either(
+      owner: ann,
+      outsiders: outsiders,
+      () => ann.post_call(Server.households.update(Edit.of(was, Profile {
+        ..was,
+        contact: "555-0142",
+      }))),
+      () => ann.post_call(Server.households.update(Edit.of(was, Profile { ..was, contact: "" }))),
+    )
+
+    // Ann trades with Cy. With Bo, she has an offer at every other stage.
+    swap = salmon_for_berries(2, 2)
+    cy.send(Server.answers.accept(offer_to(ann, "Cy", Terms { gives: lot(1, :salmon) })))
+    _ = offer_to(ann, "Bo", swap)
+    move_clock(24h * 15)
+    bo.send(Server.answers.decline(offer_to(ann, "Bo", swap)))
+    ann.send(Server.answers.withdraw(offer_to(ann, "Bo", swap)))
+    _ = offer_to(ann, "Bo", swap)
+    _ = offer_to(bo, "Ann", Terms { gets: lot(1, :salmon) })
+
+    // Accepting would rightly tell him, so she runs too low on salmon for that to work.
+    recount(ann, :salmon, 17)
+    expect bo.send(Server.offers.list()).map(it => it.stage)
+      == [:theirs_to_answer, :yours_to_answer, :withdrawn, :declined, :expired]
     try_to_get_in(outsiders, bo, id_of(ann, "Bo"))
   })
 }
