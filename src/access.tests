@@ -9,7 +9,7 @@ import ./freezer { lot }
 import ./households { household, start_household }
 import ./housemates { move_in, send_invitation }
 import ./main { play }
-import ./offers { offer_to, salmon_for_berries }
+import ./offers { id_of, offer_to, salmon_for_berries }
 import ./people { invited }
 import ./stocks { entry_of, put_away }
 import ./answers
@@ -38,6 +38,15 @@ test "only staff can tell what a member's email address is" with scenarios {
       () => admin.post_call(Server.people.invite("Ann", "ann@example.com", :member)),
       () => admin.post_call(Server.people.invite("Ann", "amy@example.com", :member)),
     )
+
+    // two_worlds can't make up an invitation or an offer that works.
+    move_in(household("Di"), bo, "bo")
+    send_invitation(bo, "ann")
+    put_away(household("Cy"), :salmon, 30, 2)
+    asking =
+      Server.offers.propose(id_of(bo, "Cy"), Terms { gets: lot(1, :salmon) }, "ann@example.com")
+    _ = bo.send(asking)
+    expect anonymous().send(asking) fails e and e.kind is :signed_out
   })
 }
 
@@ -74,17 +83,21 @@ fn set_up_users(name: Str) -> Customer {
   expect signed_out.post("/_calls/sign_out", "").status() == 204
   ((clerk, _), (leaver, leaver_id)) =
     (invited("clerk-{name}", :staff), invited("left-{name}", :staff))
-  start_household(leaver, name, name)
-  move_in(leaver, user, name)
-  for food in Food.all { put_away(user, food, 30, 2) }
+  founder = household("founder-{name}", community: name)
+  move_in(founder, user, name)
+  move_in(founder, leaver, "left-{name}")
+
+  // A freezer has no text in it, so its counts are what tell the two users' apart.
+  packages = if name == access_test.names[0] { 6_030 } else { 7_030 }
+  for food in Food.all { put_away(user, food, packages, 2) }
   neighbor = household("next-to-{name}", community: name)
   put_away(neighbor, :blueberries, 30, 1)
   put_away(neighbor, :moose, 0, 1)
   _ = offer_to(user, "next-to-{name}", salmon_for_berries(1, 1), note: "From {name}")
   gift = Terms { gives: lot(1, :blueberries) }
-  user.send(Server.answers.accept(offer_to(neighbor, name, gift)))
-  user.send(Server.answers.decline(offer_to(neighbor, name, gift)))
-  _ = offer_to(neighbor, name, gift)
+  user.send(Server.answers.accept(offer_to(neighbor, "founder-{name}", gift)))
+  user.send(Server.answers.decline(offer_to(neighbor, "founder-{name}", gift)))
+  _ = offer_to(neighbor, "founder-{name}", gift)
   send_invitation(neighbor, name)
   Customer {
     people: [user],
