@@ -91,7 +91,7 @@ fn set_up_users(name: Str) -> Customer {
   packages = if name == access_test.names[0] { 6_030 } else { 7_030 }
   for food in Food.all { put_away(user, food, packages, 2) }
   neighbor = household("next-to-{name}", community: name)
-  put_away(neighbor, :blueberries, 30, 1)
+  put_away(neighbor, :blueberries, packages, 1)
   put_away(neighbor, :moose, 0, 1)
   _ = offer_to(user, "next-to-{name}", salmon_for_berries(1, 1), note: "From {name}")
   gift = Terms { gives: lot(1, :blueberries) }
