@@ -138,6 +138,30 @@ test "four neighbors accept the same ten spares at once, and only two get their 
   })
 }
 
+test "an acceptance races a withdrawal or a recount, and just one of them works" {
+  set_time_limit(2m)
+  is_recount = each(false, true)
+  play(() => {
+    (ann, bo) = ann_and_bo()
+    id = offer_to(ann, "Bo", salmon_for_berries(8, 6))
+    anns_call = if is_recount {
+      ann.new_call(Server.stocks.update(:salmon, Edit.of(entry_of(30, 2), entry_of(20, 2))))
+    } else {
+      ann.new_call(Server.answers.withdraw(id))
+    }
+
+    racing = [anns_call, bo.new_call(Server.answers.accept(id))]
+    var worked = List<Bool>()
+    simulate(only: [], () => {
+      worked = tasks.map(racing, call => call.send().status() == 200)
+    })
+
+    expect worked[0] != worked[1]
+    untraded = [if is_recount { 20 } else { 30 }, 4, 2, 37]
+    expect counts(ann, bo) == if worked[1] { [22, 10, 10, 31] } else { untraded }
+  })
+}
+
 test "a crash or a failing disk never leaves half of a swap, or makes it twice" {
   set_time_limit(5m)
   play(() => {

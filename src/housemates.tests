@@ -1,5 +1,5 @@
 import test_tabs { css }
-import server/scenarios { TestClient, becomes_true }
+import server/scenarios { TestClient, becomes_true, stored_rows }
 import ./account { joined, signed_in }
 import ./answers
 import ./households { household }
@@ -77,7 +77,9 @@ test "a household closes when its last person leaves, and no neighbor can make t
     id = offer_to(ann, "Bo", salmon_for_berries(8, 6))
     leaving = Server.housemates.remove(own_id(ann))
     expect bo.send(leaving) fails e and e.kind is :not_found
+    expect stored_rows("freezers").size == 2
     ann.send(leaving)
+    expect stored_rows("freezers").size == 1 and count_of(bo, :salmon) == 3
     expect bo.send(Server.offers.one(earlier)).partner_contact == ""
     expect bo.send(Server.neighbors.list()).is_empty()
     expect bo.send(Server.answers.accept(id)) fails e and e.message.contains("no longer one of")
