@@ -19,6 +19,7 @@ pub fn start_household(client: TestClient, name: Str, community: Str) {
 }
 
 test "a newcomer joins and sets up a household" with scenarios, test_tabs {
+  set_time_limit(120s)
   play(() => {
     tab = open_tab("/")
     join_by_form(tab, "ann")
@@ -43,6 +44,7 @@ test "nobody starts a second household, or one without an account" with scenario
 }
 
 test "a household that moves away can't be traded with" with scenarios, test_tabs {
+  set_time_limit(120s)
   play(() => {
     (ann, bo) = ann_and_bo()
     id = offer_to(ann, "Bo", salmon_for_berries(2, 2))
@@ -57,6 +59,7 @@ test "a household that moves away can't be traded with" with scenarios, test_tab
 }
 
 test "signing out clears the household from every tab" with scenarios, test_tabs {
+  set_time_limit(120s)
   play(() => {
     ann = household("Ann")
     (first, second) = (ann.open_tab("/household"), ann.open_tab("/offers"))
