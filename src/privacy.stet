@@ -166,20 +166,12 @@ fn compare_neighbors(one: State, other: State, mine: Home, today: Date) {
   proved require look_alike_to(one, other, mine.id, today)
   claim identical(access.neighbors(one, mine, today), access.neighbors(other, mine, today))
 
-  prove every id: Text {
-    identical(
-      access.find_neighbor(one, mine, id, today),
-      access.find_neighbor(other, mine, id, today),
-    )
-  }
-
   (first, second) = (access.neighbors(one, mine, today), access.neighbors(other, mine, today))
   proof map_same(
     access.nearby_ids(one, mine),
     id => access.find_neighbor(one, mine, id, today),
     id => access.find_neighbor(other, mine, id, today),
   )
-  prove identical(access.nearby_ids(one, mine), access.nearby_ids(other, mine))
   prove identical(first, second)
 }
 
