@@ -27,6 +27,9 @@ pub fn Freezer.listing(self, today: Date) -> Listing {
   claim every food: Food { result.shortage(food) == @shortage(food, today) }
   claim result.has_each_food_once()
 
+  // The foods are always in the same order, so that can't hint at a count.
+  claim is_in_order(result.spares) and is_in_order(result.shortages)
+
   listed = Food.all.filter(food => @stocks.has(food))
   Listing {
     spares: lots_of(listed, food => @spare(food, today)),
@@ -36,7 +39,7 @@ pub fn Freezer.listing(self, today: Date) -> Listing {
 
 fn lots_of(foods: [Food], amount: fn(Food) -> Size) -> List<Lot> {
   proved require every i in 0..foods.size {
-    every j in 0..i { foods[j] != foods[i] }
+    every j in 0..i { Int(foods[j]) < Int(foods[i]) }
   }
 
   claim every lot in result { lot.packages == amount(lot.food) }
@@ -44,9 +47,15 @@ fn lots_of(foods: [Food], amount: fn(Food) -> Size) -> List<Lot> {
     amount(food) == 0 or any lot in result { lot.food == food }
   }
 
-  claim has_no_repeats(result)
+  claim is_in_order(result)
 
   foods.filter_map(food => some(Lot { food, packages: try Amount.of(amount(food)) }))
+}
+
+spec fn is_in_order(lots: [Lot]) -> Bool {
+  every i in 0..lots.size {
+    every j in 0..i { Int(lots[j].food) < Int(lots[i].food) }
+  }
 }
 
 // ## Trading
