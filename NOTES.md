@@ -6,28 +6,30 @@ The brief leaves these open. Each says what the app does until the owner decides
 - **What happens to a count as the weeks go by?** If it stood still while the harvest came closer, food that had been eaten would show up as spare. So each time the harvest comes a week closer, a week's eating comes off the count. A household can recount whenever it likes.
 - **What is spare once the harvest date has come?** Read literally, everything, though the harvest may have failed. The app takes the safer reading: that food is neither spare nor short until the household gives a new date.
 - **Who is a neighbor?** Any household that names the same town or village. Nobody checks that it lives there.
-- **How much may a neighbor work out?** Counts are never sent, but true spares and shortages hint at them over time. A spare disappears on its harvest date, and once a food has run out, its shortage falls by a week's eating each week. The app shows exact figures anyway, since the suggested amounts depend on them.
+- **How much may a neighbor work out?** Counts are never sent, but true spares and shortages hint at them over time. A spare disappears on its harvest date, and once a food has run out, its shortage falls by a week's eating each week. A gift of a food that was neither spare nor short shows up as spare only if the household had just enough. The app shows exact figures anyway, since the suggested amounts depend on them.
+- **What if the server's clock is set back by days?** A count that's then dated in the future stands still until that date. If the clock had been fast, what's eaten meanwhile stays in the count, and can show as spare until a recount. The app trusts the clock.
 - **May every food be swapped?** Fish and game rules limit the barter of some harvests, depending on how and where they were taken. The app can't know that, so it reminds whoever proposes a swap, and refuses nothing.
 
 ## Rules that must always hold
 ### Who may see and do what
 - A visitor can join, sign in and reset a password, and sees nothing else.
 - Someone with no household can start one, or join one that has invited their email address. They see no other household.
-- Everyone in a household has the same say. They see and change its freezer, make and answer its offers, and invite and remove its people.
+- Everyone in a household has the same say. They see and change its freezer, make and answer its offers, and invite and remove its people. Nobody else can cancel its invitations.
 - Neighbors see a household's name, its spares and its shortages. They're never shown its counts, how much it eats, its harvest dates or how long its food lasts.
 - Only the two households in an offer see it. Each sees how to reach the other only once it's accepted.
 - Staff invite people and disable accounts, and admins also give roles. Neither sees more of a freezer or an offer than anyone else does.
 
 ### Food
 - A package is spare only beyond what the household will eat before its next harvest. Part of a week counts as a whole week, and part of a package as a whole package.
-- Waiting never makes more food spare.
+- A count is dated the day that it's saved, and from then on waiting never makes more food spare.
 - Nobody changes another household's freezer, except by accepting an offer that it made.
 
 ### Trades
 - Nothing moves until one household has proposed it and the other has accepted.
 - Nobody gives away food that they can't spare when the offer is accepted, so no trade leaves anyone shorter than they were.
 - Both freezers change together, by just what was offered, or neither does. No package is made or lost.
-- An offer's terms never change, and it's answered only once.
+- An offer's terms never change, and it's answered only once, before it expires.
+- An offer is made and accepted only while the two households are neighbors.
 - Only the household that made an offer can withdraw it, and only the other can accept or decline it.
 
 ## Other rules that a user would notice
@@ -37,13 +39,12 @@ The brief leaves these open. Each says what the app does until the owner decides
 - A household can enter up to 9,999 packages, eaten at 0 to 99 a week to two decimal places, with a harvest from tomorrow to two years off.
 - Food lasts only for the weeks that it fills, so 5 packages at 2 a week last 2 weeks.
 - Case, accents, spaces and punctuation don't matter in the name of a town or village.
-- A household may be given a food that it doesn't list. It's added to the freezer, and isn't spare until they fill in its harvest date.
+- A household may be given a food that it doesn't list, for which there's no preview. It's added to the freezer, and isn't spare until they fill in its harvest date.
 - An offer is one food for another, or a gift of one food. A household can also ask for a gift.
 - An open offer sets no food aside, so the same spares can be offered to several neighbors. It expires after 14 days.
 - Two households can have only one open offer for the same foods going the same ways. A household can make 20 offers in any 24 hours.
 - A household's list of offers has all those of the last 14 days, and older ones until there are 50.
 - A suggested swap is package for package, and as large as both spares and both shortages allow. Where only one household can help, a gift is suggested. The proposer may choose any amounts that are spare.
-- An offer can't be accepted while the two households aren't neighbors, as when one has moved.
 - A household can have ten invitations waiting. One isn't mailed, but shows when its guest signs in, and it ends if whoever made it leaves.
 - When a household's last person leaves, its freezer and contact details are erased, and it's no longer anyone's neighbor.
 - A household whose people are all disabled is nobody's neighbor, and a disabled person's invitations don't work.

@@ -9,30 +9,49 @@ A freezer swap for Alaskan households. Each lists its packages, how many it eats
 To try a swap, join in two browsers, and give both households the same town. Anyone can join, with a code that's mailed to them. Staff can invite people and disable them. Admins also give roles, and can demote or disable each other.
 
 ## What's proved
-For every change that the server makes:
+The proofs take Stet's store at its word, and say nothing of a call that panics.
+
+### Every change that the server makes
 - Accepting an offer takes only what each household can spare on that day, and changes both freezers by just what was offered.
 - Nobody changes another household's freezer, except by accepting an offer that it made.
-- An offer is made in its proposer's own name, and its terms never change. It's answered at most once. Only its proposer withdraws it, and only the other household accepts or declines it.
-- Only a household's own people change its details, invite someone or remove someone. Nobody joins one that exists without an invitation.
+- A count is dated the day that it's saved.
+- An offer is made in its proposer's own name, and its terms never change. It's answered at most once, and within 14 days of being made. Only its proposer withdraws it, and only the other household accepts or declines it.
+- An offer is made or accepted only while the other household is in the same place, and has someone in it who isn't disabled.
+- Only a household's own people change its details, invite someone or remove someone. Nobody joins one that exists without an invitation. An invitation is removed only by its household, or by its guest's joining.
 
-For the arithmetic, given how many packages are on hand:
+These rules don't look at rows that an earlier release saved. They go by the server's clock, and a server that refused everything would keep them.
+
+### The arithmetic
+- Each time the harvest comes a week closer, a week's eating comes off a count, until none is left. Rounding never adds up to a whole package, and a trade doesn't change when or how much comes off.
 - Until the harvest date, a spare or a shortage is just the difference from what will be eaten by then, with part of a week or a package counted as whole. From that date, nothing is spare.
+- From the day of a count, waiting never makes more food spare. That leaves out a clock that's set back to before the count.
 - A household that gives away all of its spares can still eat until its harvest. A trade makes no shortage worse, and neither makes nor loses a package.
-- Waiting never makes more food spare.
 - The weeks that a food lasts are the full weeks that it fills.
-- Between two households' lists, no suggestion is more than the giver's spare or the receiver's shortage, and a swap is suggested whenever each can help the other. Finding the neighbors, and that their lists leave nothing out, is only tested.
+- The figures in a preview are those that the server works out after the trade, for the same freezer on the same day. Drawing them is only tested.
 
-The compiler also checks that only the four functions named in src/main.stet can look inside a saved freezer.
+### Neighbors and suggestions
+- A household's neighbors are all the others in the same place that have someone who isn't disabled. Each one's list has all of its spares and shortages, exactly, once each and in a fixed order.
+- Between two households' lists, each food that one can spare and the other is short of is in exactly one suggestion. A swap is package for package, and each suggestion is just as large as the spares and shortages allow. A food is a gift only if nothing is left to swap for it.
+
+Which foods are paired, and gathering the suggestions into one list without those already on offer, are only tested.
+
+### Private counts
+- Other households' freezers can be replaced by any with the same spares and shortages, and a person gets the same reply or refusal when they read their freezer, neighbors, matches or offers, propose or accept.
+
+That's about one call at a time. It doesn't cover timing, mail, a new offer's id, or what a neighbor can work out as spares and shortages change (see NOTES.md). For every other route, the compiler checks that only the four functions named in src/main.stet can look inside a saved freezer.
+
+## What's checked at each change
+Only staff set someone else's name, or disable or enable someone. A change that breaks either rule isn't saved.
 
 ## What's only tested
-- That an offer which ought to work does, and that each refusal says why.
-- That no reply shows more of a freezer than its spares and shortages, and that only its two households see an offer.
-- How much comes off a count each week, the date in Alaska, expiry, limits, disabled accounts and mail.
-- Screens that are out of date, people who accept at the same time, lost replies, crashes and restarts.
-- Everything that the page shows, including the preview of a trade.
+- That an offer which ought to work does, and that each refusal says why. Generated runs of gifts, recounts, moves and waits are compared with a plain model.
+- That only its two households see an offer, and that contact details are hidden until one is accepted. Scenes that differ only in such a secret, or in a freezer's counts, compare what outsiders get from each route.
+- The date in Alaska, which spellings are the same place, limits, signing in, disabling an account, what's erased when someone leaves, and mail.
+- Screens that are out of date, people who act at the same time, lost replies, crashes and restarts. A race is tried in only some of its orders.
+- Everything that the page shows.
 
 ## Reading the code
-Start with share/stock.stet, which is the arithmetic, and then src/freezer.stet and src/matching.stet. src/state.stet is what's saved, src/rules.stet is how it may change, and src/access.stet is who may see it. Most of the other files in src/ export what the screens in site/src/ call.
+Start with share/stock.stet, which is the arithmetic, and then src/freezer.stet and src/matching.stet. src/state.stet is what's saved, src/rules.stet is how it may change, and src/access.stet is who may see it. src/privacy.stet proves that counts stay private. Most of the other files in src/ export what the screens in site/src/ call.
 
 The page uses Stet's look, data tables, dialogs, toasts, menus, combobox, avatars and icons. It leaves out three parts that might have fitted:
 - Matches and offers are cards and not data tables, since each is a decision with two sides, and there are no columns to compare.
