@@ -39,6 +39,20 @@ test "a housemate shares the freezer and the offers, until they're removed" {
   })
 }
 
+test "someone who is removed needs a new invitation, even if they were invited twice" {
+  play(() => {
+    ((ann, bo), cy) = (ann_and_bo(), joined("Cy"))
+    move_in(ann, cy, "Cy")
+    for name in ["Cy", "Di"] { send_invitation(ann, name) }
+    ann.send(Server.housemates.remove(own_id(cy)))
+    expect cy.send(Server.housemates.join(id_of(bo, "Ann"))) fails e and e.kind is :not_found
+    expect ann.send(Server.housemates.roster()).invited == ["di@example.com"]
+
+    move_in(ann, cy, "Cy")
+    expect count_of(cy, :salmon) == 30
+  })
+}
+
 test "a housemate can't accept their own household's offer" {
   play(() => {
     ((ann, _), cy) = (ann_and_bo(), joined("Cy"))
