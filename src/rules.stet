@@ -1,6 +1,7 @@
 // The rules that every change has to follow. Each compares the State before a change with the State
 // after it. state.stet enforces them, and has them proved.
 import time { Date }
+import server/members { Members }
 import ../share/foods { Food }
 import ../share/stock { Stock }
 import ../share/terms { Terms }
@@ -38,6 +39,16 @@ pub fn joins_by_invitation(before: State, after: State, user_id: Str, address: S
         or before.invitations.has((household_id, address)))
     (some(Resident { household_id }), none) => before.lives_in(user_id, household_id)
     (none, none) => true
+  })
+}
+
+// Nobody who goes leaves an invitation behind, either to their own address or in their name.
+pub fn leaves_no_way_back(before: State, after: State, accounts: Members) -> Bool {
+  after.residents.all_changes(before.residents, (id, was, _) => {
+    Resident { household_id } = was else return true
+    if after.lives_in(id, household_id) { return true }
+    not after.invitations.has((household_id, state.address_of(accounts, id)))
+      and after.invitations.all().under(household_id).values().all(it => it.inviter_id != id)
   })
 }
 

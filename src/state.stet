@@ -138,6 +138,12 @@ pub State is saved_state.Stored {
     )
     proved require kept_residents
 
+    kept_departures = tx.keeps_rule(
+      "someone who leaves a household has no way back but a new invitation",
+      rules.leaves_no_way_back(before, after, tx.members),
+    )
+    proved require kept_departures
+
     kept_freezers = tx.keeps_rule(
       "nobody changes another's freezer, except by accepting its offer",
       rules.only_own_freezer(before, after, tx.user_id),

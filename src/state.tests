@@ -77,8 +77,17 @@ test "people join by invitation, and only a housemate removes them" {
   expect is_allowed("di", db => db.residents.put("di", Resident { household_id: "anns" }))
   expect not is_allowed("di", db => db.residents.put("di", Resident { household_id: "bos" }))
   expect not is_allowed("ann", db => db.residents.put("bo", Resident { household_id: "anns" }))
-  expect is_allowed("ann", db => db.residents.remove("ann"))
-  expect not is_allowed("bo", db => db.residents.remove("ann"))
+  expect is_allowed("bo", db => db.residents.remove("bo"))
+  expect not is_allowed("ann", db => db.residents.remove("bo"))
+}
+
+test "someone who leaves a household has no way back but a new invitation" {
+  (address, inviter_id) = (each("", "ed@example.com"), each("bo", "di"))
+  var before = village()
+  before.residents.put("di", Resident { household_id: "bos" })
+  before.invitations.put(("bos", address), Invitation { inviter_id, inviter_email: "" })
+  expect is_allowed_in(before, "bo", 0, db => db.residents.remove("di"))
+    == (address != "" and inviter_id != "di")
 }
 
 fn join_anns(edit db: State, used_address: Str) {
