@@ -15,6 +15,7 @@ The brief leaves these open. Each says what the app does until the owner decides
 - A visitor can join, sign in and reset a password, and sees nothing else.
 - Someone with no household can start one, or join one that has invited their email address. They see no other household.
 - Everyone in a household has the same say. They see and change its freezer, make and answer its offers, and invite and remove its people. Nobody else can cancel its invitations.
+- Someone who leaves a household, or is removed, needs a new invitation to come back.
 - Neighbors see a household's name, its spares and its shortages. They're never shown its counts, how much it eats, its harvest dates or how long its food lasts.
 - Only the two households in an offer see it. Each sees how to reach the other only once it's accepted.
 - Staff invite people and disable accounts, and admins also give roles. Neither sees more of a freezer or an offer than anyone else does.

@@ -60,13 +60,20 @@ export mutation join(user: User, edit db: State, edit tx: Tx, household_id: Text
   db.residents.put(tx.user_id, Resident { household_id })
 }
 
-// Takes someone out of the caller's household, who may be the caller. Their invitations go too, so
-// that they can't leave themselves a way back in.
-export mutation remove(user: User, edit db: State, id: Text) {
+// Takes someone out of the caller's household, who may be the caller. The invitations to them and
+// from them go too, so that they have no way back in.
+export mutation remove(user: User, edit db: State, edit tx: Tx, id: Text) {
   home = access.home(db, user)
   access.check_is_housemate(db, home, id)
   db.residents.remove(id)
-  for key in db.invitations.all().under(home.id).keys() {
+  db.invitations.remove((home.id, state.address_of(tx.members, id)))
+  waiting = db.invitations.all().under(home.id).keys()
+  for done, key in waiting {
+    invariant every i in 0..done { db.invitations.row(waiting[i])?.inviter_id != id }
+    invariant every other: (Text, Text) {
+      if other.0 == home.id and db.invitations.row(other) is not none { waiting.has(other) }
+    }
+
     if db.invitations.get(key)?.inviter_id == id { db.invitations.remove(key) }
   }
 
