@@ -133,3 +133,20 @@ test "Ann invites Cy, who joins and later leaves" with test_tabs {
     expect becomes_true(5s, () => hers.texts(css("li .housemate, li small")) == ["Ann (you)"])
   })
 }
+
+test "two people leave at once, and the last is warned before the freezer is erased"
+    with test_tabs {
+  play(() => {
+    ((ann, _), cy) = (ann_and_bo(), joined("Cy"))
+    move_in(ann, cy, "Cy")
+    (hers, his) = (ann.open_tab("/household"), cy.open_tab("/household"))
+    for tab in [hers, his] { tab.click("Leave this household") }
+    for tab in [his, hers] { tab.click("Yes, leave") }
+    expect count_of(ann, :salmon) == 30
+
+    hers.click("Leave this household")
+    expect hers.is_visible("Nobody else is in it, so its freezer will be erased.")
+    hers.click("Yes, leave")
+    expect hers.is_visible("Set up your household") and stored_rows("freezers").size == 1
+  })
+}
