@@ -7,7 +7,7 @@ import ./main { play }
 import ./neighbors { ann_and_bo }
 import ./offers { id_of, offer_to, salmon_for_berries }
 import ./people
-import ./stocks { count_of }
+import ./stocks { count_of, put_away }
 
 with scenarios
 
@@ -148,5 +148,35 @@ test "two people leave at once, and the last is warned before the freezer is era
     expect hers.is_visible("Nobody else is in it, so its freezer will be erased.")
     hers.click("Yes, leave")
     expect hers.is_visible("Set up your household") and stored_rows("freezers").size == 1
+  })
+}
+
+// Housemates come and go while the question is open, or while the answer is on its way.
+test "leaving does just what its warning said, or nothing" with test_tabs {
+  set_time_limit(3m)
+  (when_asked, when_saved, is_late) = (each(0..=2), each(0..=2), each(false, true))
+  play(() => {
+    (ann, names) = (household("Ann"), ["Cy", "Di"])
+    guests = names.map(name => joined(name))
+    put_away(ann, :salmon, 30, 2)
+    for i in 0..when_asked { move_in(ann, guests[i], names[i]) }
+    tab = ann.open_tab("/household")
+    tab.click("Leave this household")
+    was_warned = tab.is_visible("Nobody else is in it, so its freezer will be erased.")
+    expect was_warned == (when_asked == 0)
+
+    if is_late {
+      tab.set_network(:late_request(5s))
+      tab.click("Yes, leave")
+    }
+
+    for i in when_asked..when_saved { move_in(ann, guests[i], names[i]) }
+    for i in when_saved..when_asked { ann.send(Server.housemates.remove(own_id(guests[i]))) }
+    scenarios.wait(10s)
+    if not is_late { tab.click("Yes, leave") }
+
+    has_left = ann.post_call(Server.households.mine()).status() == 403
+    expect has_left == (was_warned == (when_saved == 0))
+    expect stored_rows("freezers").is_empty() == (has_left and was_warned)
   })
 }
