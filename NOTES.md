@@ -47,6 +47,6 @@ The brief leaves these open. Each says what the app does until the owner decides
 - A household's list of offers has all those of the last 14 days, and older ones until there are 50.
 - A suggested swap is package for package, and as large as both spares and both shortages allow. Where only one household can help, a gift is suggested. The proposer may choose any amounts that are spare.
 - A household can have ten invitations waiting. One isn't mailed, but shows when its guest signs in, and it ends if whoever made it leaves.
-- When a household's last person leaves, its freezer and contact details are erased, and it's no longer anyone's neighbor.
+- When a household's last person leaves, its freezer and contact details are erased, and it's no longer anyone's neighbor. They're warned first. If they become the last person, or stop being that, while the question is open, saying yes does nothing.
 - A household whose people are all disabled is nobody's neighbor, and a disabled person's invitations don't work.
 - Everyone in a household is emailed when it's made an offer, and when one of its own is accepted.

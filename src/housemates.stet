@@ -1,5 +1,5 @@
 // The people who share a household: inviting one, joining and leaving.
-import calls
+import calls { Seen }
 import email { Email }
 import server/backend { Tx, User }
 import ../share/profile { Profile }
@@ -7,7 +7,9 @@ import ./access
 import ./account { name_of }
 import ./state { Household, Invitation, Resident, State, address_key, database }
 
-pub data Housemate { key id: Text, name: Text, is_you: Bool }
+// If the last person leaves, the freezer is erased.
+pub data Housemate { key id: Text, name: Text, is_you: Bool, is_last: Bool }
+
 pub data Roster { people: List<Housemate>, invited: List<Text> }
 
 // An invitation as its guest sees it. Anyone can take a name, so it has the inviter's address too.
@@ -17,11 +19,15 @@ const max_invitations = 10
 
 export query roster(user: User, db: State) -> Roster {
   home = access.home(db, user)
+  ids = access.housemate_ids(db, home)
   Roster {
-    people: access.housemate_ids(db, home)
-      .map(id => Housemate { id, name: name_of(db, id), is_you: id == user.id }),
+    people: ids.map(id => housemate(db, user, id, among: ids)),
     invited: access.invited_addresses(db, home),
   }
+}
+
+fn housemate(db: State, user: User, id: Str, among: [Text]) -> Housemate {
+  Housemate { id, name: name_of(db, id), is_you: id == user.id, is_last: among.size == 1 }
 }
 
 export query my_invitations(user: User) -> List<Welcome> {
@@ -62,9 +68,14 @@ export mutation join(user: User, edit db: State, edit tx: Tx, household_id: Text
 
 // Takes someone out of the caller's household, who may be the caller. The invitations to them and
 // from them go too, so that they have no way back in.
-export mutation remove(user: User, edit db: State, edit tx: Tx, id: Text) {
-  home = access.home(db, user)
+export mutation remove(user: User, edit db: State, edit tx: Tx, seen: Seen<Housemate>) {
+  (home, id) = (access.home(db, user), seen.value.id)
   access.check_is_housemate(db, home, id)
+  seen.check_unchanged(
+    housemate(db, user, id, among: access.housemate_ids(db, home)),
+    message: "Someone has just joined or left, so nothing was changed. Check, and try again.",
+  )
+
   db.residents.remove(id)
   db.invitations.remove((home.id, state.address_of(tx.members, id)))
   waiting = db.invitations.all().under(home.id).keys()

@@ -20,6 +20,11 @@ pub fn move_in(host: TestClient, guest: TestClient, name: Str) {
   guest.send(Server.housemates.join(guest.send(Server.housemates.my_invitations())[0].household_id))
 }
 
+pub fn move_out(host: TestClient, guest: TestClient) {
+  (id, people) = (own_id(guest), host.send(Server.housemates.roster()).people)
+  host.send(Server.housemates.remove(Seen.of(people.first_where(it => it.id == id) else never)))
+}
+
 fn own_id(client: TestClient) -> Text {
   (client.send(Server.housemates.roster()).people.first_where(it => it.is_you) else never).id
 }
@@ -33,7 +38,7 @@ test "a housemate shares the freezer and the offers, until they're removed" {
     expect count_of(cy, :salmon) == 10 and count_of(bo, :salmon) == 10
 
     send_invitation(cy, "Cy")
-    bo.send(Server.housemates.remove(own_id(cy)))
+    move_out(bo, cy)
     expect cy.send(Server.stocks.outlook()) fails e and e.code == "no_household"
     expect cy.send(Server.housemates.join(id_of(ann, "Bo"))) fails e and e.kind is :not_found
   })
@@ -44,7 +49,7 @@ test "someone who is removed needs a new invitation, even if they were invited t
     ((ann, bo), cy) = (ann_and_bo(), joined("Cy"))
     move_in(ann, cy, "Cy")
     for name in ["Cy", "Di"] { send_invitation(ann, name) }
-    ann.send(Server.housemates.remove(own_id(cy)))
+    move_out(ann, cy)
     expect cy.send(Server.housemates.join(id_of(bo, "Ann"))) fails e and e.kind is :not_found
     expect ann.send(Server.housemates.roster()).invited == ["di@example.com"]
 
@@ -89,7 +94,7 @@ test "a household closes when its last person leaves, and no neighbor can make t
     earlier = offer_to(ann, "Bo", salmon_for_berries(1, 1))
     bo.send(Server.answers.accept(earlier))
     id = offer_to(ann, "Bo", salmon_for_berries(8, 6))
-    leaving = Server.housemates.remove(own_id(ann))
+    leaving = Server.housemates.remove(Seen.of(ann.send(Server.housemates.roster()).people[0]))
     expect bo.send(leaving) fails e and e.kind is :not_found
     expect stored_rows("freezers").size == 2
     ann.send(leaving)
@@ -143,6 +148,7 @@ test "two people leave at once, and the last is warned before the freezer is era
     for tab in [hers, his] { tab.click("Leave this household") }
     for tab in [his, hers] { tab.click("Yes, leave") }
     expect count_of(ann, :salmon) == 30
+    expect hers.screen().contains("Someone has just joined or left, so nothing was changed.")
 
     hers.click("Leave this household")
     expect hers.is_visible("Nobody else is in it, so its freezer will be erased.")
@@ -171,7 +177,7 @@ test "leaving does just what its warning said, or nothing" with test_tabs {
     }
 
     for i in when_asked..when_saved { move_in(ann, guests[i], names[i]) }
-    for i in when_saved..when_asked { ann.send(Server.housemates.remove(own_id(guests[i]))) }
+    for i in when_saved..when_asked { move_out(ann, guests[i]) }
     scenarios.wait(10s)
     if not is_late { tab.click("Yes, leave") }
 

@@ -1,5 +1,6 @@
 // The people in a household, and those it has invited.
 import avatar { Avatar }
+import calls { Seen }
 import widgets/dialog
 import ../../src/housemates { Housemate, Roster }
 import ./layout { Field }
@@ -7,7 +8,7 @@ import ./layout { Field }
 pub view RosterPanel(roster: Roster) {
   <ul class="list">
     for person in roster.people {
-      <PersonRow person={person} is_last={roster.people.size == 1}/>
+      <PersonRow person={person}/>
     }
     for address in roster.invited {
       <li>
@@ -39,12 +40,14 @@ pub view RosterPanel(roster: Roster) {
   </form>
 }
 
-view PersonRow(person: Housemate, is_last: Bool) {
+view PersonRow(person: Housemate) {
   live verb: Str = if person.is_you { "Leave" } else { "Remove" }
   live deed: Text = if person.is_you { "Leave this household" } else { "Remove {person.name}" }
 
   fn remove() {
-    detail = if is_last {
+    // The row may be drawn again while the question is open.
+    seen = Seen.of(person)
+    detail = if person.is_last {
       "Nobody else is in it, so its freezer will be erased."
     } else {
       "It takes a new invitation to come back."
@@ -56,7 +59,7 @@ view PersonRow(person: Housemate, is_last: Bool) {
       accept: "Yes, {@verb.lower_ascii()}",
       is_destructive: true,
     ) {
-      await Server.housemates.remove(person.id)
+      await Server.housemates.remove(seen)
     }
   }
 
