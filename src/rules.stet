@@ -15,6 +15,19 @@ pub fn only_own_profile(before: State, after: State, user_id: Str) -> Bool {
   })
 }
 
+// Each new household can make its own offers and send its own mail, and its row is never removed.
+pub const max_starts_a_day = 3
+
+pub fn few_starts_a_day(before: State, after: State, user_id: Str, now: Moment) -> Bool {
+  earlier = before.recent_starts(user_id, now)
+  is_counted =
+    earlier.size < max_starts_a_day and after.household_starts.get(user_id) == earlier + [now]
+  after.households.all_changes(before.households, (_, was, _) => was is not none or is_counted)
+    and after.household_starts.all_changes(before.household_starts, (id, _, _) => {
+      id == user_id and is_counted
+    })
+}
+
 // An invitation ends when its inviter leaves, so it mustn't be in someone else's name.
 pub fn only_own_invitations(before: State, after: State, user_id: Str) -> Bool {
   after.invitations.all_changes(before.invitations, (key, _, current) => {

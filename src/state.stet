@@ -57,6 +57,7 @@ pub type State {
   pub names: store.Table<Text, UserName> = store.Table(),
   pub residents: store.Table<Text, Resident, store.InMemory, ResidentIndexes> = store.Table(),
   pub disabled_at: store.Table<Text, Moment> = store.Table(),
+  pub household_starts: store.Table<Text, List<Moment>> = store.Table(),  // only the latest few
 
   // By household id.
   pub households: store.Table<Text, Household, store.InMemory, HouseholdIndexes> = store.Table(),
@@ -97,6 +98,7 @@ pub State is saved_state.Stored {
       names,
       disabled_at,
       residents: _,
+      household_starts: _,
       households: _,
       freezers: _,
       invitations: _,
@@ -118,6 +120,12 @@ pub State is saved_state.Stored {
       rules.only_own_profile(before, after, tx.user_id),
     )
     proved require kept_profiles
+
+    kept_starts = tx.keeps_rule(
+      "a person starts only a few households in a day",
+      rules.few_starts_a_day(before, after, tx.user_id, tx.now),
+    )
+    proved require kept_starts
 
     kept_invitations = tx.keeps_rule(
       "only its own people invite someone to a household",
@@ -205,6 +213,16 @@ pub fn State.is_active(self, household_id: Str) -> Bool {
   claim result == any id: Text { @lives_in(id, household_id) and not @disabled_at.has(id) }
 
   @resident_ids(household_id).any(id => not @disabled_at.has(id))
+}
+
+// When a person started a household in the last 24 hours.
+pub fn State.recent_starts(self, user_id: Str, now: Moment) -> List<Moment> {
+  // The rules and the exports both call this, so only this claim would notice a mistake in it.
+  claim if @household_starts.row(user_id) is some(starts) {
+    result == starts.filter(at => now < at + 24h)
+  }
+
+  (@household_starts.get(user_id) else []).filter(at => now < at + 24h)
 }
 
 pub fn State.profile_of(self, household_id: Str) -> Profile {

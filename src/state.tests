@@ -60,6 +60,19 @@ test "only its own people change a household" {
   expect not is_allowed("bo", each(0, Role.admin.rank()), db => db.households.put("anns", renamed))
 }
 
+test "a person starts only a few households in a day" {
+  oldest = now() - each(24h, 24h - 1ms)
+  var before = village()
+  before.household_starts.put("di", [oldest, now() - 1h, now() - 1h])
+  expect (oldest == now() - 24h) == is_allowed_in(before, "di", 0, db => {
+    db.households.insert("dis", named("A house"))
+    db.household_starts.put("di", db.recent_starts("di", now()) + [now()])
+  })
+
+  expect not is_allowed("di", db => db.households.insert("dis", named("A house")))
+  expect not is_allowed_in(before, each("di", "ann"), 0, db => db.household_starts.remove("di"))
+}
+
 test "only its own people invite someone to a household" {
   invitation = Invitation { inviter_id: "ann", inviter_email: "ann@example.com" }
   expect is_allowed("ann", db => db.invitations.put(("anns", "di@example.com"), invitation))
