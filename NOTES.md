@@ -35,7 +35,7 @@ The brief leaves these open. Each says what the app does until the owner decides
 
 ## Other rules that a user would notice
 - A day begins at midnight in Anchorage.
-- A person belongs to one household at a time.
+- A person belongs to one household at a time, and can start three in any 24 hours.
 - Foods come from a fixed list, which gives each a size of package. A household lists each food once.
 - A household can enter up to 9,999 packages, eaten at 0 to 99 a week to two decimal places, with a harvest from tomorrow to two years off.
 - Food lasts only for the weeks that it fills, so 5 packages at 2 a week last 2 weeks.

@@ -1,7 +1,8 @@
 import test_tabs { css, open_tab }
-import server/scenarios { TestClient, anonymous }
+import server/scenarios { TestClient, anonymous, move_clock }
 import ./account { join_by_form, joined }
 import ./answers
+import ./housemates { move_in, move_out }
 import ./main { play }
 import ./neighbors { ann_and_bo }
 import ./offers { offer_to, salmon_for_berries }
@@ -40,6 +41,25 @@ test "nobody starts a second household, or one without an account" with scenario
     expect household("Ann").send(starting) fails e
       and e.message == "You already belong to a household."
     expect anonymous().send(starting) fails e and e.kind is :signed_out
+  })
+}
+
+test "someone who has started three households in a day waits, or joins another" with scenarios {
+  play(() => {
+    ann = joined("Ann")
+    for _ in 0..3 {
+      start_household(ann, "Ann", "Bethel")
+      move_out(ann, ann)
+      move_clock(1h)
+    }
+
+    move_in(household("Bo"), ann, "Ann")
+    move_out(ann, ann)
+    move_clock(20h)
+    expect start_household(ann, "Ann", "Bethel") fails e
+      and e.message == "You've started 3 households in a day. Try again tomorrow."
+    move_clock(1h)
+    start_household(ann, "Ann", "Bethel")
   })
 }
 
