@@ -45,7 +45,7 @@ view PersonRow(person: Housemate) {
   live deed: Text = if person.is_you { "Leave this household" } else { "Remove {person.name}" }
 
   fn remove() {
-    // The row may be drawn again while the question is open.
+    // allow(unchecked-edit): The warning is worded from this same value, before the wait.
     seen = Seen.of(person)
     detail = if person.is_last {
       "Nobody else is in it, so its freezer will be erased."
