@@ -185,3 +185,22 @@ test "a household is asked for a new date once the harvest has come" with test_t
     expect tab.texts(css(".stats dd")) == ["0 packages", "0 packages", "Nothing"]
   })
 }
+
+// Ann eats one a day, so on day 6 she has 24, and needs 21 of them for a harvest on day 27.
+test "putting off a harvest doesn't make spares of the food that was eaten this week"
+    with test_tabs {
+  play(() => {
+    ann = household("Ann")
+    ann.send(Server.stocks.add(:salmon, entry_of(30, 7, 21)))
+    move_clock(24h * 6)
+    tab = ann.open_tab("/")
+    tab.click("Update salmon")
+    tab.type("When you expect more", "{day(27)}")
+    tab.click("Save")
+    expect forecast_of(ann, :salmon).entry.harvest == day(21)
+
+    tab.type("Packages you have", "24")
+    tab.click("Save")
+    expect tab.is_visible("3 spare")
+  })
+}
