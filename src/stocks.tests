@@ -2,9 +2,13 @@ import test_tabs { css }
 import server/scenarios { TestClient, anonymous, kill, move_clock, start, wait }
 import ../share/forecasting { Count }
 import ../share/stock { PerWeek, day }
+import ../share/terms { Terms }
 import ./account { joined }
+import ./answers
+import ./freezer { lot }
 import ./households { household }
 import ./main { play }
+import ./offers { offer_to }
 
 with scenarios
 
@@ -202,5 +206,43 @@ test "putting off a harvest doesn't make spares of the food that was eaten this 
     tab.type("Packages you have", "24")
     tab.click("Save")
     expect tab.is_visible("3 spare")
+  })
+}
+
+type Days = Int where 0 <= it <= 13
+type PerDay = Int where 1 <= it <= 3
+
+// Ann really eats two a day, and only counts her salmon if the page won't save without that.
+test "however a household changes its plans, what isn't spare feeds it until the harvest" (
+  waited: Days,
+  put_off: Days,
+  per_day: PerDay,
+  has_just_traded: Bool,
+) with test_tabs {
+  set_time_limit(3m)
+  play(() => {
+    (ann, bo) = (household("Ann"), household("Bo"))
+    ann.send(Server.stocks.add(:salmon, entry_of(200, 14, 21)))
+    move_clock(24h * waited)
+    var real_count = 200 - 2 * waited
+    if has_just_traded {
+      bo.send(Server.answers.accept(offer_to(ann, "Bo", Terms { gives: lot(5, :salmon) })))
+      real_count -= 5
+    }
+
+    tab = ann.open_tab("/")
+    tab.click("Update salmon")
+    tab.type("When you expect more", "{day(21 + put_off)}")
+    tab.type("Packages you eat each week", "{per_day * 7}")
+    tab.click("Save")
+    if tab.is_visible("Save") {
+      tab.type("Packages you have", "{real_count}")
+      if tab.count(css("[type=checkbox]")) > 0 { tab.click("I still have {real_count} packages") }
+      tab.click("Save")
+    }
+
+    Forecast { entry, standing: outcome, .. } = forecast_of(ann, :salmon)
+    expect entry.harvest == day(21 + put_off) and entry.per_week.units == per_day * 700
+    expect outcome is :spare(spare) and real_count - spare >= (21 + put_off - waited) * per_day
   })
 }
