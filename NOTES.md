@@ -38,6 +38,7 @@ The brief leaves these open. Each says what the app does until the owner decides
 - A person belongs to one household at a time, and can start three in any 24 hours.
 - Foods come from a fixed list, which gives each a size of package. A household lists each food once.
 - A household can enter up to 9,999 packages, eaten at 0 to 99 a week to two decimal places, with a harvest from tomorrow to two years off.
+- Saving a food counts it afresh. So a household that changes its date or rate has to correct the count, or check a box to say that it's right.
 - Food lasts only for the weeks that it fills, so 5 packages at 2 a week last 2 weeks.
 - Case, accents, spaces and punctuation don't matter in the name of a town or village.
 - A household may be given a food that it doesn't list, for which there's no preview. It's added to the freezer, and isn't spare until they fill in its harvest date.

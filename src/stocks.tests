@@ -135,6 +135,7 @@ test "a household adds a food, corrects it and removes it" with test_tabs {
     tab.click("Save")
     expect tab.is_visible("Enter a number from 0 to 99.")
     tab.type("Packages you eat each week", "1")
+    tab.click("I still have 12 packages")
     tab.click("Save")
     expect tab.is_visible("10 short")
 

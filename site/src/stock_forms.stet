@@ -119,6 +119,9 @@ pub view UpdateFoodDialog(forecast: Forecast, on.close) {
         value={edit @draft.harvest}
         required
       />
+      if rests_on_estimate(@draft, forecast.entry) {
+        <CountCheck key={forecast.entry.packages} packages={forecast.entry.packages}/>
+      }
       <footer>
         <button type="button" class="ghost danger apart" on.click={remove()}>"Remove"</button>
         <button type="button" on.click={on.close()}>"Cancel"</button>
@@ -126,6 +129,25 @@ pub view UpdateFoodDialog(forecast: Forecast, on.close) {
       </footer>
     </form>
   </dialog.Dialog>
+}
+
+// The form begins with the app's estimate, which may still hold up to a week's eating. The old date
+// and rate allow for that, but new ones would take it for food that's there.
+fn rests_on_estimate(draft: Draft<Entry>, shown: Entry) -> Bool {
+  is_being_eaten = shown.packages > 0 and shown.per_week > 0
+  has_new_plan = draft.harvest.value() != shown.harvest or draft.per_week.value() != shown.per_week
+  is_being_eaten and has_new_plan and draft.packages.value() == shown.packages
+}
+
+view CountCheck(packages: Int) {
+  <div class="field">
+    <label>
+      <input type="checkbox" required/>"I still have {packages.with_noun("package", "packages")}"
+    </label>
+    <small class="muted">
+      "This week's eating may not have come off yet. If you have fewer, change the count above."
+    </small>
+  </div>
 }
 
 fn package_hint(food: Food) -> Text { "Count a {food.package} as one. Enter 0 if you've run out." }
