@@ -29,6 +29,14 @@ test "neighbors are the other households in the same place, however it's spelled
   })
 }
 
+test "a comma, a bracket or a pasted invisible space doesn't cut a household off" {
+  play(() => {
+    ann = household("Ann", community: "Clark's Point")
+    _ = household("Bo", community: each("Clark`s Point", "Clarks Point,", "(Clarks Point)\u{200b}"))
+    expect ann.send(Server.neighbors.list()).map(it => it.name) == ["Bo's house"]
+  })
+}
+
 test "a match is hidden from both households while it's on offer" {
   play(() => {
     (ann, bo) = ann_and_bo()
