@@ -40,7 +40,7 @@ The brief leaves these open. Each says what the app does until the owner decides
 - A household can enter up to 9,999 packages, eaten at 0 to 99 a week to two decimal places, with a harvest from tomorrow to two years off.
 - Saving a food counts it afresh. So a household that changes its date or rate has to correct the count, or check a box to say that it's right.
 - Food lasts only for the weeks that it fills, so 5 packages at 2 a week last 2 weeks.
-- Case, accents, spaces and punctuation don't matter in the name of a town or village.
+- Only the letters and digits matter in the name of a town or village, and not their case or accents.
 - A household may be given a food that it doesn't list, for which there's no preview. It's added to the freezer, and isn't spare until they fill in its harvest date.
 - An offer is one food for another, or a gift of one food. A household can also ask for a gift.
 - An open offer sets no food aside, so the same spares can be offered to several neighbors. It expires after 14 days.

@@ -20,8 +20,8 @@ pub fn Profile.is_near(self, other: Profile) -> Bool {
 // "St. Mary's" and "st marys" are the same place, so they have the same key.
 pub fn community_key(community: Str) -> Text {
   var key = ""
-  for letter in text_search.fold(unicode.trim(community)).chars {
-    if letter is not ' ' | '.' | '-' | '\'' | '’' { key.push_char(letter) }
+  for letter in text_search.fold(community).chars {
+    if unicode.is_letter(letter) or unicode.is_digit(letter) { key.push_char(letter) }
   }
 
   key
