@@ -80,6 +80,18 @@ test "nobody joins by another's invitation, a canceled one, or while they have a
   })
 }
 
+test "an invitation isn't for an address that's only like the guest's" {
+  play(() => {
+    ((ann, bo), cy) = (ann_and_bo(), joined("Cy"))
+    for address in ["cy@example.org", "cy@example.co", "c.y@example.com", "cy+home@example.com"] {
+      ann.send(Server.housemates.invite(Email.read(address) else never))
+    }
+
+    expect cy.send(Server.housemates.my_invitations()).is_empty()
+    expect cy.send(Server.housemates.join(id_of(bo, "Ann"))) fails e and e.kind is :not_found
+  })
+}
+
 test "a household has up to ten invitations waiting" {
   play(() => {
     ann = household("Ann")
