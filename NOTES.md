@@ -3,11 +3,13 @@
 ## Open questions
 The brief leaves these open. Each says what the app does until the owner decides.
 
-- **What happens to a count as the weeks go by?** If it stood still while the harvest came closer, food that had been eaten would show up as spare. So each time the harvest comes a week closer, a week's eating comes off the count. A household can recount whenever it likes.
+- **What happens to a count as the weeks go by?** If it stood still while the harvest came closer, food that had been eaten would show up as spare. So each time the harvest comes a week closer, a week's eating comes off the count. A household can recount whenever it likes. That can take food off early: one package, eaten at 0.25 a week with the harvest 29 days off, shows as none left on the next day. Taking it off by the day would be closer, but spares would then change as the weeks turn.
 - **What is spare once the harvest date has come?** Read literally, everything, though the harvest may have failed. The app takes the safer reading: that food is neither spare nor short until the household gives a new date.
-- **Who is a neighbor?** Any household that names the same town or village. Nobody checks that it lives there.
-- **How much may a neighbor work out?** Counts are never sent, but true spares and shortages hint at them over time. A spare disappears on its harvest date, and once a food has run out, its shortage falls by a week's eating each week. A gift of a food that was neither spare nor short shows up as spare only if the household had just enough. The app shows exact figures anyway, since the suggested amounts depend on them.
-- **What if the server's clock is set back by days?** A count that's then dated in the future stands still until that date. If the clock had been fast, what's eaten meanwhile stays in the count, and can show as spare until a recount. The app trusts the clock.
+- **Who is a neighbor?** Any household that names the same town or village. Nobody checks that it lives there, and it can take another household's name. Each new account can also send a neighbor a few dozen offers a day, each with an email, until staff disable it. Joining by invitation only (share/joining.stet) would limit all three.
+- **May a neighbor work out a count by watching?** Counts are never sent, but exact shortages give them away in time. If a shortage stays at 9 and then falls by 3 each week, the household eats 3 a week and has run out, and its harvest date and earlier counts follow. A spare disappears on its harvest date, and a gift that then shows as spare tells its giver that the household had just enough. The app shows exact figures anyway, since the suggested amounts depend on them. Showing only which foods are short would hide most of this.
+- **What if the server's clock runs days fast, and is then put right?** A count made meanwhile stands still until its date, so what's eaten shows as spare until a recount. With a clock two weeks fast and 2 eaten a week, 10 spares become 14. The app trusts the clock. It could instead ask for a recount of any food that it finds dated in the future.
+- **Should an offer outlast the person who made it?** It does, since it's the household's. So someone can offer all of its spares, be removed, join the other household and accept. Those who stay can see the offer and withdraw it first. Ending a person's offers when they leave would stop that, and cancel honest ones too.
+- **For how long may a trading partner see how to reach a household?** For as long as both exist. After one accepted gift, it sees any new phone number or directions, even after a move. The app could instead keep just what was shown on the day of the trade.
 - **May every food be swapped?** Fish and game rules limit the barter of some harvests, depending on how and where they were taken. The app can't know that, so it reminds whoever proposes a swap, and refuses nothing.
 
 ## Rules that must always hold

@@ -18,8 +18,10 @@ The proofs take Stet's store at its word, and say nothing of a call that panics.
 - An offer is made in its proposer's own name, and its terms never change. It's answered at most once, and within 14 days of being made. Only its proposer withdraws it, and only the other household accepts or declines it.
 - An offer is made or accepted only while the other household is in the same place, and has someone in it who isn't disabled.
 - Only a household's own people change its details, invite someone or remove someone. Nobody joins one that exists without an invitation. An invitation is removed only by its household, or by its guest's joining.
+- When someone leaves a household or is removed, no invitation to it is left for them or from them.
+- A person starts at most three households in any 24 hours.
 
-These rules don't look at rows that an earlier release saved. They go by the server's clock, and a server that refused everything would keep them.
+These rules don't look at rows that an earlier release saved. They go by the server's clock, and a server that refused everything would keep them. Which email address is whose is only tested, and so is refusing the invitations of someone who is disabled.
 
 ### The arithmetic
 - Each time the harvest comes a week closer, a week's eating comes off a count, until none is left. Rounding never adds up to a whole package, and a trade doesn't change when or how much comes off.
@@ -28,6 +30,8 @@ These rules don't look at rows that an earlier release saved. They go by the ser
 - A household that gives away all of its spares can still eat until its harvest. A trade makes no shortage worse, and neither makes nor loses a package.
 - The weeks that a food lasts are the full weeks that it fills.
 - The figures in a preview are those that the server works out after the trade, for the same freezer on the same day. Drawing them is only tested.
+
+All of that starts from the saved count, and assumes that a household eats what it said it would. Saving just what was entered is only tested, and so is asking for a fresh count when a date or a rate changes.
 
 ### Neighbors and suggestions
 - A household's neighbors are all the others in the same place that have someone who isn't disabled. Each one's list has all of its spares and shortages, exactly, once each and in a fixed order.
@@ -38,7 +42,7 @@ Which foods are paired, and gathering the suggestions into one list without thos
 ### Private counts
 - Other households' freezers can be replaced by any with the same spares and shortages, and a person gets the same reply or refusal when they read their freezer, neighbors, matches or offers, propose or accept.
 
-That's about one call at a time. It doesn't cover timing, mail, a new offer's id, or what a neighbor can work out as spares and shortages change (see NOTES.md). For every other route, the compiler checks that only the four functions named in src/main.stet can look inside a saved freezer.
+That's about one call at a time. It doesn't cover timing, mail, a new offer's id, or watching over weeks, by which a neighbor can work out the count of a food that's short (see NOTES.md). For every other route, the compiler checks that only the four functions named in src/main.stet can look inside a saved freezer.
 
 ## What's checked at each change
 Only staff set someone else's name, or disable or enable someone. A change that breaks either rule isn't saved.
@@ -46,7 +50,7 @@ Only staff set someone else's name, or disable or enable someone. A change that 
 ## What's only tested
 - That an offer which ought to work does, and that each refusal says why. Generated runs of gifts, recounts, moves and waits are compared with a plain model.
 - That only its two households see an offer, and that contact details are hidden until one is accepted. Scenes that differ only in such a secret, or in a freezer's counts, compare what outsiders get from each route.
-- The date in Alaska, which spellings are the same place, limits, signing in, disabling an account, what's erased when someone leaves, and mail.
+- The date in Alaska, which spellings are the same place, the other limits, signing in, disabling an account, what's erased when someone leaves and the warning of it, and mail.
 - Screens that are out of date, people who act at the same time, lost replies, crashes and restarts. A race is tried in only some of its orders.
 - Everything that the page shows.
 
