@@ -19,7 +19,7 @@ The proofs take Stet's store at its word, and say nothing of a call that panics.
 - An offer is made or accepted only while the other household is in the same place, and has someone in it who isn't disabled.
 - Only a household's own people change its details, invite someone or remove someone. Nobody joins one that exists without an invitation. An invitation is removed only by its household, or by its guest's joining.
 - When someone leaves a household or is removed, no invitation to it is left for them or from them.
-- A person starts at most three households in any 24 hours.
+- A person gets to start a household at most three times in any 24 hours.
 
 These rules don't look at rows that an earlier release saved. They go by the server's clock, and a server that refused everything would keep them. Which email address is whose is only tested, and so is refusing the invitations of someone who is disabled.
 
