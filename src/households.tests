@@ -19,6 +19,23 @@ pub fn start_household(client: TestClient, name: Str, community: Str) {
   client.send(Server.households.start(profile))
 }
 
+// Saves a household's details, with whichever of them are given changed.
+pub fn change_details(
+  client: TestClient,
+  name: Str? = none,
+  community: Str? = none,
+  contact: Str? = none,
+) {
+  was = client.send(Server.households.mine())
+  profile = Profile {
+    name: name else was.name,
+    community: community else was.community,
+    contact: contact else was.contact,
+  }
+
+  _ = client.send(Server.households.update(Edit.of(was, profile)))
+}
+
 test "a newcomer joins and sets up a household" with scenarios, test_tabs {
   set_time_limit(120s)
   play(() => {

@@ -1,6 +1,8 @@
-import server/scenarios { TestClient, wait }
+import server/scenarios { TestClient, move_clock, wait }
+import ./account { signed_in }
+import ./answers
 import ./freezer { lot }
-import ./households { household }
+import ./households { change_details, household }
 import ./main { play }
 import ./neighbors { ann_and_bo }
 import ./stocks { count_of, put_away }
@@ -80,5 +82,76 @@ test "a household makes up to 20 offers in a day" {
     expect offer_to(ann, "Bo", one_more) fails e and e.message.contains("Try again tomorrow.")
     wait(24h)
     _ = offer_to(ann, "Bo", one_more)
+  })
+}
+
+// ## How to reach the other household
+
+const reach_ann: Text = "Ask for Ann on channel 68"
+const reach_bo: Text = "Ask for Bo on channel 68"
+
+// Ann offers Bo 2 salmon, and he accepts.
+fn accepted_gift(ann: TestClient, bo: TestClient, after: Duration = 0s) -> Text {
+  id = offer_to(ann, "Bo", Terms { gives: lot(2, :salmon) }, note: "Caught in July")
+  move_clock(after)
+  bo.send(Server.answers.accept(id))
+  id
+}
+
+// An offer as it's shown by itself, which has to be just as it's listed. A session lasts for 30
+// days, so this signs in afresh.
+fn shown_to(name: Str, id: Str) -> OfferView {
+  client = signed_in(name)
+  shown = client.send(Server.offers.one(id))
+  expect client.send(Server.offers.list()).has(shown)
+  shown
+}
+
+// What Ann is shown of Bo's details, and then Bo of Ann's.
+fn contacts_in(id: Str) -> (Text?, Text?) {
+  (shown_to("Ann", id).partner_contact, shown_to("Bo", id).partner_contact)
+}
+
+test "an accepted offer shows the current details, until 720 hours after it was sent" {
+  play(() => {
+    (ann, bo) = ann_and_bo()
+    id = accepted_gift(ann, bo, after: 24h * 13)
+    move_clock(719h - 24h * 13)
+    change_details(ann, contact: "555-0142")
+    expect contacts_in(id) == (reach_bo, "555-0142")
+
+    move_clock(1h)
+    expect contacts_in(id) == (none, none)
+    his = shown_to("Bo", id)
+    expect his.stage == :accepted and his.terms == Terms { gets: lot(2, :salmon) }
+    expect his.partner_name == "Ann's house" and his.note == "Caught in July"
+  })
+}
+
+test "an accepted offer shows no details while the two households live apart" {
+  play(() => {
+    (ann, bo) = ann_and_bo()
+    id = accepted_gift(ann, bo)
+    move_clock(24h)
+    change_details(ann, community: "Nome", contact: "Blue house, 555-0199")
+    expect contacts_in(id) == (none, none)
+
+    move_clock(24h * 4)
+    change_details(ann, community: "Bethel")
+    expect contacts_in(id) == (reach_bo, "Blue house, 555-0199")
+  })
+}
+
+test "each accepted offer has its own 30 days" {
+  play(() => {
+    (ann, bo) = ann_and_bo()
+    first = accepted_gift(ann, bo)
+    move_clock(24h * 25)
+    second = accepted_gift(ann, bo)
+    move_clock(24h * 15)
+    expect contacts_in(first) == (none, none) and contacts_in(second) == (reach_bo, reach_ann)
+
+    move_clock(24h * 16)
+    expect contacts_in(first) == (none, none) and contacts_in(second) == (none, none)
   })
 }
