@@ -156,6 +156,10 @@ const history_size = 50
 
 // A household's offers by id, newest first. One is left out only if it's too old to be open.
 pub fn recent_offers(db: State, mine: Home, now: Moment) -> Map<Text, Offer> {
+  claim every id, saved in result {
+    db.offers.row(id) == saved and (saved.proposer_id == mine.id or saved.recipient_id == mine.id)
+  }
+
   var found = Map<Text, Offer>()
   for row in db.offers.all_with_key(it => it.household, mine.id).reversed() {
     if found.size >= history_size and now >= row.value().expires_at() { break }

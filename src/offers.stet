@@ -2,6 +2,7 @@
 import calls
 import time { Date }
 import server/backend { Now, Tx, User }
+import ../share/profile { community_key }
 import ../share/terms { Terms }
 import ./access { Home }
 import ./alaska
@@ -31,12 +32,35 @@ pub data OfferView {
 pub const max_offers_a_day = 20
 
 export query list(user: User, db: State, now: Now) -> List<OfferView> {
+  claim if succeeds {
+    every shown in result { shown.leaks_no_contact(db, user, now) }
+  }
+
   views(db, access.home(db, user), now)
 }
 
 export query one(user: User, db: State, now: Now, id: Text) -> OfferView {
+  claim if succeeds { result.leaks_no_contact(db, user, now) }
+
   home = access.home(db, user)
   view_of(db, home, id, access.own_offer(db, home, id), now)
+}
+
+// Whoever is sent contact details lives in a neighboring household, and the two have accepted an
+// offer that's less than 30 days old. This goes by the saved rows, and not by access.stet.
+spec fn OfferView.leaks_no_contact(self, db: State, user: User, now: Moment) -> Bool {
+  contact = @partner_contact else return true
+  own_id = db.residents.row(user.id)?.household_id else return false
+  own = db.households.row(own_id)?.profile else return false
+  theirs = db.households.row(@partner_id)?.profile else return false
+  saved = db.offers.row(@id) else return false
+  parties = (saved.proposer_id, saved.recipient_id)
+  contact == theirs.contact
+    and (parties == (own_id, @partner_id) or parties == (@partner_id, own_id))
+    and saved.status == :accepted
+    and now < saved.made_at + 720h
+    and community_key(own.community) == community_key(theirs.community)
+    and db.is_active(@partner_id)
 }
 
 pub fn views(db: State, home: Home, now: Moment) -> List<OfferView> {
@@ -50,6 +74,10 @@ pub fn views(db: State, home: Home, now: Moment) -> List<OfferView> {
 }
 
 pub fn view_of(db: State, home: Home, id: Str, saved: Offer, now: Moment) -> OfferView {
+  spec is_neighbor = access.find_neighbor(db, home, result.partner_id, alaska.date(now)) is not none
+  claim (result.partner_contact is not none)
+    == (saved.status == :accepted and now < saved.made_at + 720h and is_neighbor)
+
   is_ours = saved.proposer_id == home.id
   partner = access.partner(db, home, saved)
   deal = if is_ours { saved.terms } else { saved.terms.flipped() }

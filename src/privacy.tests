@@ -8,7 +8,7 @@ import ../share/forecasting { Entry }
 import ../share/profile { Profile }
 import ./account { joined, mailed_code, signed_in }
 import ./freezer { lot }
-import ./households { household }
+import ./households { change_details, household }
 import ./housemates { send_invitation }
 import ./main { play }
 import ./neighbors { ann_and_bo }
@@ -144,6 +144,33 @@ test "nobody can tell how to reach a household until an offer between them is ac
     recount(ann, :salmon, 17)
     expect bo.send(Server.offers.list()).map(it => it.stage)
       == [:theirs_to_answer, :yours_to_answer, :withdrawn, :declined, :expired]
+    try_to_get_in(outsiders, bo, id_of(ann, "Bo"))
+  })
+}
+
+// Bo's gift is 30 days old. Cy's is new, but then he moves away. Ed's is new too, and he stays, so
+// he may know.
+test "nobody can tell how to reach a household from an old trade, or from another place" {
+  set_time_limit(5m)
+  two_worlds.run(play, worlds => {
+    (first_ann, first_bo) = ann_and_bo()
+    gift = Terms { gives: lot(1, :salmon) }
+    first_bo.send(Server.answers.accept(offer_to(first_ann, "Bo", gift)))
+    move_clock(720h)
+    (ann, bo, cy, ed) = (signed_in("Ann"), signed_in("Bo"), household("Cy"), household("Ed"))
+    cy.send(Server.answers.accept(offer_to(ann, "Cy", gift)))
+    ed.send(Server.answers.accept(offer_to(ann, "Ed", gift)))
+    change_details(cy, community: "Nome")
+
+    outsiders = [bo, cy, joined("Di"), signed_in("admin"), anonymous()]
+    was = ann.send(Server.households.mine())
+    (first, second) = (Profile { ..was, contact: "555-0142" }, Profile { ..was, contact: "" })
+    _ = worlds.secretly_either(
+      owner: ann,
+      outsiders: outsiders,
+      () => ann.post_call(Server.households.update(Edit.of(was, first))),
+      () => ann.post_call(Server.households.update(Edit.of(was, second))),
+    )
     try_to_get_in(outsiders, bo, id_of(ann, "Bo"))
   })
 }
