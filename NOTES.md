@@ -9,7 +9,6 @@ The brief leaves these open. Each says what the app does until the owner decides
 - **May a neighbor work out a count by watching?** Counts are never sent, but exact shortages give them away in time. If a shortage stays at 9 and then falls by 3 each week, the household eats 3 a week and has run out, and its harvest date and earlier counts follow. A spare disappears on its harvest date, and a gift that then shows as spare tells its giver that the household had just enough. The app shows exact figures anyway, since the suggested amounts depend on them. Showing only which foods are short would hide most of this.
 - **What if the server's clock runs days fast, and is then put right?** A count made meanwhile stands still until its date, so what's eaten shows as spare until a recount. With a clock two weeks fast and 2 eaten a week, 10 spares become 14. The app trusts the clock. It could instead ask for a recount of any food that it finds dated in the future.
 - **Should an offer outlast the person who made it?** It does, since it's the household's. So someone can offer all of its spares, be removed, join the other household and accept. Those who stay can see the offer and withdraw it first. Ending a person's offers when they leave would stop that, and cancel honest ones too.
-- **For how long may a trading partner see how to reach a household?** For as long as both exist. After one accepted gift, it sees any new phone number or directions, even after a move. The app could instead keep just what was shown on the day of the trade.
 - **May every food be swapped?** Fish and game rules limit the barter of some harvests, depending on how and where they were taken. The app can't know that, so it reminds whoever proposes a swap, and refuses nothing.
 
 ## Rules that must always hold
@@ -19,7 +18,8 @@ The brief leaves these open. Each says what the app does until the owner decides
 - Everyone in a household has the same say. They see and change its freezer, make and answer its offers, and invite and remove its people. Nobody else can cancel its invitations.
 - Someone who leaves a household, or is removed, needs a new invitation to come back.
 - Neighbors see a household's name, its spares and its shortages. They're never shown its counts, how much it eats, its harvest dates or how long its food lasts.
-- Only the two households in an offer see it. Each sees how to reach the other only once it's accepted.
+- Only the two households in an offer see it.
+- Another household gets our contact details only through an accepted offer that was sent less than 30 days (720 hours) ago, and only while we're neighbors.
 - Staff invite people and disable accounts, and admins also give roles. Neither sees more of a freezer or an offer than anyone else does.
 
 ### Food
@@ -47,6 +47,7 @@ The brief leaves these open. Each says what the app does until the owner decides
 - An offer is one food for another, or a gift of one food. A household can also ask for a gift.
 - An open offer sets no food aside, so the same spares can be offered to several neighbors. It expires after 14 days.
 - Two households can have only one open offer for the same foods going the same ways. A household can make 20 offers in any 24 hours.
+- While an accepted offer shows contact details, they're the current ones. They come back if the two households become neighbors again within its 30 days.
 - A household's list of offers has all those of the last 14 days, and older ones until there are 50.
 - A suggested swap is package for package, and as large as both spares and both shortages allow. Where only one household can help, a gift is suggested. The proposer may choose any amounts that are spare.
 - A household can have ten invitations waiting. One isn't mailed, but shows when its guest signs in, and it ends if whoever made it leaves.

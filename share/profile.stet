@@ -10,7 +10,7 @@ fn is_name(text: Str) -> Bool {
   not unicode.trim(text).is_empty() and text.char_count() <= 60
 }
 
-// Neighbors see the name. Another household sees `contact` only once they've agreed on a trade.
+// Neighbors see the name. They see `contact` only for a while, once they've agreed on a trade.
 pub data Profile { name: HouseholdName, community: Community, contact: Contact = "" }
 
 pub fn Profile.is_near(self, other: Profile) -> Bool {

@@ -76,8 +76,12 @@ pub fn find_neighbor(db: State, mine: Home, id: Str, today: Date) -> Neighbor? {
   }
 
   theirs = (try db.households.get(id)).profile
-  if id == mine.id or not theirs.is_near(mine.profile) or not db.is_active(id) { return none }
+  if not is_neighbor(db, mine, id, theirs) { return none }
   Neighbor { id, name: theirs.name, listing: db.open_freezer(id).listing(today) }
+}
+
+fn is_neighbor(db: State, mine: Home, id: Str, theirs: Profile) -> Bool {
+  id != mine.id and theirs.is_near(mine.profile) and db.is_active(id)
 }
 
 pub fn neighbors(db: State, mine: Home, today: Date) -> List<Neighbor> {
@@ -172,14 +176,16 @@ pub fn recent_offers(db: State, mine: Home, now: Moment) -> Map<Text, Offer> {
 // The other household in an offer.
 pub data Partner { id: Text, name: Text, contact: Text? }
 
-pub fn partner(db: State, mine: Home, saved: Offer) -> Partner {
+// From when an offer was sent. That leaves at least 16 days for the handoff.
+const contact_lifetime = 24h * 30
+
+pub fn partner(db: State, mine: Home, saved: Offer, now: Moment) -> Partner {
   claim if saved.status != :accepted { result.contact is none }
 
   id = if saved.proposer_id == mine.id { saved.recipient_id } else { saved.proposer_id }
   theirs = db.profile_of(id)
-  Partner {
-    id,
-    name: theirs.name,
-    contact: if saved.status == :accepted { theirs.contact } else { none },
-  }
+  may_reach = saved.status == :accepted
+    and now < saved.made_at + contact_lifetime
+    and is_neighbor(db, mine, id, theirs)
+  Partner { id, name: theirs.name, contact: if may_reach { theirs.contact } else { none } }
 }

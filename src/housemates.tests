@@ -111,7 +111,8 @@ test "a household closes when its last person leaves, and no neighbor can make t
     expect stored_rows("freezers").size == 2
     ann.send(leaving)
     expect stored_rows("freezers").size == 1 and count_of(bo, :salmon) == 3
-    expect bo.send(Server.offers.one(earlier)).partner_contact == ""
+    expect bo.send(Server.offers.one(earlier)).partner_contact is none
+    expect stored_rows("households").count(row => row.value.contains("Ask for")) == 1
     expect bo.send(Server.neighbors.list()).is_empty()
     expect bo.send(Server.answers.accept(id)) fails e and e.message.contains("no longer one of")
   })
@@ -120,15 +121,19 @@ test "a household closes when its last person leaves, and no neighbor can make t
 test "a household can't be seen, traded with or joined while its only person is disabled" {
   play(() => {
     ((ann, bo), admin) = (ann_and_bo(), signed_in("admin"))
+    earlier = offer_to(ann, "Bo", salmon_for_berries(1, 1))
+    bo.send(Server.answers.accept(earlier))
     (anns_id, offer_id) = (own_id(ann), offer_to(ann, "Bo", salmon_for_berries(8, 6)))
     joining = Server.housemates.join(id_of(bo, "Ann"))
     send_invitation(ann, "Cy")
     admin.send(Server.people.set_disabled(anns_id, true))
     expect bo.send(Server.neighbors.list()).is_empty()
     expect bo.send(Server.answers.accept(offer_id)) fails e and e.message.contains("no longer")
+    expect bo.send(Server.offers.one(earlier)).partner_contact is none
     expect joined("Cy").send(joining) fails e and e.kind is :not_found
 
     admin.send(Server.people.set_disabled(anns_id, false))
+    expect bo.send(Server.offers.one(earlier)).partner_contact == "Ask for Ann on channel 68"
     bo.send(Server.answers.accept(offer_id))
   })
 }

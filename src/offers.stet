@@ -79,7 +79,7 @@ pub fn view_of(db: State, home: Home, id: Str, saved: Offer, now: Moment) -> Off
     == (saved.status == :accepted and now < saved.made_at + 720h and is_neighbor)
 
   is_ours = saved.proposer_id == home.id
-  partner = access.partner(db, home, saved)
+  partner = access.partner(db, home, saved, now)
   deal = if is_ours { saved.terms } else { saved.terms.flipped() }
   stage = stage_of(saved.status, is_expired: now >= saved.expires_at(), is_ours: is_ours)
   OfferView {
