@@ -29,11 +29,21 @@ pub view OfferCard(offer: OfferView, forecasts: List<Forecast>) {
     if offer.obstacle is some(reason) {
       <p class="alert warning">"This can't go ahead right now. {reason}"</p>
     }
-    if offer.partner_contact is some(contact) and not contact.is_blank() {
-      <p class="note"><b>"To arrange the handoff: "</b>{contact}</p>
-    }
+    if offer.stage == :accepted { <Handoff contact={offer.partner_contact}/> }
     <Answers offer={offer}/>
   </article>
+}
+
+view Handoff(contact: Text?) {
+  match contact {
+    some(details) => if not details.is_blank() {
+      <p class="note"><b>"To arrange the handoff: "</b>{details}</p>
+    }
+    none => <p class="muted">
+      "This offer can't show how to reach them. "
+      "It does that only while you're neighbors, and until 30 days after it was sent."
+    </p>
+  }
 }
 
 view Answers(offer: OfferView) {

@@ -42,7 +42,7 @@ pub view ProfileFields(edit draft: Draft<Profile>) {
   </div>
   <Field
     label="How to reach you"
-    hint="A phone number or directions. It's shown only to households that you've traded with."
+    hint="A phone number or directions. Another household sees it only on an accepted offer, while you're neighbors, and until 30 days after that offer was sent."
     value={edit @draft.contact}
   />
 }
