@@ -1,11 +1,13 @@
+import tasks
 import test_tabs { css, open_tab }
 import server/scenarios { TestClient, anonymous, move_clock }
-import ./account { join_by_form, joined }
+import ./account { join_by_form, joined, signed_in }
 import ./answers
-import ./housemates { move_in, move_out }
+import ./housemates { move_in, move_out, own_id }
 import ./main { play }
 import ./neighbors { ann_and_bo }
 import ./offers { offer_to, salmon_for_berries }
+import ./people
 
 // Has someone join and start a household, which is called "Ann's house" for Ann.
 pub fn household(name: Str, community: Str = "Bethel") -> TestClient {
@@ -103,5 +105,116 @@ test "signing out clears the household from every tab" with scenarios, test_tabs
     second.click("Account menu")
     second.click("Sign out")
     expect first.is_visible("Sign in") and not first.is_visible("Your household")
+  })
+}
+
+// ## One household to a name
+
+pub const name_is_taken =
+  "A household here already has that name. Add something that tells you apart."
+
+fn start_as(client: TestClient, name: Str, community: Str = "Bethel") {
+  client.send(Server.households.start(Profile { name, community }))
+}
+
+fn neighbor_names(client: TestClient) -> List<Text> {
+  client.send(Server.neighbors.list()).map(it => it.name)
+}
+
+test "nobody starts a household with a neighbor's name, and trying isn't a start" with scenarios {
+  play(() => {
+    ((ann, _), mal) = (ann_and_bo(), joined("Mal"))
+    expect start_as(mal, "BOS HOUSE", "bethel") fails e and e.message == name_is_taken
+    expect start_as(mal, "Bo’s house") fails e and e.message == name_is_taken
+    expect start_as(mal, "Bó's house") fails e and e.message == name_is_taken
+    start_as(mal, "Bo's house 2")
+    expect neighbor_names(ann) == ["Bo's house", "Bo's house 2"]
+  })
+}
+
+test "nobody takes a neighbor's name by moving or renaming" with scenarios {
+  play(() => {
+    ((ann, bo), cy) = (ann_and_bo(), joined("Cy"))
+    start_as(cy, "Bo's house", "Nome")
+    expect change_details(cy, community: "Bethel", contact: "555-0142") fails e
+      and e.message == name_is_taken
+    expect cy.send(Server.households.mine()) == Profile { name: "Bo's house", community: "Nome" }
+    change_details(cy, name: "Bo's house upriver", community: "Bethel")
+
+    expect change_details(ann, name: "Bo's house") fails e and e.message == name_is_taken
+    change_details(ann, name: "ANN'S HOUSE")
+    expect neighbor_names(bo) == ["ANN'S HOUSE", "Bo's house upriver"]
+  })
+}
+
+test "a name is kept while its people are disabled, and freed when the last leaves" with scenarios {
+  play(() => {
+    (bos_id, mal, admin) = (own_id(household("Bo")), joined("Mal"), signed_in("admin"))
+    admin.send(Server.people.set_disabled(bos_id, true))
+    expect start_as(mal, "Bo's house") fails e and e.message == name_is_taken
+
+    admin.send(Server.people.set_disabled(bos_id, false))
+    (bo, cy) = (signed_in("Bo"), joined("Cy"))
+    move_in(bo, cy, "Cy")
+    move_out(cy, cy)
+    expect start_as(mal, "Bo's house") fails e and e.message == name_is_taken
+    move_out(bo, bo)
+    start_as(mal, "Bo's house")
+  })
+}
+
+test "a name is freed when its household is renamed or moves" with scenarios {
+  play(() => {
+    (bo, mal) = (household("Bo"), joined("Mal"))
+    (name, community) = each(("Fish camp", "Bethel"), ("Bo's house", "Nome"))
+    change_details(bo, name: name, community: community)
+    start_as(mal, "Bo's house")
+    expect change_details(bo, name: "Bo's house", community: "Bethel") fails e
+      and e.message == name_is_taken
+  })
+}
+
+test "two people go for the same name at once, and just one gets it" with scenarios {
+  set_time_limit(2m)
+  is_moving = each(false, true)
+  play(() => {
+    (ann, cy, di) = (household("Ann"), joined("Cy"), joined("Di"))
+    wanted = Profile { name: "Fish camp", community: "Bethel" }
+    in_nome = Profile { ..wanted, community: "Nome" }
+    if is_moving { di.send(Server.households.start(in_nome)) }
+    dis_call = if is_moving {
+      di.new_call(Server.households.update(Edit.of(in_nome, wanted)))
+    } else {
+      di.new_call(Server.households.start(wanted))
+    }
+
+    racing = [cy.new_call(Server.households.start(wanted)), dis_call]
+    simulate(only: [], () => {
+      replies = tasks.map(racing, call => call.send())
+      expect replies.count(reply => reply.status() == 200) == 1
+      expect replies.count(reply => reply.contains(name_is_taken)) == 1
+    })
+
+    expect neighbor_names(ann) == ["Fish camp"]
+  })
+}
+
+test "both forms show the refusal beside the name, and keep what was typed"
+    with scenarios, test_tabs {
+  set_time_limit(120s)
+  is_new = each(true, false)
+  play(() => {
+    bo = household("Bo")
+    tab = (if is_new { joined("Mal") } else { household("Mal", "Nome") }).open_tab("/household")
+    button = if is_new { "Start our household" } else { "Save" }
+    tab.type("Town or village", "Bethel")
+    tab.type("Household name", "Bo's house")
+    tab.click(button)
+    expect tab.texts(css(".field:first-child .field-error")) == [name_is_taken]
+    expect tab.is_focused("Household name") and tab.value("Household name") == "Bo's house"
+
+    tab.type("Household name", "Bo's house 2")
+    tab.click(button)
+    expect not tab.is_visible(name_is_taken) and neighbor_names(bo) == ["Bo's house 2"]
   })
 }

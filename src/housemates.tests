@@ -25,7 +25,7 @@ pub fn move_out(host: TestClient, guest: TestClient) {
   host.send(Server.housemates.remove(Seen.of(people.first_where(it => it.id == id) else never)))
 }
 
-fn own_id(client: TestClient) -> Text {
+pub fn own_id(client: TestClient) -> Text {
   (client.send(Server.housemates.roster()).people.first_where(it => it.is_you) else never).id
 }
 
