@@ -17,6 +17,11 @@ pub fn Profile.is_near(self, other: Profile) -> Bool {
   community_key(@community) == community_key(other.community)
 }
 
+// Names are compared just as places are.
+pub fn Profile.place_and_name(self) -> (Text, Text) {
+  (community_key(@community), community_key(@name))
+}
+
 // "St. Mary's" and "st marys" are the same place, so they have the same key.
 pub fn community_key(community: Str) -> Text {
   var key = ""

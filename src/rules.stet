@@ -15,6 +15,23 @@ pub fn only_own_profile(before: State, after: State, user_id: Str) -> Bool {
   })
 }
 
+// A household takes a name by starting, by being renamed or by moving. It would also take one back
+// if someone joined it after it had closed.
+pub fn takes_only_free_names(before: State, after: State) -> Bool {
+  after.households.all_changes(before.households, (id, was, current) => {
+    was?.profile.place_and_name() == current?.profile.place_and_name() or has_own_name(after, id)
+  })
+    and after.residents.all_changes(before.residents, (_, _, current) => {
+      Resident { household_id } = current else return true
+      before.has_people(household_id) or has_own_name(after, household_id)
+    })
+}
+
+fn has_own_name(db: State, id: Str) -> Bool {
+  household = db.households.get(id) else return true
+  not db.is_name_taken(household.profile, id)
+}
+
 // Each new household can make its own offers and send its own mail, and its row is never removed.
 pub const max_starts_a_day = 3
 

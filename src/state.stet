@@ -18,11 +18,13 @@ pub type UserName = Text
 
 pub data Household { profile: Profile }
 
-pub data HouseholdIndexes { community: store.Index<Text> }
+// A name isn't a unique key. A closed household keeps its row, and older ones may share a name.
+pub data HouseholdIndexes { community: store.Index<Text>, name: store.Index<(Text, Text)> }
 
 pub HouseholdIndexes is store.Indexes<Text, Household> {
   fn add_keys(edit self, _id: Text, household: Household) {
     @community.add(community_key(household.profile.community))
+    @name.add(household.profile.place_and_name())
   }
 }
 
@@ -121,6 +123,12 @@ pub State is saved_state.Stored {
     )
     proved require kept_profiles
 
+    kept_names = tx.keeps_rule(
+      "no household takes a name that another in its place has",
+      rules.takes_only_free_names(before, after),
+    )
+    proved require kept_names
+
     kept_starts = tx.keeps_rule(
       "a person starts only a few households in a day",
       rules.few_starts_a_day(before, after, tx.user_id, tx.now),
@@ -213,6 +221,29 @@ pub fn State.is_active(self, household_id: Str) -> Bool {
   claim result == any id: Text { @lives_in(id, household_id) and not @disabled_at.has(id) }
 
   @resident_ids(household_id).any(id => not @disabled_at.has(id))
+}
+
+pub fn State.has_people(self, household_id: Str) -> Bool {
+  claim result == any id: Text { @lives_in(id, household_id) }
+
+  not @resident_ids(household_id).is_empty()
+}
+
+// Whether another household has this name in this place. Its people may all be disabled.
+pub fn State.is_name_taken(self, profile: Profile, own_id: Str) -> Bool {
+  // The rules and the exports both call this, so only this claim would notice a mistake in it.
+  claim result == any id: Text {
+    id != own_id
+      and @households.row(id) is some(other)
+      and community_key(other.profile.community) == community_key(profile.community)
+      and community_key(other.profile.name) == community_key(profile.name)
+      and @has_people(id)
+  }
+
+  @households
+    .all_with_key(it => it.name, profile.place_and_name())
+    .keys()
+    .any(id => id != own_id and @has_people(id))
 }
 
 // When a person started a household in the last 24 hours.

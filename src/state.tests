@@ -10,7 +10,7 @@ import ./freezer { holding, lot }
 fn village(anns_salmon: Size = 15) -> State {
   var db = State {}
   for name in ["ann", "bo", "cy"] {
-    db.households.insert("{name}s", named("A house"))
+    db.households.insert("{name}s", named("{name}'s house"))
     db.residents.insert(name, Resident { household_id: "{name}s" })
   }
 
@@ -58,6 +58,35 @@ test "only its own people change a household" {
   renamed = named("Fish camp")
   expect is_allowed("ann", db => db.households.put("anns", renamed))
   expect not is_allowed("bo", each(0, Role.admin.rank()), db => db.households.put("anns", renamed))
+}
+
+test "no household takes a name that another in its place has" {
+  for (household, is_free) in [
+    (named("BOS HOUSE", "bethel"), false),
+    (named("Bo's house", "Nome"), true),
+    (named("Bo's house 2"), true),
+  ] {
+    expect is_allowed("ann", db => db.households.put("anns", household)) == is_free
+    expect is_free == is_allowed("di", db => {
+      db.households.insert("dis", household)
+      db.household_starts.put("di", [now()])
+    })
+  }
+
+  for departure in Departure.all {
+    before = village_after("bo", departure)
+    expect is_allowed_in(before, "ann", 0, db => db.households.put("anns", named("Bo's house")))
+      == (departure != :is_disabled)
+  }
+}
+
+test "a household keeps a name that it shares, unless it has closed" {
+  is_closed = each(false, true)
+  var before = village()
+  before.households.put("anns", named("Bo's house"))
+  expect is_allowed_in(before, "ann", 0, db => db.households.put("anns", named("BOS HOUSE")))
+  if is_closed { before.residents.remove("ann") }
+  expect is_allowed_in(before, "di", 0, db => join_anns(edit db, "")) == not is_closed
 }
 
 test "a person starts only a few households in a day" {
