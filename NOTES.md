@@ -5,7 +5,7 @@ The brief leaves these open. Each says what the app does until the owner decides
 
 - **What happens to a count as the weeks go by?** If it stood still while the harvest came closer, food that had been eaten would show up as spare. So each time the harvest comes a week closer, a week's eating comes off the count. A household can recount whenever it likes. That can take food off early: one package, eaten at 0.25 a week with the harvest 29 days off, shows as none left on the next day. Taking it off by the day would be closer, but spares would then change as the weeks turn.
 - **What is spare once the harvest date has come?** Read literally, everything, though the harvest may have failed. The app takes the safer reading: that food is neither spare nor short until the household gives a new date.
-- **Who is a neighbor?** Any household that names the same town or village. Nobody checks that it lives there, and it can take another household's name. Each new account can also send a neighbor a few dozen offers a day, each with an email, until staff disable it. Joining by invitation only (share/joining.stet) would limit all three.
+- **Who is a neighbor?** Any household that names the same town or village. Nobody checks that it lives there. Each new account can also send a neighbor a few dozen offers a day, each with an email, until staff disable it. Joining by invitation only (share/joining.stet) would limit both.
 - **May a neighbor work out a count by watching?** Counts are never sent, but exact shortages give them away in time. If a shortage stays at 9 and then falls by 3 each week, the household eats 3 a week and has run out, and its harvest date and earlier counts follow. A spare disappears on its harvest date, and a gift that then shows as spare tells its giver that the household had just enough. The app shows exact figures anyway, since the suggested amounts depend on them. Showing only which foods are short would hide most of this.
 - **What if the server's clock runs days fast, and is then put right?** A count made meanwhile stands still until its date, so what's eaten shows as spare until a recount. With a clock two weeks fast and 2 eaten a week, 10 spares become 14. The app trusts the clock. It could instead ask for a recount of any food that it finds dated in the future.
 - **Should an offer outlast the person who made it?** It does, since it's the household's. So someone can offer all of its spares, be removed, join the other household and accept. Those who stay can see the offer and withdraw it first. Ending a person's offers when they leave would stop that, and cancel honest ones too.
@@ -14,9 +14,10 @@ The brief leaves these open. Each says what the app does until the owner decides
 ## Rules that must always hold
 ### Who may see and do what
 - A visitor can join, sign in and reset a password, and sees nothing else.
-- Someone with no household can start one, or join one that has invited their email address. They see no other household.
+- Someone with no household can start one, or join one that has invited their email address. They see no other household, but anyone who tries a name in a place learns whether it's taken.
 - Everyone in a household has the same say. They see and change its freezer, make and answer its offers, and invite and remove its people. Nobody else can cancel its invitations.
 - Someone who leaves a household, or is removed, needs a new invitation to come back.
+- No change gives a household a name and place that another household with people in it already has.
 - Neighbors see a household's name, its spares and its shortages. They're never shown its counts, how much it eats, its harvest dates or how long its food lasts.
 - Only the two households in an offer see it.
 - Another household gets our contact details only through an accepted offer that was sent less than 30 days (720 hours) ago, and only while we're neighbors.
@@ -42,7 +43,10 @@ The brief leaves these open. Each says what the app does until the owner decides
 - A household can enter up to 9,999 packages, eaten at 0 to 99 a week to two decimal places, with a harvest from tomorrow to two years off.
 - Saving a food counts it afresh. So a household that changes its date or rate has to correct the count, or check a box to say that it's right.
 - Food lasts only for the weeks that it fills, so 5 packages at 2 a week last 2 weeks.
-- Only the letters and digits matter in the name of a town or village, and not their case or accents.
+- Only the letters and digits matter in the name of a household, a town or a village, and not their case or accents. So all names that have none, such as 🐟 and 🏠, count as one.
+- Starting, renaming or moving a household is refused if its name is taken there. That changes nothing, and isn't one of the day's three starts.
+- A household keeps its name while its people are disabled. The name is free once it's renamed, has moved, or its last person has left.
+- Households that shared a name before names were checked keep it, and trade as usual. A change that leaves the name and the place comparing the same is never refused for this.
 - A household may be given a food that it doesn't list, for which there's no preview. It's added to the freezer, and isn't spare until they fill in its harvest date.
 - An offer is one food for another, or a gift of one food. A household can also ask for a gift.
 - An open offer sets no food aside, so the same spares can be offered to several neighbors. It expires after 14 days.

@@ -45,9 +45,11 @@ pub fn invited_addresses(db: State, mine: Home) -> List<Text> {
   db.invitations.all().under(mine.id).keys().map(key => key.1)
 }
 
-// An invitation doesn't count while whoever made it is disabled.
+// An invitation counts only while whoever made it lives there, and isn't disabled. So nobody can
+// reopen a closed household, whose name may now be another's.
 pub fn is_invited(db: State, key: (Text, Text)) -> Bool {
-  db.invitations.get(key) is some(invitation) and not db.disabled_at.has(invitation.inviter_id)
+  Invitation { inviter_id, .. } = db.invitations.get(key) else return false
+  db.lives_in(inviter_id, key.0) and not db.disabled_at.has(inviter_id)
 }
 
 // The invitations to the user's own address, by household id.

@@ -19,11 +19,27 @@ export mutation start(user: User, edit db: State, edit tx: Tx, profile: Profile)
   db.household_starts.put(tx.user_id, earlier + [tx.now])
   db.households.insert(id, Household { profile })
   db.residents.put(user.id, Resident { household_id: id })
+  check_name_is_free(db, profile, id)  // A refusal undoes all of that, so it isn't a start.
 }
 
 export mutation update(user: User, edit db: State, change: Edit<Profile>) -> Profile {
   home = access.home(db, user)
   profile = change.over(home.profile)
+
+  // Households that already share a name keep it.
+  if profile.place_and_name() != home.profile.place_and_name() {
+    check_name_is_free(db, profile, home.id)
+  }
+
   db.households.put(home.id, Household { profile })
   profile
+}
+
+fn check_name_is_free(db: State, profile: Profile, own_id: Str) {
+  if db.is_name_taken(profile, own_id) {
+    fail calls.invalid(
+      "A household here already has that name. Add something that tells you apart.",
+      field: "name",
+    )
+  }
 }
