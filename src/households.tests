@@ -1,8 +1,13 @@
 import tasks
 import test_tabs { css, open_tab }
+import server/backend { fake_user }
+import server/saved_state
 import server/scenarios { TestClient, anonymous, move_clock }
+import ../share/stock { day }
+import ../share/terms { Terms }
 import ./account { join_by_form, joined, signed_in }
 import ./answers
+import ./freezer { holding, lot }
 import ./housemates { move_in, move_out, own_id }
 import ./main { play }
 import ./neighbors { ann_and_bo }
@@ -110,8 +115,7 @@ test "signing out clears the household from every tab" with scenarios, test_tabs
 
 // ## One household to a name
 
-pub const name_is_taken =
-  "A household here already has that name. Add something that tells you apart."
+const name_is_taken = "A household here already has that name. Add something that tells you apart."
 
 fn start_as(client: TestClient, name: Str, community: Str = "Bethel") {
   client.send(Server.households.start(Profile { name, community }))
@@ -217,4 +221,62 @@ test "both forms show the refusal beside the name, and keep what was typed"
     tab.click(button)
     expect not tab.is_visible(name_is_taken) and neighbor_names(bo) == ["Bo's house 2"]
   })
+}
+
+// ## Households that shared a name before names were checked
+
+// No scene can save such rows, so these tests call the exports themselves.
+fn two_johnsons() -> State {
+  var db = State {}
+  for (who, name) in [("ann", "Ann's house"), ("cy", "The Johnsons"), ("di", "The Johnsons")] {
+    db.households.insert("{who}s", Household { profile: Profile { name, community: "Bethel" } })
+    db.residents.insert(who, Resident { household_id: "{who}s" })
+  }
+
+  db.put_freezer("anns", holding([(:salmon, 30)]))
+  db
+}
+
+fn midday() -> Moment { day(0).start_of_day() + 21h }
+
+// Makes a change for someone, which has to pass the rules.
+fn change_as<T: Owned, E>(
+  edit db: State,
+  who: Str,
+  change: fn(User, edit State, edit Tx) -> T fails E,
+) -> T {
+  before = copy db
+  var tx = saved_state.fake_tx(who, midday())
+  reply = change(fake_user(who), edit db, edit tx)
+  saved_state.run_rules(before, db, edit tx)
+  expect tx.broken_rule is none
+  reply
+}
+
+fn save_as(edit db: State, who: Str, name: Str, contact: Str = "") {
+  change = Edit.of(db.profile_of("{who}s"), Profile { name, community: "Bethel", contact })
+  _ = change_as(edit db, who, (user, draft, _) => update(user, edit draft, change))
+}
+
+test "two households with one name are both listed, and can change their numbers and trade" {
+  var db = two_johnsons()
+  expect neighbors.list(fake_user("ann"), db, midday()).map(it => it.name)
+    == ["The Johnsons", "The Johnsons"]
+
+  (who, gift) = (each("cy", "di"), Terms { gives: lot(2, :salmon) })
+  save_as(edit db, who, "The Johnsons", contact: "555-0142")
+  id = change_as(edit db, "ann", (user, draft, tx) => {
+    offers.propose(user, edit draft, edit tx, "{who}s", gift, "")
+  })
+
+  change_as(edit db, who, (user, draft, tx) => answers.accept(user, edit draft, edit tx, id))
+  expect offers.one(fake_user("ann"), db, midday(), id).partner_contact == "555-0142"
+}
+
+test "a shared name can be respelled, but not taken back once it's given up" {
+  var db = two_johnsons()
+  save_as(edit db, "cy", "THE JOHNSONS!")
+  save_as(edit db, "di", "The Johnsons on Third")
+  expect save_as(edit db, "di", "The Johnsons") fails calls.CallError(e)
+    and e.message == name_is_taken
 }
