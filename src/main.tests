@@ -1,12 +1,10 @@
 // Scenes run the real main on a simulated network, disk and clock.
-import calls { Edit }
 import server/scenarios { TestClient, move_clock }
-import ../share/profile { Profile }
 import ../share/terms { Terms }
-import ./account { joined }  // so that stet eval has it
+import ./account { joined, signed_in }  // so that stet eval has `joined`
 import ./answers
 import ./freezer { lot }
-import ./households { household }
+import ./households { change_details, household }
 import ./neighbors
 import ./offers { id_of }
 import ./stocks { count_of, entry_of, recount }
@@ -37,13 +35,14 @@ type Step =
   | answer(Answer)
   | recount(Who, Few)
   | move(Who)
+  | rename(Who, after: Who, is_loud: Bool)
   | wait(days: Few)
 
 type Steps = List<Step> where it.size <= 12
 
-data House { packages: Int, harvest_day: Int, is_in_nome: Bool = false }
+data House { named_for: Who, packages: Int, harvest_day: Int, is_in_nome: Bool = false }
 data Gift { id: Text, giver: Int, taker: Int, packages: Int, is_asked_for: Bool, made_on: Int }
-data Village { houses: List<House>, open: List<Gift> = [], today: Int = 0 }
+data Village { houses: List<House>, open: List<Gift> = [], given: List<Gift> = [], today: Int = 0 }
 
 // This is negative for a shortage.
 fn Village.left_over(self, who: Int) -> Int {
@@ -105,6 +104,7 @@ fn answer_in_both(edit village: Village, clients: [TestClient], answer: Answer) 
       recipient.send(Server.answers.accept(gift.id))
       village.houses[gift.giver].packages -= gift.packages
       village.houses[gift.taker].packages += gift.packages
+      village.given.push(gift)
     }
     :accept => {
       expect recipient.send(Server.answers.accept(gift.id)) fails e and e.kind is :invalid
@@ -113,7 +113,30 @@ fn answer_in_both(edit village: Village, clients: [TestClient], answer: Answer) 
   }
 }
 
-fn take_in_both(edit village: Village, clients: [TestClient], ids: [Text], step: Step) {
+// Renames or moves a household, unless a neighbor there would have the same name.
+fn change_in_both(
+  edit village: Village,
+  client: TestClient,
+  who: Int,
+  changed: House,
+  is_loud: Bool = false,
+) {
+  spelled: Text = "{changed.named_for.name}'s house"
+  name: Text = if is_loud { "{spelled.upper_ascii()}!" } else { spelled }
+  community = if changed.is_in_nome { "Nome" } else { "Bethel" }
+  is_taken = [0, 1, 2]
+    .filter(other => other != who)
+    .map(other => village.houses[other])
+    .any(it => it.named_for == changed.named_for and it.is_in_nome == changed.is_in_nome)
+  if is_taken {
+    expect change_details(client, name: name, community: community) fails e and e.kind is :invalid
+  } else {
+    change_details(client, name: name, community: community)
+    village.houses[who] = changed
+  }
+}
+
+fn take_in_both(edit village: Village, edit clients: List<TestClient>, ids: [Text], step: Step) {
   match step {
     :offer(giver, taker, packages, is_asked_for) => {
       gift = Gift {
@@ -133,16 +156,20 @@ fn take_in_both(edit village: Village, clients: [TestClient], ids: [Text], step:
       village.houses[Int(who)].packages = few * 3
     }
     :move(who) => {
-      edit house = village.houses[Int(who)]
-      house.is_in_nome = not house.is_in_nome
-      was = clients[Int(who)].send(Server.households.mine())
-      moved = Profile { ..was, community: if house.is_in_nome { "Nome" } else { "Bethel" } }
-      _ = clients[Int(who)].send(Server.households.update(Edit.of(was, moved)))
+      house = village.houses[Int(who)]
+      moved = House { ..house, is_in_nome: not house.is_in_nome }
+      change_in_both(edit village, clients[Int(who)], Int(who), moved)
     }
-    // Everyone would be signed out after 30 days.
-    :wait(days) => if village.today + days < 30 {
+    :rename(who, after, is_loud) => {
+      renamed = House { ..village.houses[Int(who)], named_for: after }
+      change_in_both(edit village, clients[Int(who)], Int(who), renamed, is_loud: is_loud)
+    }
+    :wait(days) => {
       move_clock(24h * days)
       for _ in 0..days { village.pass_day() }
+
+      // A session lasts for 30 days.
+      if village.today % 28 < days { clients = Who.all.map(who => signed_in(who.name)) }
     }
   }
 }
@@ -168,6 +195,26 @@ fn compare(village: Village, clients: [TestClient], ids: [Text]) {
     matches = client.send(Server.neighbors.matches())
     expect matches.map(it => (it.neighbor_id, it.terms.gain(:salmon))).sorted()
       == suggested.sorted()
+
+    var reachable = List<(Text, Text)>()
+    for gift in village.given {
+      other = if gift.giver == who {
+        gift.taker
+      } else if gift.taker == who {
+        gift.giver
+      } else {
+        continue
+      }
+
+      if village.today - gift.made_on < 30 and village.are_neighbors(who, other) {
+        reachable.push((gift.id, "Ask for {Who.all[other].name} on channel 68"))
+      }
+    }
+
+    expect client.send(Server.offers.list())
+        .filter_map(it => it.partner_contact.map(contact => (it.id, contact)))
+        .sorted()
+      == reachable.sorted()
   }
 }
 
@@ -176,25 +223,27 @@ test "the server agrees with a plain model of a village" (steps: Steps) with sce
   play(() => {
     var village = Village {
       houses: [
-        House { packages: 20, harvest_day: 24 },
-        House { packages: 3, harvest_day: 35 },
-        House { packages: 9, harvest_day: 12 },
+        House { named_for: :ann, packages: 20, harvest_day: 24 },
+        House { named_for: :bo, packages: 3, harvest_day: 35 },
+        House { named_for: :cy, packages: 9, harvest_day: 12 },
       ],
     }
 
-    clients = Who.all.map(who => household(who.name))
+    var clients = Who.all.map(who => household(who.name))
     ids = Who.all.map(who => id_of(clients[(Int(who) + 1) % 3], who.name))
     for who, house in village.houses {
       clients[who].send(Server.stocks.add(:salmon, entry_of(house.packages, 2, house.harvest_day)))
     }
 
-    // Each run begins with offers that compete for Ann's spares, and ends by trying to accept them.
+    // Each run begins with offers that compete for Ann's spares. It ends by trying to accept them,
+    // and then waiting 29 days and one more, by when no offer shows any contact details.
     opening: List<Step> = [
       :offer(:ann, :bo, 7, false), :offer(:ann, :cy, 6, true), :offer(:cy, :bo, 5, false),
     ]
     closing: List<Step> = List.filled(3, :answer(:accept))
-    for step in opening + steps + closing {
-      take_in_both(edit village, clients, ids, step)
+    waiting: List<Step> = [:wait(9), :wait(9), :wait(9), :wait(2), :wait(1)]
+    for step in opening + steps + closing + waiting {
+      take_in_both(edit village, edit clients, ids, step)
       compare(village, clients, ids)
     }
   })
