@@ -129,3 +129,13 @@ test "the first household in a place is told so" with test_tabs {
     expect household("Ann").open_tab("/neighbors").is_visible("You're the first here")
   })
 }
+
+test "a household is told what its spares and shortages can give away" with test_tabs {
+  play(() => {
+    ann = if each(false, true) { ann_and_bo().0 } else { household("Ann") }
+    expect ann.open_tab("/neighbors").has_text(
+      css("hgroup"),
+      "Someone who watches yours for some weeks may be able to work out how much you have and eat.",
+    )
+  })
+}

@@ -33,7 +33,8 @@ view NeighborsScreen() at "/neighbors" in Shell {
     <hgroup>
       <h1>"Neighbors in {@profile.community}"</h1>
       <p>
-        "The packages that each household can spare or is short of. They see the same of yours."
+        "The packages that each household can spare or is short of. They see the same of yours. "
+        "Someone who watches yours for some weeks may be able to work out how much you have and eat."
       </p>
     </hgroup>
   </header>
