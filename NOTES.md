@@ -1,15 +1,7 @@
 # Notes
 
 ## Open questions
-The brief leaves these open. Each says what the app does until the owner decides.
-
-- **What happens to a count as the weeks go by?** If it stood still while the harvest came closer, food that had been eaten would show up as spare. So each time the harvest comes a week closer, a week's eating comes off the count. A household can recount whenever it likes. That can take food off early: one package, eaten at 0.25 a week with the harvest 29 days off, shows as none left on the next day. Taking it off by the day would be closer, but spares would then change as the weeks turn.
-- **What is spare once the harvest date has come?** Read literally, everything, though the harvest may have failed. The app takes the safer reading: that food is neither spare nor short until the household gives a new date.
-- **Who is a neighbor?** Any household that names the same town or village. Nobody checks that it lives there. Each new account can also send a neighbor a few dozen offers a day, each with an email, until staff disable it. Joining by invitation only (share/joining.stet) would limit both.
-- **May a neighbor work out a count by watching?** Counts are never sent, but exact shortages give them away in time. If a shortage stays at 9 and then falls by 3 each week, the household eats 3 a week and has run out, and its harvest date and earlier counts follow. A spare disappears on its harvest date, and a gift that then shows as spare tells its giver that the household had just enough. The app shows exact figures anyway, since the suggested amounts depend on them. Showing only which foods are short would hide most of this.
-- **What if the server's clock runs days fast, and is then put right?** A count made meanwhile stands still until its date, so what's eaten shows as spare until a recount. With a clock two weeks fast and 2 eaten a week, 10 spares become 14. The app trusts the clock. It could instead ask for a recount of any food that it finds dated in the future.
-- **Should an offer outlast the person who made it?** It does, since it's the household's. So someone can offer all of its spares, be removed, join the other household and accept. Those who stay can see the offer and withdraw it first. Ending a person's offers when they leave would stop that, and cancel honest ones too.
-- **May every food be swapped?** Fish and game rules limit the barter of some harvests, depending on how and where they were taken. The app can't know that, so it reminds whoever proposes a swap, and refuses nothing.
+None. README.md lists the limits that the owner has accepted.
 
 ## Rules that must always hold
 ### Who may see and do what
@@ -25,6 +17,7 @@ The brief leaves these open. Each says what the app does until the owner decides
 
 ### Food
 - A package is spare only beyond what the household will eat before its next harvest. Part of a week counts as a whole week, and part of a package as a whole package.
+- From its harvest date, a food is neither spare nor short until the household gives a new date, since the harvest may have failed.
 - A count is dated the day that it's saved, and from then on waiting never makes more food spare.
 - Nobody changes another household's freezer, except by accepting an offer that it made.
 
@@ -38,9 +31,12 @@ The brief leaves these open. Each says what the app does until the owner decides
 
 ## Other rules that a user would notice
 - A day begins at midnight in Anchorage.
+- Anyone can join, and a neighbor is any household that names the same town or village.
 - A person belongs to one household at a time, and can start three in any 24 hours.
 - Foods come from a fixed list, which gives each a size of package. A household lists each food once.
 - A household can enter up to 9,999 packages, eaten at 0 to 99 a week to two decimal places, with a harvest from tomorrow to two years off.
+- Counts fall by the week, and not by the day: each time the harvest comes a week closer, a week's eating comes off. A household can recount whenever it likes.
+- Spares and shortages are shown exactly, and the Neighbors screen says what that can give away.
 - Saving a food counts it afresh. So a household that changes its date or rate has to correct the count, or check a box to say that it's right.
 - Food lasts only for the weeks that it fills, so 5 packages at 2 a week last 2 weeks.
 - Only the letters and digits matter in the name of a household, a town or a village, and not their case or accents. So all names that have none, such as 🐟 and 🏠, count as one.
@@ -49,6 +45,8 @@ The brief leaves these open. Each says what the app does until the owner decides
 - Households that shared a name before names were checked keep it, and trade as usual. A change that leaves the name and the place comparing the same is never refused for this.
 - A household may be given a food that it doesn't list, for which there's no preview. It's added to the freezer, and isn't spare until they fill in its harvest date.
 - An offer is one food for another, or a gift of one food. A household can also ask for a gift.
+- An offer is the household's, and outlasts the person who made it. It shows the other household's current name.
+- Whoever proposes a swap is reminded that fish and game rules limit barter, and nothing is refused for that.
 - An open offer sets no food aside, so the same spares can be offered to several neighbors. It expires after 14 days.
 - Two households can have only one open offer for the same foods going the same ways. A household can make 20 offers in any 24 hours.
 - While an accepted offer shows contact details, they're the current ones. They come back if the two households become neighbors again within its 30 days.

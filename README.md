@@ -1,12 +1,21 @@
 # Enough Until Next Season
 
-A freezer swap for Alaskan households. Each lists its packages, how many it eats a week and when it expects more. The app works out what's spare and what will run out, matches neighbors who can help each other, and changes both freezers when a swap or a gift is accepted. Several people can share a household. NOTES.md has the rules and the open questions.
+A freezer swap for Alaskan households. Each lists its packages, how many it eats a week and when it expects more. The app works out what's spare and what will run out, matches neighbors who can help each other, and changes both freezers when a swap or a gift is accepted. Several people can share a household. NOTES.md has the rules.
 
     stet run --watch    # serves it at http://127.0.0.1:8081, and prints the mail that it would send
     stet test           # runs the tests, which need Node 22.15 or later, and Chromium
     stet prove          # proves the claims
 
 To try a swap, join in two browsers, and give both households the same town. Anyone can join, with a code that's mailed to them. Staff can invite people and disable them. Admins also give roles, and can demote or disable each other.
+
+## Limits
+- **Nobody's identity is checked,** and nor is where they live. A household can't take a neighbor's name, but look-alike names aren't caught, such as "B0's house" for "Bo's house". Anyone can take a name once it's free, and households that already shared one still do.
+- **Anyone can join.** Each new account can send a neighbor a few dozen offers a day, each with an email, until staff disable it. share/joining.stet can make joining by invitation only.
+- **Exact spares and shortages give counts away in time.** If a shortage stays at 9 and then falls by 3 each week, the household eats 3 a week and has run out, and its harvest date and earlier counts follow. A gift that then shows as spare tells its giver that the household had just enough.
+- **A count can fall early,** since it falls by the week. One package, eaten at 0.25 a week with the harvest 29 days off, shows as none left on the next day.
+- **The server's clock is trusted.** If it runs days fast and is then put right, a count made meanwhile stands still until its date, so what's eaten shows as spare until a recount. An offer made meanwhile stays open, and shows contact details, for that much longer.
+- **An offer outlasts its maker,** who could offer all of a household's spares, be removed, join the other household and accept. Those who stay can see the offer and withdraw it first.
+- **Barter law is only a reminder.** It depends on how and where a food was taken, which the app can't know.
 
 ## What's proved
 The proofs take Stet's store at its word, and say nothing of a call that panics.
@@ -42,7 +51,7 @@ Which foods are paired, and gathering the suggestions into one list without thos
 ### Private counts
 - Other households' freezers can be replaced by any with the same spares and shortages, and a person gets the same reply or refusal when they read their freezer, neighbors, matches or offers, propose or accept.
 
-That's about one call at a time. It doesn't cover timing, mail, a new offer's id, or watching over weeks, by which a neighbor can work out the count of a food that's short (see NOTES.md). For every other route, the compiler checks that only the four functions named in src/main.stet can look inside a saved freezer.
+That's about one call at a time. It doesn't cover timing, mail, a new offer's id, or watching over weeks, by which a neighbor can work out the count of a food that's short (see Limits). For every other route, the compiler checks that only the four functions named in src/main.stet can look inside a saved freezer.
 
 ## What's checked at each change
 Only staff set someone else's name, or disable or enable someone. A change that breaks either rule isn't saved.
