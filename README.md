@@ -28,6 +28,7 @@ The proofs take Stet's store at its word, and say nothing of a call that panics.
 - An offer is made or accepted only while the other household is in the same place, and has someone in it who isn't disabled.
 - Only a household's own people change its details, invite someone or remove someone. Nobody joins one that exists without an invitation. An invitation is removed only by its household, or by its guest's joining.
 - When someone leaves a household or is removed, no invitation to it is left for them or from them.
+- No household gets a name and place that another household with people in it has, even if they're all disabled. That covers starting, renaming, moving, and joining one that has closed.
 - A person gets to start a household at most three times in any 24 hours.
 
 These rules don't look at rows that an earlier release saved. They go by the server's clock, and a server that refused everything would keep them. Which email address is whose is only tested, and so is refusing the invitations of someone who is disabled.
@@ -53,13 +54,20 @@ Which foods are paired, and gathering the suggestions into one list without thos
 
 That's about one call at a time. It doesn't cover timing, mail, a new offer's id, or watching over weeks, by which a neighbor can work out the count of a food that's short (see Limits). For every other route, the compiler checks that only the four functions named in src/main.stet can look inside a saved freezer.
 
+### Contact details
+- An offer, listed or by itself, has another household's contact details only if it's between that household and the reader's, is accepted and was sent less than 720 hours ago. That household also has to be in the same place, and have someone who isn't disabled.
+- Whenever all of that holds, the offer has the current details.
+
+That covers offers that an earlier release saved. That no other route sends the details is only tested.
+
 ## What's checked at each change
 Only staff set someone else's name, or disable or enable someone. A change that breaks either rule isn't saved.
 
 ## What's only tested
-- That an offer which ought to work does, and that each refusal says why. Generated runs of gifts, recounts, moves and waits are compared with a plain model.
-- That only its two households see an offer, and that contact details are hidden until one is accepted. Scenes that differ only in such a secret, or in a freezer's counts, compare what outsiders get from each route.
-- The date in Alaska, which spellings are the same place, the other limits, signing in, disabling an account, what's erased when someone leaves and the warning of it, and mail.
+- That an offer which ought to work does, and that each refusal says why. Generated runs of gifts, recounts, moves, renamings and waits are compared with a plain model.
+- That only its two households see an offer. Scenes that differ only in an offer, in contact details or in a freezer's counts compare what outsiders get from each route.
+- That a name which is free can be taken, and that households which already share one carry on. Those tests call the exports on rows in memory, and don't open an older release's files.
+- The date in Alaska, which spellings are the same place or name, the other limits, signing in, disabling an account, what's erased when someone leaves and the warning of it, and mail.
 - Screens that are out of date, people who act at the same time, lost replies, crashes and restarts. A race is tried in only some of its orders.
 - Everything that the page shows.
 
