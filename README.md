@@ -56,9 +56,9 @@ That's about one call at a time. It doesn't cover timing, mail, a new offer's id
 
 ### Contact details
 - An offer, listed or by itself, has another household's contact details only if it's between that household and the reader's, is accepted and was sent less than 720 hours ago. That household also has to be in the same place, and have someone who isn't disabled.
-- Whenever all of that holds, the offer has the current details.
+- Any details that it has are that household's current ones.
 
-That covers offers that an earlier release saved. That no other route sends the details is only tested.
+That covers offers that an earlier release saved. That the details do reach the screen when they should, and that no other route sends them, are only tested.
 
 ## What's checked at each change
 Only staff set someone else's name, or disable or enable someone. A change that breaks either rule isn't saved.
