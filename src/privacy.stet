@@ -137,6 +137,12 @@ pub fn same_acceptance(
   proved require look_alike(one, other, user, one_tx.now) and identical(one_tx, other_tx)
   claim result
 
+  if outcome(() => access.home(one, user)) is :replied(home) and one.offers.get(id) is some(saved) {
+    first_view = offers.view_of(one, home, id, saved, one_tx.now)
+    second_view = offers.view_of(other, home, id, saved, one_tx.now)
+    prove first_view.obstacle == second_view.obstacle
+  }
+
   first = outcome(() => answers.accept(user, edit one, edit one_tx, id))
   second = outcome(() => answers.accept(user, edit other, edit other_tx, id))
   proof_only(identical(first, second))
