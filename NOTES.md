@@ -29,6 +29,11 @@ None. README.md lists the limits that the owner has accepted.
 - An offer is made and accepted only while the two households are neighbors.
 - Only the household that made an offer can withdraw it, and only the other can accept or decline it.
 
+### Plans
+- A plan's trades together give only what the household can spare, and get only what it's short of, beyond its counted offers. They keep within each neighbor's spares and shortages too.
+- Sending a plan makes just the offers that were shown, all or none, and changes no freezer. Each is an ordinary offer.
+- A plan reveals nothing about a neighbor beyond its spares, its shortages and its offers with us.
+
 ## Other rules that a user would notice
 - A day begins at midnight in Anchorage.
 - Anyone can join, and a neighbor is any household that names the same town or village.
@@ -52,6 +57,15 @@ None. README.md lists the limits that the owner has accepted.
 - While an accepted offer shows contact details, they're the current ones. They come back if the two households become neighbors again within its 30 days.
 - A household's list of offers has all those of the last 14 days, and older ones until there are 50.
 - A suggested swap is package for package, and as large as both spares and both shortages allow. Where only one household can help, a gift is suggested. The proposer may choose any amounts that are spare.
+- A plan starts from today's spares and shortages. What we'd give in our counted offers comes off the spares, and what we'd get comes off the shortages, never going below zero. An offer is counted if it's open and could go ahead right now, whoever made it.
+- Nothing is planned with a neighbor while we have any open offer with them, counted or not. We can leave any other out, or put them back. One who declined an offer of ours, sent less than 14 days (336 hours) ago, starts left out.
+- Those choices, and "Give away what's left", last while Matches is open, even after the plan is sent. They aren't saved, and nobody is told.
+- A plan takes the largest trade that's left, one at a time: first even swaps, then gifts to ask for, and then, only with "Give away what's left", gifts to neighbors who are short.
+- Between trades of one size, it prefers the neighbor with the most left to spare of the food that we get, or for a gift of ours, the largest shortage left. Then it goes by which household was started first, and then by the food that we get and the food that we give, in the food list's order.
+- A plan stops at the number of offers that we may still make in the 24 hours, and says so if there was another trade to take.
+- A plan shows all that the counted offers bring of a food that we're short of, even beyond the shortage. Spares that they'd bring aren't added to those that would be left.
+- A plan with no trades can't be sent. Nor can one whose trades, or their order, are no longer what our choices give. The screen then shows the new plan, and keeps the choices and the note.
+- If the trades change by themselves on an open screen, the next press of Send is stopped once, since they may not have been read.
 - A household can have ten invitations waiting. One isn't mailed, but shows when its guest signs in, and it ends if whoever made it leaves.
 - When a household's last person leaves, its freezer and contact details are erased, and it's no longer anyone's neighbor. They're warned first. If they become the last person, or stop being that, while the question is open, saying yes does nothing.
 - A household whose people are all disabled is nobody's neighbor, and a disabled person's invitations don't work.
