@@ -70,6 +70,6 @@ pub fn Terms.gain(self, food: Food) -> Int {
   packages_of(@gets, food) - packages_of(@gives, food)
 }
 
-fn packages_of(lot: Lot?, food: Food) -> Int {
+pub fn packages_of(lot: Lot?, food: Food) -> Int {
   if lot is some(it) and it.food == food { it.packages } else { 0 }
 }
