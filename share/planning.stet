@@ -1,6 +1,9 @@
 // Chooses a few trades that fit together. The page works a plan out afresh for each choice, and the
 // server does so again before it sends one. Of a neighbor's freezer, it reads only the listing.
+import fields
 import ./foods { Food }
+import ./forecasting { Forecast }
+import ./stock { weeks_lasting }
 import ./terms { Amount, Listing, Lot, Terms, packages_of }
 
 // A neighbor, and how things stand between us.
@@ -15,6 +18,7 @@ pub data Prospect {
 // What a plan starts from.
 pub data Basis {
   listing: Listing,
+  forecasts: List<Forecast> = [],
   counted: List<Terms>,  // our open offers that could go ahead right now, from our side
   neighbors: List<Prospect>,
   offers_left: Size,  // how many more we may make right now
@@ -147,4 +151,37 @@ fn swap(give: Leg, get: Leg) -> Candidate {
 fn Candidate.rank(self) -> (Int, Int, Int) {
   step = if @terms.is_swap() { 1 } else if @terms.gives is none { 2 } else { 3 }
   (step, -@packages, -@theirs)
+}
+
+// ## What a plan would do for us
+
+// A food that we're short of today.
+pub data Need {
+  key food: Food,
+  from_offers: Int,
+  from_plan: Int,
+  missing: Int,
+  weeks_now: Int,
+  weeks_after: Int,
+}
+
+pub Need is fields.Fields
+
+pub fn Basis.needs(self, trades: [Trade]) -> List<Need> {
+  @forecasts.filter(it => it.standing is :short(_)).map(current => {
+    (food, entry) = (current.food, current.entry)
+    (from_offers, from_plan) = (@awaited(food), gotten(trades, food))
+    weeks = (
+      current.weeks_lasting,
+      weeks_lasting(entry.packages + from_offers + from_plan, entry.per_week),
+    )
+    (some(weeks_now), some(weeks_after)) = weeks else panic("a food that's short is being eaten")
+    missing = @shortage_left(trades, food)
+    Need { food, from_offers, from_plan, missing, weeks_now, weeks_after }
+  })
+}
+
+// For each food that's spare today, how much would still be.
+pub fn Basis.spares_left(self, trades: [Trade]) -> List<(Food, Int)> {
+  @listing.spares.map(lot => (lot.food, @spare_left(trades, lot.food)))
 }

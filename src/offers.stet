@@ -110,7 +110,7 @@ table stage_of(status: offer.Status, is_expired: Bool, is_ours: Bool) -> Stage {
   :withdrawn | _     | _     => :withdrawn
 }
 
-fn is_open(stage: Stage) -> Bool { stage is :yours_to_answer | :theirs_to_answer }
+pub fn is_open(stage: Stage) -> Bool { stage is :yours_to_answer | :theirs_to_answer }
 
 // Says why a trade can't be made today. It reads only the partner's listing, so trying one amount
 // after another reveals nothing that the neighbors can't already see.
@@ -169,7 +169,12 @@ fn check_not_too_many(earlier: [OfferView], neighbor_id: Str, deal: Terms, now: 
     fail calls.invalid("There's already an open offer like this between you. Look under Offers.")
   }
 
-  if earlier.count(it => it.is_ours and it.made_at > now - 24h) >= max_offers_a_day {
+  if offers_left(earlier, now) == 0 {
     fail calls.invalid("You've made {max_offers_a_day} offers in a day. Try again tomorrow.")
   }
+}
+
+// How many more offers a household may make right now.
+pub fn offers_left(earlier: [OfferView], now: Moment) -> Size {
+  max(0, max_offers_a_day - earlier.count(it => it.is_ours and it.made_at > now - 24h))
 }

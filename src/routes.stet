@@ -10,6 +10,7 @@ import ./neighbors
 import ./offer_mail
 import ./offers
 import ./people
+import ./plans
 import ./reset
 import ./state { database }
 import ./stocks
@@ -30,6 +31,7 @@ pub fn add(edit router: backend.Router) {
   neighbors.add_routes(edit router)
   offers.add_routes(edit router)
   people.add_routes(edit router)
+  plans.add_routes(edit router)
   reset.add_routes(edit router)
   stocks.add_routes(edit router)
   backend.add_sign_out(edit router, database)
