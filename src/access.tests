@@ -3,6 +3,7 @@ import server/access_test { Customer }
 import server/scenarios { anonymous }
 import server/two_worlds
 import ../share/foods { Food }
+import ../share/planning { Choices }
 import ../share/terms { Terms }
 import ./account { joined, signed_in }
 import ./freezer { lot }
@@ -11,6 +12,7 @@ import ./housemates { move_in, send_invitation }
 import ./main { play }
 import ./offers { id_of, offer_to, salmon_for_berries }
 import ./people { invited }
+import ./plans { send_and_withdraw, try_plans }
 import ./stocks { entry_of, put_away }
 import ./answers
 
@@ -39,7 +41,7 @@ test "only staff can tell what a member's email address is" with scenarios {
       () => admin.post_call(Server.people.invite("Ann", "amy@example.com", :member)),
     )
 
-    // two_worlds can't make up an invitation or an offer that works.
+    // two_worlds can't make up an invitation, an offer or a plan that works.
     move_in(household("Di"), bo, "bo")
     send_invitation(bo, "ann")
     put_away(household("Cy"), :salmon, 30, 2)
@@ -47,6 +49,9 @@ test "only staff can tell what a member's email address is" with scenarios {
       Server.offers.propose(id_of(bo, "Cy"), Terms { gets: lot(1, :salmon) }, "ann@example.com")
     _ = bo.send(asking)
     expect anonymous().send(asking) fails e and e.kind is :signed_out
+    put_away(bo, :moose, 0, 1)
+    put_away(household("Ed"), :moose, 12, 1)
+    try_plans([bo, anonymous()])
   })
 }
 
@@ -99,6 +104,8 @@ fn set_up_users(name: Str) -> Customer {
   user.send(Server.answers.decline(offer_to(neighbor, "founder-{name}", gift)))
   _ = offer_to(neighbor, "founder-{name}", gift)
   send_invitation(neighbor, name)
+  put_away(household("short-{name}", community: name), :cod, 0, 1)
+  send_and_withdraw(user, choices: Choices { gives_away: true }, note: "From {name}")
   Customer {
     people: [user],
     staff: [copy admin, copy clerk],  // They may see every user's data.

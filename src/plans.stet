@@ -1,10 +1,11 @@
-// A household's plan: what it starts from. share/planning.stet chooses the trades.
-import server/backend { Now, User }
-import ../share/planning { Basis, Prospect }
+// What a household's plan starts from, and sending it. share/planning.stet chooses the trades.
+import calls { Seen }
+import server/backend { Now, Tx, User }
+import ../share/planning { Basis, Choices, Prospect, Trade }
 import ./access { Neighbor }
-import ./offers { OfferView, is_open }
-import ./state { State }
 import ./neighbors
+import ./offers { Note, OfferView, is_open }
+import ./state { State }
 import ./stocks
 
 // It's made only of what the household's other screens already show it.
@@ -35,4 +36,36 @@ fn basis_from(own: stocks.Outlook, nearby: [Neighbor], ours: [OfferView], now: M
     }),
     offers_left: offers.offers_left(ours, now),
   }
+}
+
+// Makes an ordinary offer of each trade that was shown, and returns their ids. It's one change, so
+// if any is refused, none is saved or mailed.
+export mutation send(
+  user: User,
+  edit db: State,
+  edit tx: Tx,
+  choices: Choices,
+  shown: Seen<List<Trade>>,
+  note: Note,
+) -> List<Text> {
+  check_is_current(user, db, tx.now, choices, shown)
+
+  var ids = List<Text>()
+  for trade in shown.value {
+    ids.push(offers.propose(user, edit db, edit tx, trade.neighbor_id, trade.terms, note))
+  }
+
+  ids
+}
+
+pub fn check_is_current(
+  user: User,
+  db: State,
+  now: Moment,
+  choices: Choices,
+  shown: Seen<List<Trade>>,
+) {
+  trades = planning.plan(basis(user, db, now), choices).trades
+  shown.check_unchanged(trades, message: "Your plan has changed, so nothing was sent.")
+  if trades.is_empty() { fail calls.invalid("There are no trades in your plan.") }
 }

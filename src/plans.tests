@@ -1,13 +1,16 @@
-import server/scenarios { TestClient, move_clock }
+import tasks
+import server/scenarios { Checkpoint, TestClient, checkpoint, move_clock, wait }
 import ../share/foods { Food }
 import ../share/planning { Choices, in_words }
 import ../share/terms { Terms }
+import ./account { joined }
 import ./answers
 import ./freezer { lot }
 import ./households { change_details, household }
+import ./housemates { move_in }
 import ./main { play }
 import ./offers { id_of, offer_to }
-import ./stocks { entry_of, recount }
+import ./stocks { count_of, entry_of, recount }
 
 with scenarios
 
@@ -192,5 +195,166 @@ test "the weeks are the full ones that a food fills, at the rate that it's eaten
     ann.send(Server.stocks.add(:cod, entry_of(20, 1, 140)))
     move_clock(24h * 7)
     expect figures_of(ann) == ["moose +0 +4 -37, 2 to 4"]
+  })
+}
+
+// ## Sending
+
+fn shown_to(client: TestClient, choices: Choices = Choices {}) -> Seen<List<Trade>> {
+  Seen.of(planning.plan(client.send(Server.plans.basis()), choices).trades)
+}
+
+pub fn send_and_withdraw(client: TestClient, choices: Choices = Choices {}, note: Note = "") {
+  for id in client.send(Server.plans.send(choices, shown_to(client, choices: choices), note)) {
+    client.send(Server.answers.withdraw(id))
+  }
+}
+
+// For two_worlds, which can't make up a plan. Each outsider that has one sends it.
+pub fn try_plans(outsiders: [TestClient]) {
+  choices = Choices { gives_away: true }
+  for outsider in outsiders {
+    shown = shown_to(outsider, choices: choices) catch _ { Seen.of(List<Trade>()) }
+    _ = outsider.post_call(Server.plans.send(choices, shown, ""))
+  }
+}
+
+// How many mails Ann, Bo, Cy and Di have been sent.
+pub fn mails_since(since: Checkpoint) -> List<Int> {
+  wait(20s)
+  ["Ann", "Bo", "Cy", "Di"].map(name => Int(since.outgoing_calls("MAIL {name}@example.com").size))
+}
+
+// Oldest first, and from this household's side.
+pub fn offers_of(client: TestClient) -> List<Text> {
+  client.send(Server.offers.list()).reversed().map(it => {
+    "{it.partner_name.replace("'s house", "")}: {in_words(it.terms)}"
+  })
+}
+
+test "each trade becomes an offer with the note and a mail, and they can be accepted in any order" {
+  order = each([0, 1, 2, 3], [3, 2, 1, 0], [1, 3, 0, 2], [2, 0, 3, 1])
+  play(() => {
+    (ann, bo, cy, di) = bethel()
+    everyone = [ann, bo, cy, di]
+    (freezers, since) = (everyone.map(it => it.send(Server.stocks.outlook())), checkpoint())
+    ids = ann.send(Server.plans.send(Choices {}, shown_to(ann), "Saturday?"))
+
+    expect offers_of(ann) == first_plan and mails_since(since) == [0, 2, 1, 1]
+    expect offers_of(bo) == ["Ann: 12 moose for 12 salmon", "Ann: 8 blueberries for 8 salmon"]
+    expect offers_of(cy) == ["Ann: 3 moose for 3 salmon"]
+    expect offers_of(di) == ["Ann: give 5 blueberries"]
+    expect everyone.flat_map(it => it.send(Server.offers.list())).all(it => it.note == "Saturday?")
+    expect everyone.map(it => it.send(Server.stocks.outlook())) == freezers
+    expect plan_of(ann).is_empty()
+    expect figures_of(ann)
+      == ["moose +15 +0 -2, 3 to 18", "blueberries +13 +0 -0, 7 to 20", "7 salmon left"]
+
+    for i in order {
+      everyone[[1, 1, 2, 3][i]].send(Server.answers.accept(ids[i]))
+    }
+
+    expect [Food.salmon, :moose, :blueberries].map(food => count_of(ann, food)) == [27, 18, 20]
+  })
+}
+
+test "each of a plan's offers is answered or withdrawn by itself" {
+  play(() => {
+    (ann, bo, _, _) = bethel()
+    ids = ann.send(Server.plans.send(Choices {}, shown_to(ann), ""))
+    bo.send(Server.answers.decline(ids[0]))
+    bo.send(Server.answers.accept(ids[1]))
+    ann.send(Server.answers.withdraw(ids[2]))
+    expect ids.map(id => ann.send(Server.offers.one(id)).stage)
+      == [:declined, :accepted, :withdrawn, :theirs_to_answer]
+  })
+}
+
+test "nothing is sent once the trades have changed, but a recount that leaves them is harmless" {
+  play(() => {
+    (ann, _, cy, di) = bethel()
+    (sending, since) = (Server.plans.send(Choices {}, shown_to(ann), ""), checkpoint())
+    recount(cy, :moose, 22)
+    expect ann.send(sending) fails e and e.message == "Your plan has changed, so nothing was sent."
+    expect offers_of(ann).is_empty() and mails_since(since) == [0, 0, 0, 0]
+    expect plan_of(ann)[2] == "Cy: 2 salmon for 2 moose"
+
+    recount(cy, :moose, 23)
+    recount(di, :blueberries, 47)
+    change_details(di, name: "Dee's house")
+    _ = ann.send(sending)
+    expect offers_of(ann) == first_plan[..3] + ["Dee: ask 5 blueberries"]
+  })
+}
+
+test "only the whole plan that our choices give can be sent, and never an empty one" {
+  play(() => {
+    (ann, _, _, di) = bethel()
+    (trades, without_bo) = (shown_to(ann).value, choosing(ann, "Bo", is_in: false))
+    for (choices, forged) in [
+      (Choices {}, trades[..3].list()),
+      (Choices {}, trades.reversed()),
+      (Choices {}, List<Trade>()),
+      (Choices { gives_away: true }, copy trades),
+      (copy without_bo, copy trades),
+    ] {
+      expect ann.send(Server.plans.send(choices, Seen.of(forged), "")) fails e
+        and e.code == "changed_elsewhere"
+    }
+
+    expect di.send(Server.plans.send(Choices {}, shown_to(di), "")) fails e
+      and e.message == "There are no trades in your plan."
+    _ = ann.send(Server.plans.send(without_bo, shown_to(ann, choices: without_bo), ""))
+    expect offers_of(ann) == plan_without_bo
+  })
+}
+
+test "two housemates send one plan at the same moment, and its offers are made once" {
+  set_time_limit(2m)
+  play(() => {
+    (ann, al) = (bethel().0, joined("Al"))
+    move_in(ann, al, "Al")
+    (sending, since) = (Server.plans.send(Choices {}, shown_to(ann), ""), checkpoint())
+    racing = [ann.new_call(sending), al.new_call(sending)]
+    simulate(only: [], () => {
+      expect tasks.map(racing, call => call.send().status() == 200).count(worked => worked) == 1
+    })
+
+    expect offers_of(ann) == first_plan and mails_since(since) == [0, 2, 1, 1]
+  })
+}
+
+test "a crash or a failing disk never leaves part of a plan, or sends it twice" {
+  set_time_limit(5m)
+  play(() => {
+    ann = bethel().0
+    sending = Server.plans.send(Choices {}, shown_to(ann), "")
+    same_call = ann.with_header("idempotency-key", "first-try")
+    _ = simulate(() => same_call.post_call(sending))
+    expect offers_of(ann).is_empty() or offers_of(ann) == first_plan
+    _ = same_call.send(sending)
+    expect offers_of(ann) == first_plan
+  })
+}
+
+pub fn make_and_withdraw(ann: TestClient, count: Int) {
+  asking = Server.offers.propose(id_of(ann, "Di"), Terms { gets: lot(1, :blueberries) }, "")
+  for _ in 0..count { ann.send(Server.answers.withdraw(ann.send(asking))) }
+}
+
+test "a plan stops at the day's limit, and its offers count toward it" {
+  play(() => {
+    (ann, _, cy, _) = bethel()
+    make_and_withdraw(ann, 18)
+    cy.send(Server.answers.withdraw(offer_to(cy, "Ann", Terms { gets: lot(1, :salmon) })))
+    expect plan_of(ann) == first_plan[..2]
+    expect figures_of(ann)[..2] == ["moose +0 +12 -5, 3 to 15", "blueberries +0 +8 -5, 7 to 15"]
+
+    _ = ann.send(Server.plans.send(Choices {}, shown_to(ann), ""))
+    expect offer_to(ann, "Di", Terms { gets: lot(1, :blueberries) }) fails e
+      and e.message == "You've made 20 offers in a day. Try again tomorrow."
+    expect plan_of(ann).is_empty()
+    move_clock(24h)
+    expect plan_of(ann) == first_plan[2..]
   })
 }

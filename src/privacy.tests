@@ -13,13 +13,15 @@ import ./housemates { send_invitation }
 import ./main { play }
 import ./neighbors { ann_and_bo }
 import ./offers { id_of, offer_to, salmon_for_berries }
+import ./plans { send_and_withdraw, try_plans }
 import ./reset
 import ./stocks { entry_of, put_away, recount }
 
 with scenarios
 
-// two_worlds can't make up an invitation or a mailed code. So here each outsider tries to set a
-// password, to join Ann's household, and to join the host's, which has invited Di.
+// two_worlds can't make up an invitation, a mailed code or a plan. So here each outsider tries to
+// set a password, to join Ann's household, to join the host's, which has invited Di, and to send a
+// plan.
 fn try_to_get_in(outsiders: [TestClient], host: TestClient, host_id: Str) {
   send_invitation(host, "Di")
   (_, since) = (joined("mal"), checkpoint())
@@ -30,6 +32,10 @@ fn try_to_get_in(outsiders: [TestClient], host: TestClient, host_id: Str) {
     expect outsider.send(Server.housemates.join(anns_id)) fails _
     _ = outsider.post_call(Server.housemates.join(host_id))
   }
+
+  put_away(host, :rhubarb, 0, 1)
+  put_away(household("Flo"), :rhubarb, 12, 1)
+  try_plans(outsiders)
 }
 
 fn restock(
@@ -73,7 +79,8 @@ test "nobody else can tell what's in a freezer, beyond its spares and shortages"
     )
     move_clock(48h)
 
-    // Nor does trading with her tell him anything, whether or not it works.
+    // Nor does a plan tell him anything, or trading with her, whether or not it works.
+    send_and_withdraw(bo)
     for food in unseen {
       expect offer_to(bo, "Ann", Terms { gets: lot(1, food) }) fails _
       _ = offer_to(bo, "Ann", Terms { gives: lot(1, food) })
@@ -107,6 +114,7 @@ test "nobody else can tell an offer's terms or note, or who made it" {
     )
 
     // Cy goes after the same spares.
+    send_and_withdraw(cy)
     _ = offer_to(cy, "Ann", salmon_for_berries(10, 7).flipped())
     _ = offer_to(cy, "Ann", Terms { gets: lot(1, :salmon) })
     _ = offer_to(cy, "Bo", Terms { gets: lot(7, :blueberries) })
