@@ -46,6 +46,8 @@ pub fn Listing.objection(self, who: Str, lot: Lot?) -> Text? {
   "{who} can spare only {most.phrase()}."
 }
 
+pub const max_offers_a_day = 20
+
 // A trade, from one household's side. A swap has both lots, and a gift has one.
 pub data Terms { gives: Lot? = none, gets: Lot? = none }
   where gives?.food != gets?.food, "Choose one food for a gift, or two different foods for a swap."

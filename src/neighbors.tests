@@ -72,7 +72,7 @@ test "matches are grouped, largest first, and one leads to its offer" with test_
     put_away(di, :salmon, 0, 3)
     put_away(household("Ed"), :blueberries, 12, 1)
     tab = ann.open_tab("/matches")
-    expect tab.texts(css("h3")) == ["Bo's house", "Ed's house", "Di's house", "Cy's house"]
+    expect tab.texts(css("article h3")) == ["Bo's house", "Ed's house", "Di's house", "Cy's house"]
     expect tab.texts(css(".lot")) == [
       "Salmon × 6",
       "Blueberries × 6",

@@ -3,7 +3,7 @@ import calls
 import time { Date }
 import server/backend { Now, Tx, User }
 import ../share/profile { community_key }
-import ../share/terms { Terms }
+import ../share/terms { Terms, max_offers_a_day }
 import ./access { Home }
 import ./alaska
 import ./offer { Offer }
@@ -28,8 +28,6 @@ pub data OfferView {
   stage: Stage,
   obstacle: Text?,  // why an open offer couldn't be accepted right now
 }
-
-pub const max_offers_a_day = 20
 
 export query list(user: User, db: State, now: Now) -> List<OfferView> {
   claim if succeeds {

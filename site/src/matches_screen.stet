@@ -3,9 +3,11 @@ import avatar { Avatar }
 import icons { Icon }
 import ../../share/forecasting { Forecast }
 import ../../src/neighbors { Match }
+import ../../src/plans
 import ../../src/stocks
 import ./layout { Shell }
 import ./trade_sides { TradeSides }
+import ./your_plan { YourPlan }
 
 table Group | title: Str                     | button: Str {
   swaps     | "Swaps that help you both"     | "Propose this swap"
@@ -26,6 +28,7 @@ fn group_of(found: Match) -> Group {
 view MatchesScreen() at "/matches" in Shell {
   live matches = await Server.neighbors.matches()
   live outlook = await Server.stocks.outlook()
+  live basis = await Server.plans.basis()
 
   <title>"Matches"</title>
   <header>
@@ -36,6 +39,7 @@ view MatchesScreen() at "/matches" in Shell {
       </p>
     </hgroup>
   </header>
+  <YourPlan basis={@basis}/>
   if @matches.is_empty() {
     <div class="empty">
       <Icon name={icons.arrow_left_right}/>

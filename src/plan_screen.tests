@@ -1,0 +1,90 @@
+// "Your plan", as it's drawn at the top of Matches.
+import test_tabs { BrowserTab, css }
+import server/scenarios { becomes_true }
+import ../share/terms { Terms }
+import ./freezer { lot }
+import ./households { household }
+import ./main { play }
+import ./offers { offer_to }
+import ./plans { bethel, make_and_withdraw }
+import ./stocks { recount }
+
+with scenarios, test_tabs
+
+const first_rows: List<Text> = [
+  "Bo's house: Give Salmon × 12, get Moose × 12",
+  "Bo's house: Give Salmon × 8, get Blueberries × 8",
+  "Cy's house: Give Salmon × 3, get Moose × 3",
+  "Di's house: Ask for Blueberries × 5",
+]
+
+const no_trades = "There are no trades in your plan right now."
+const cut_short = "This plan was cut short by the limit of 20 offers in 24 hours."
+
+fn rows_on(tab: BrowserTab) -> List<Text> {
+  (names, deals) = (tab.texts(css(".trades b")), tab.texts(css(".trades span")))
+  List.filled_by(names.size, i => "{names[i]}: {deals[i]}")
+}
+
+// A line for each shortage, and then one for each spare.
+fn figures_on(tab: BrowserTab) -> List<Text> {
+  tab.texts(css(".plan td")).chunks(5).map(cells => cells.join(" | "))
+    + tab.texts(css(".spares-left .badge"))
+}
+
+test "the plan is above the suggestions, with its trades in order and what they'd do" {
+  play(() => {
+    tab = bethel().0.open_tab("/matches")
+    expect tab.texts(css("h2"))
+      == ["Your plan", "Swaps that help you both", "Neighbors who could help you"]
+    expect tab.texts(css(".plan th"))
+      == ["Food", "Offers bring", "Plan brings", "Still missing", "Lasts"]
+    needs: List<Text> = [
+      "Moose | 0 | 15 | 2 | 3 → 18 weeks",
+      "Blueberries | 0 | 13 | None | 7 → 20 weeks",
+    ]
+    expect rows_on(tab) == first_rows and figures_on(tab) == needs + ["Salmon × 7"]
+    expect not tab.is_checked("Give away what's left") and not tab.is_visible(cut_short)
+
+    tab.click("Give away what's left")
+    expect rows_on(tab) == first_rows + ["Cy's house: Give Salmon × 7"]
+    expect figures_on(tab) == needs + ["No salmon"]
+    tab.reload()
+    expect not tab.is_checked("Give away what's left") and rows_on(tab) == first_rows
+  })
+}
+
+test "an open screen follows a neighbor's offer and recount" {
+  play(() => {
+    (ann, _, _, di) = bethel()
+    tab = ann.open_tab("/matches")
+    _ = offer_to(di, "Ann", Terms { gives: lot(9, :blueberries) })
+    expect becomes_true(5s, () => rows_on(tab).size == 3)
+    expect figures_on(tab)[1] == "Blueberries | 9 | 4 | None | 7 → 20 weeks"
+
+    recount(di, :blueberries, 28)
+    expect becomes_true(5s, () => rows_on(tab).size == 4)
+    expect rows_on(tab) == first_rows[..3] + ["Bo's house: Ask for Blueberries × 2"]
+    expect figures_on(tab)[1] == "Blueberries | 0 | 10 | 3 | 7 → 17 weeks"
+  })
+}
+
+test "a plan that the day's limit cuts short says so, even if that leaves no trades" {
+  (made, rows) = each((16, 4), (18, 2), (20, 0))
+  play(() => {
+    ann = bethel().0
+    make_and_withdraw(ann, made)
+    tab = ann.open_tab("/matches")
+    expect rows_on(tab) == first_rows[..rows]
+    expect tab.is_visible(cut_short) == (rows < 4) and tab.is_visible(no_trades) == (rows == 0)
+    expect figures_on(tab).size == 3
+  })
+}
+
+test "a household with an empty freezer has a plan with no trades and no figures" {
+  play(() => {
+    tab = household("Ann").open_tab("/matches")
+    expect tab.is_visible(no_trades) and figures_on(tab).is_empty()
+    expect tab.is_visible("No matches right now")
+  })
+}
