@@ -6,12 +6,14 @@ import ./forecasting { Forecast }
 import ./stock { weeks_lasting }
 import ./terms { Amount, Listing, Lot, Terms, packages_of }
 
+pub data OpenOffer { key id: Text, terms: Terms, is_counted: Bool }
+
 // A neighbor, and how things stand between us.
 pub data Prospect {
   key id: Text,
   name: Text,
   listing: Listing,
-  open_offer_ids: List<Text> = [],
+  open_offers: List<OpenOffer> = [],
   has_declined: Bool = false,  // an offer of ours that was sent less than 14 days ago
 }
 
@@ -48,7 +50,7 @@ pub fn plan(basis: Basis, choices: Choices) -> Plan {
 pub type Reason = open_offer | declined | chosen
 
 pub fn Choices.reason_to_leave_out(self, neighbor: Prospect) -> Reason? {
-  reason_for(not neighbor.open_offer_ids.is_empty(), @is_in.get(neighbor.id), neighbor.has_declined)
+  reason_for(not neighbor.open_offers.is_empty(), @is_in.get(neighbor.id), neighbor.has_declined)
 }
 
 table reason_for(has_open_offer: Bool, is_in: Bool?, has_declined: Bool) -> Reason? {

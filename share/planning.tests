@@ -180,12 +180,18 @@ test "plans agree with a plain model" (seed: u32) {
       (has_offer, has_declined, pick) = (rng.below(6) == 0, rng.below(4) == 0, rng.below(6))
       (is_left_out, is_put_back) = (pick == 0, pick == 1)
       if is_left_out or is_put_back { choices.is_in[id] = is_put_back }
-      open_offer_ids: List<Text> = if has_offer { ["an offer"] } else { [] }
+      blocked = OpenOffer {
+        id,
+        terms: Terms { gets: Lot { food: :cod, packages: 9 } },
+        is_counted: false,
+      }
+
+      open_offers: List<OpenOffer> = if has_offer { [blocked] } else { [] }
       neighbors.push(Prospect {
         id,
         name: "",
         listing: listing_from(row),
-        open_offer_ids,
+        open_offers,
         has_declined,
       })
 

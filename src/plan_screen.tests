@@ -2,6 +2,7 @@
 import test_tabs { BrowserTab, css }
 import server/scenarios { becomes_true }
 import ../share/terms { Terms }
+import ./answers
 import ./freezer { lot }
 import ./households { household }
 import ./main { play }
@@ -86,5 +87,70 @@ test "a household with an empty freezer has a plan with no trades and no figures
     tab = household("Ann").open_tab("/matches")
     expect tab.is_visible(no_trades) and figures_on(tab).is_empty()
     expect tab.is_visible("No matches right now")
+  })
+}
+
+// ## Leaving neighbors out
+
+const rows_without_bo: List<Text> = [
+  "Cy's house: Give Salmon × 3, get Moose × 3",
+  "Di's house: Ask for Blueberries × 13",
+]
+
+fn leave_out(tab: BrowserTab, name: Str) {
+  tab.type("Leave a neighbor out", name)
+  tab.click(css("[role=option]", text: "{name}'s house"))
+}
+
+fn left_out_on(tab: BrowserTab) -> List<Text> { tab.texts(css(".left-out b, .left-out small")) }
+
+test "a neighbor can be left out and put back, and a reload forgets that" {
+  play(() => {
+    tab = bethel().0.open_tab("/matches")
+    expect left_out_on(tab).is_empty()
+    suggestions = tab.texts(css("article"))
+    leave_out(tab, "Bo")
+    expect rows_on(tab) == rows_without_bo and tab.texts(css("article")) == suggestions
+    expect figures_on(tab)[0] == "Moose | 0 | 3 | 14 | 3 → 6 weeks"
+    expect left_out_on(tab) == ["Bo's house", "You left them out. They aren't told."]
+    tab.click("Leave a neighbor out")
+    expect tab.texts(css("[role=option]")) == ["Cy's house", "Di's house"]
+    tab.press("escape")
+
+    if each(false, true) { tab.reload() } else { tab.click("Put back Bo's house") }
+    expect rows_on(tab) == first_rows and left_out_on(tab).is_empty()
+  })
+}
+
+test "a neighbor who declined is named with the reason, and can be put back" {
+  play(() => {
+    (ann, bo, _, _) = bethel()
+    bo.send(Server.answers.decline(offer_to(ann, "Bo", Terms { gives: lot(1, :salmon) })))
+    tab = ann.open_tab("/matches")
+    expect rows_on(tab) == rows_without_bo
+    expect left_out_on(tab)
+      == ["Bo's house", "They declined an offer that you sent in the last 14 days."]
+    tab.click("Put back Bo's house")
+    expect rows_on(tab) == first_rows
+  })
+}
+
+test "a neighbor with open offers can't be put back, and each offer has a link" {
+  play(() => {
+    (ann, _, _, di) = bethel()
+    id = offer_to(di, "Ann", Terms { gives: lot(9, :blueberries) })
+    _ = offer_to(ann, "Di", Terms { gives: lot(2, :salmon) })
+    recount(di, :blueberries, 28)
+    tab = ann.open_tab("/matches")
+    expect left_out_on(tab) == [
+      "Di's house",
+      "You have open offers with them:",
+      "Give Salmon × 2",
+      "Get Blueberries × 9 can't go ahead right now, so it isn't counted.",
+    ]
+
+    expect not tab.is_visible("Put back Di's house")
+    tab.click("Get Blueberries × 9")
+    expect tab.address() == "/offers/{id}"
   })
 }

@@ -1,7 +1,7 @@
 // What a household's plan starts from, and sending it. share/planning.stet chooses the trades.
 import calls { Seen }
 import server/backend { Now, Tx, User }
-import ../share/planning { Basis, Choices, Prospect, Trade }
+import ../share/planning { Basis, Choices, OpenOffer, Prospect, Trade }
 import ./access { Neighbor }
 import ./neighbors
 import ./offers { Note, OfferView, is_open }
@@ -26,17 +26,21 @@ fn basis_from(own: stocks.Outlook, nearby: [Neighbor], ours: [OfferView], now: M
   Basis {
     listing: own.listing,
     forecasts: own.forecasts,
-    counted: open.filter(it => it.obstacle is none).map(it => it.terms),
+    counted: open.filter(is_counted).map(it => it.terms),
     neighbors: nearby.map(neighbor => Prospect {
       id: neighbor.id,
       name: neighbor.name,
       listing: neighbor.listing,
-      open_offer_ids: open.filter(it => it.partner_id == neighbor.id).map(it => it.id),
+      open_offers: open
+        .filter(it => it.partner_id == neighbor.id)
+        .map(it => OpenOffer { id: it.id, terms: it.terms, is_counted: is_counted(it) }),
       has_declined: declined.any(it => it.partner_id == neighbor.id),
     }),
     offers_left: offers.offers_left(ours, now),
   }
 }
+
+fn is_counted(open: OfferView) -> Bool { open.obstacle is none }
 
 // Makes an ordinary offer of each trade that was shown, and returns their ids. It's one change, so
 // if any is refused, none is saved or mailed.

@@ -1,7 +1,7 @@
 // How a food is drawn, wherever it appears.
 import icons { Icon }
 import ../../share/foods { Food }
-import ../../share/terms { Lot }
+import ../../share/terms { Lot, Terms }
 
 pub view FoodIcon(food: Food) {
   <span class="food-icon kind-{food.kind.name}">
@@ -26,3 +26,13 @@ pub view LotBadges(lots: List<Lot>, tone: Literal) {
 }
 
 pub fn weeks_text(weeks: Int) -> Text { weeks.with_noun("week", "weeks") }
+
+// A trade in one line. `to_get` is how to put a gift that would come to us.
+pub fn terms_text(deal: Terms, to_get: Str) -> Text {
+  match (deal.gives, deal.gets) {
+    (some(given), some(gotten)) => "Give {given.label()}, get {gotten.label()}"
+    (some(given), none) => "Give {given.label()}"
+    (none, some(gotten)) => "{to_get} {gotten.label()}"
+    (none, none) => panic("a trade has at least one food")
+  }
+}

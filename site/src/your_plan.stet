@@ -1,6 +1,8 @@
 // A few trades that fit together, at the top of Matches.
 import ../../share/planning { Basis, Choices, Plan }
-import ../../share/terms { Terms, max_offers_a_day }
+import ../../share/terms { max_offers_a_day }
+import ./food_views { terms_text }
+import ./plan_choices { PlanChoices }
 import ./plan_figures { NeedsTable, SparesLeft }
 
 pub view YourPlan(basis: Basis) {
@@ -14,10 +16,7 @@ pub view YourPlan(basis: Basis) {
     </hgroup>
     <div class="card stack parts">
       <Trades basis={basis} plan={@plan}/>
-      <label data-never-store="">
-        <input type="checkbox" checked={edit @choices.gives_away}/>
-        "Give away what's left"
-      </label>
+      <PlanChoices neighbors={basis.neighbors} choices={edit @choices}/>
       <NeedsTable needs={basis.needs(@plan.trades)}/>
       <SparesLeft spares={basis.spares_left(@plan.trades)}/>
     </div>
@@ -31,7 +30,7 @@ view Trades(basis: Basis, plan: Plan) {
     <ol class="list trades">
       for i, trade in plan.trades key i {
         neighbor = basis.neighbors.first_where(it => it.id == trade.neighbor_id) else continue
-        <li><b>{neighbor.name}</b><span>{summary(trade.terms)}</span></li>
+        <li><b>{neighbor.name}</b><span>{terms_text(trade.terms, to_get: "Ask for")}</span></li>
       }
     </ol>
   }
@@ -39,14 +38,5 @@ view Trades(basis: Basis, plan: Plan) {
     <p class="alert warning">
       "This plan was cut short by the limit of {max_offers_a_day} offers in 24 hours."
     </p>
-  }
-}
-
-fn summary(deal: Terms) -> Text {
-  match (deal.gives, deal.gets) {
-    (some(given), some(gotten)) => "Give {given.label()}, get {gotten.label()}"
-    (some(given), none) => "Give {given.label()}"
-    (none, some(gotten)) => "Ask for {gotten.label()}"
-    (none, none) => panic("a trade has at least one food")
   }
 }
