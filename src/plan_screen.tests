@@ -1,13 +1,15 @@
 // "Your plan", as it's drawn at the top of Matches.
 import test_tabs { BrowserTab, css }
-import server/scenarios { becomes_true }
+import server/scenarios { TestClient, becomes_true, checkpoint, wait }
 import ../share/terms { Terms }
+import ./account { joined }
 import ./answers
 import ./freezer { lot }
 import ./households { household }
+import ./housemates { move_in }
 import ./main { play }
 import ./offers { offer_to }
-import ./plans { bethel, make_and_withdraw }
+import ./plans { bethel, mails_since, make_and_withdraw, offers_of, only_blueberries }
 import ./stocks { recount }
 
 with scenarios, test_tabs
@@ -152,5 +154,116 @@ test "a neighbor with open offers can't be put back, and each offer has a link" 
     expect not tab.is_visible("Put back Di's house")
     tab.click("Get Blueberries × 9")
     expect tab.address() == "/offers/{id}"
+  })
+}
+
+// ## Sending
+
+const note_field = "A note for every offer, if you like"
+const has_changed = "Your plan has changed, so nothing was sent."
+
+fn shows_reminder(tab: BrowserTab) -> Bool { tab.screen().contains("limit the barter") }
+
+fn notes_of(client: TestClient) -> List<Text> {
+  client.send(Server.offers.list()).map(it => it.note)
+}
+
+test "one press sends the plan once, whatever the network does, and leaves its figures" {
+  play(() => {
+    ann = bethel().0
+    (tab, since) = (ann.open_tab("/matches"), checkpoint())
+    expect shows_reminder(tab)
+    tab.type(note_field, "Saturday?")
+    tab.set_network(each(:ok, :lost_reply(1), :repeat(5s)))
+    tab.click("Send the plan")
+    expect becomes_true(30s, () => tab.is_visible("Sent 4 offers."))
+    expect mails_since(since) == [0, 2, 1, 1] and notes_of(ann) == List.filled(4, "Saturday?")
+
+    expect tab.is_visible(no_trades) and tab.is_disabled("Send the plan")
+    expect tab.value(note_field) == "" and not shows_reminder(tab)
+    expect figures_on(tab) == [
+      "Moose | 15 | 0 | 2 | 3 → 18 weeks",
+      "Blueberries | 13 | 0 | None | 7 → 20 weeks",
+      "Salmon × 7",
+    ]
+
+    expect tab.texts(css(".left-out b")) == ["Bo's house", "Cy's house", "Di's house"]
+    expect tab.count(css(".left-out a")) == 4
+  })
+}
+
+test "the plan that our choices give is sent at the first press, and they last after it" {
+  play(() => {
+    (ann, _, _, di) = bethel()
+    tab = ann.open_tab("/matches")
+    leave_out(tab, "Bo")
+    tab.click("Give away what's left")
+    recount(di, :blueberries, 47)
+    wait(5s)
+    tab.click("Send the plan")
+    expect offers_of(ann)
+      == ["Cy: 3 salmon for 3 moose", "Di: ask 13 blueberries", "Cy: give 13 salmon"]
+    expect tab.is_visible(no_trades) and tab.is_visible("Put back Bo's house")
+  })
+}
+
+test "a plan that has changed isn't sent, and the new one keeps our choices and our note" {
+  is_drawn_first = each(false, true)
+  play(() => {
+    (ann, _, cy, _) = bethel()
+    (tab, since) = (ann.open_tab("/matches"), checkpoint())
+    leave_out(tab, "Di")
+    tab.click("Give away what's left")
+    tab.type(note_field, "Saturday?")
+    new_rows = first_rows[..2] + [
+      "Cy's house: Give Salmon × 2, get Moose × 2",
+      "Bo's house: Ask for Blueberries × 2",
+      "Cy's house: Give Salmon × 8",
+    ]
+
+    if is_drawn_first {
+      recount(cy, :moose, 22)
+      expect becomes_true(5s, () => rows_on(tab) == new_rows)
+      wait(1s)
+      tab.click("Send the plan")
+    } else {
+      tab.set_network(:late_request(1s))
+      tab.click("Send the plan")
+      recount(cy, :moose, 22)
+    }
+
+    expect becomes_true(10s, () => tab.screen().contains(has_changed))
+    expect offers_of(ann).is_empty() and mails_since(since) == [0, 0, 0, 0]
+    expect rows_on(tab) == new_rows and tab.value(note_field) == "Saturday?"
+    expect tab.is_checked("Give away what's left") and tab.is_visible("Put back Di's house")
+
+    tab.click("Send the plan")
+    expect notes_of(ann) == List.filled(5, "Saturday?") and not tab.screen().contains(has_changed)
+  })
+}
+
+test "someone whose housemate has just sent the plan is told so, and keeps their note" {
+  play(() => {
+    (ann, al) = (bethel().0, joined("Al"))
+    move_in(ann, al, "Al")
+    (hers, his) = (ann.open_tab("/matches"), al.open_tab("/matches"))
+    hers.type(note_field, "Saturday?")
+    hers.set_network(:late_request(1s))
+    hers.click("Send the plan")
+    his.click("Send the plan")
+    expect becomes_true(10s, () => hers.screen().contains(has_changed))
+    expect hers.is_visible(no_trades) and hers.value(note_field) == "Saturday?"
+    expect notes_of(ann) == List.filled(4, "")
+  })
+}
+
+test "a plan of gifts has no reminder about barter, and a note that's too long stops it" {
+  play(() => {
+    ann = only_blueberries()
+    tab = ann.open_tab("/matches")
+    expect rows_on(tab) == ["Cy's house: Ask for Blueberries × 6"] and not shows_reminder(tab)
+    tab.type(note_field, "a".repeat(501))
+    tab.click("Send the plan")
+    expect tab.is_visible("Keep the note to 500 characters.") and offers_of(ann).is_empty()
   })
 }

@@ -7,7 +7,7 @@ import ../../src/neighbors
 import ../../src/offers { Note }
 import ../../src/stocks
 import ./layout { Field, Shell }
-import ./trade_sides { TradeSides }
+import ./trade_sides { BarterReminder, TradeSides }
 
 // One half of the form, as it's being filled in.
 data Pick { food: Food?, packages: Amount? }
@@ -58,11 +58,7 @@ view ProposeScreen(
       "A note, if you like"
       <textarea name="note" placeholder="When it was put up, or when you could meet"></textarea>
     </label>
-    if @deal?.is_swap() == true {
-      <small class="muted">
-        "Fish and game rules limit the barter of some harvests. Check that yours may be swapped."
-      </small>
-    }
+    if @deal?.is_swap() == true { <BarterReminder/> }
     <footer>
       <button type="button" on.click={router.push("/matches")}>"Cancel"</button>
       <button class="primary">"Send the offer"</button>

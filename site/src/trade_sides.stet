@@ -67,3 +67,9 @@ view Verdict(standing: Standing) {
     :enough | :spare(_) => <span class="status success">"Enough until the harvest"</span>
   }
 }
+
+pub view BarterReminder() {
+  <small class="muted">
+    "Fish and game rules limit the barter of some harvests. Check that yours may be swapped."
+  </small>
+}

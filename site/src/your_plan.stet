@@ -1,9 +1,14 @@
 // A few trades that fit together, at the top of Matches.
-import ../../share/planning { Basis, Choices, Plan }
+import calls
+import widgets/toasts
+import ../../share/planning { Basis, Choices, Plan, Trade }
 import ../../share/terms { max_offers_a_day }
+import ../../src/offers { Note }
+import ../../src/plans
 import ./food_views { terms_text }
 import ./plan_choices { PlanChoices }
 import ./plan_figures { NeedsTable, SparesLeft }
+import ./trade_sides { BarterReminder }
 
 pub view YourPlan(basis: Basis) {
   var choices = Choices {}
@@ -17,6 +22,7 @@ pub view YourPlan(basis: Basis) {
     <div class="card stack parts">
       <Trades basis={basis} plan={@plan}/>
       <PlanChoices neighbors={basis.neighbors} choices={edit @choices}/>
+      <SendForm trades={@plan.trades} choices={@choices}/>
       <NeedsTable needs={basis.needs(@plan.trades)}/>
       <SparesLeft spares={basis.spares_left(@plan.trades)}/>
     </div>
@@ -39,4 +45,35 @@ view Trades(basis: Basis, plan: Plan) {
       "This plan was cut short by the limit of {max_offers_a_day} offers in 24 hours."
     </p>
   }
+}
+
+// It stays when there are no trades, so that a note outlasts any change to the plan.
+view SendForm(trades: List<Trade>, choices: Choices) {
+  live decision = calls.deciding_on(trades)
+
+  fn send(note: Note) {
+    ids = await Server.plans.send(choices, @decision.seen, note) catch e {
+      if e.code != "changed_elsewhere" { fail e }
+      fail calls.invalid("Your plan has changed, so nothing was sent. The new one is above.")
+    }
+
+    toasts.show("Sent {ids.size.with_noun("offer", "offers")}.", kind: :success)
+  }
+
+  <form
+    key={1}
+    on.submit={
+      await send(form)
+      form.reset()
+    }
+  >
+    <label>
+      "A note for every offer, if you like"
+      <textarea name="note" placeholder="When you could meet"></textarea>
+    </label>
+    if trades.any(it => it.terms.is_swap()) { <BarterReminder/> }
+    <div class="row">
+      <button class="primary" disabled={trades.is_empty()}>"Send the plan"</button>
+    </div>
+  </form>
 }
