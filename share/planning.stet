@@ -79,14 +79,8 @@ fn Basis.shortage_left(self, trades: [Trade], food: Food) -> Int {
   max(0, @listing.shortage(food) - @awaited(food)) - gotten(trades, food)
 }
 
-fn Prospect.spare_left(self, trades: [Trade], food: Food) -> Int {
-  @listing.spare(food)
-    - trades.sum(it => if it.neighbor_id == @id { packages_of(it.terms.gets, food) } else { 0 })
-}
-
-fn Prospect.shortage_left(self, trades: [Trade], food: Food) -> Int {
-  @listing.shortage(food)
-    - trades.sum(it => if it.neighbor_id == @id { packages_of(it.terms.gives, food) } else { 0 })
+fn trades_with(trades: [Trade], id: Str) -> List<Trade> {
+  trades.filter(it => it.neighbor_id == id)
 }
 
 // ## Choosing the next trade
@@ -102,8 +96,9 @@ fn next_trade(basis: Basis, partners: [Prospect], trades: [Trade], gives_away: B
   spares = lots_left(food => basis.spare_left(trades, food))
   shortages = lots_left(food => basis.shortage_left(trades, food))
   bests = partners.filter_map(neighbor => {
-    to_give = legs(spares, food => neighbor.shortage_left(trades, food))
-    to_get = legs(shortages, food => neighbor.spare_left(trades, food))
+    earlier = trades_with(trades, neighbor.id)
+    to_give = legs(spares, food => neighbor.listing.shortage(food) - given(earlier, food))
+    to_get = legs(shortages, food => neighbor.listing.spare(food) - gotten(earlier, food))
     some((copy neighbor.id, try best_of(to_give, to_get, gives_away)))
   })
 
@@ -126,11 +121,14 @@ fn legs(ours: [Lot], their_amount: fn(Food) -> Int) -> List<Leg> {
 // The legs are in the food list's order, and min_by takes the first of those that tie.
 fn best_of(to_give: [Leg], to_get: [Leg], gives_away: Bool) -> Candidate? {
   candidates = if to_give.is_empty() {
-    to_get.map(get => gift(Terms { gets: get.lot }, get))
+    to_get.map(leg => gift(Terms { gets: leg.lot }, leg))
   } else if not to_get.is_empty() {
-    to_get.flat_map(get => to_give.map(give => swap(give, get)))
+    // Whatever we get, no food of ours makes a larger swap for it than our largest leg does.
+    largest = to_give.max_by(it => it.lot.packages) else never
+    get = to_get.min_by(it => swap(largest, it).rank()) else never
+    to_give.map(give => swap(give, get))
   } else if gives_away {
-    to_give.map(give => gift(Terms { gives: give.lot }, give))
+    to_give.map(leg => gift(Terms { gives: leg.lot }, leg))
   } else {
     return none
   }
