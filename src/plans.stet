@@ -3,6 +3,7 @@ import calls { Seen }
 import server/backend { Now, Tx, User }
 import ../share/planning { Basis, Choices, OpenOffer, Prospect, Trade }
 import ./access { Neighbor }
+import ./alaska
 import ./neighbors
 import ./offers { Note, OfferView, is_open }
 import ./state { State }
@@ -10,6 +11,14 @@ import ./stocks
 
 // It's made only of what the household's other screens already show it.
 export query basis(user: User, db: State, now: Now) -> Basis {
+  spec today = alaska.date(now)
+  claim if succeeds {
+    identical(result.listing, db.open_freezer(own_id(db, user)).listing(today))
+      and every neighbor in result.neighbors {
+        identical(neighbor.listing, db.open_freezer(neighbor.id).listing(today))
+      }
+  }
+
   basis_from(
     stocks.outlook(user, db, now),
     neighbors.list(user, db, now),
@@ -17,6 +26,8 @@ export query basis(user: User, db: State, now: Now) -> Basis {
     now,
   )
 }
+
+spec fn own_id(db: State, user: User) -> Text { db.residents.row(user.id)?.household_id else "" }
 
 fn basis_from(own: stocks.Outlook, nearby: [Neighbor], ours: [OfferView], now: Moment) -> Basis {
   open = ours.filter(it => is_open(it.stage))
@@ -52,14 +63,52 @@ export mutation send(
   shown: Seen<List<Trade>>,
   note: Note,
 ) -> List<Text> {
+  claim if succeeds { is_within_means(old db, user, old tx.now, shown.value) }
+
+  // It adds an offer for each trade, and changes nothing else. So no freezer changes.
+  claim identical(db, State { ..old db, offers: db.offers })
+  claim if succeeds {
+    result.size == shown.value.size and has_added(old db, db, result, user, shown.value, note)
+  }
+
   check_is_current(user, db, tx.now, choices, shown)
 
   var ids = List<Text>()
-  for trade in shown.value {
+  for done, trade in shown.value {
+    invariant identical(db, State { ..old db, offers: db.offers })
+    invariant ids.size == done and has_added(old db, db, ids, user, shown.value, note)
+
     ids.push(offers.propose(user, edit db, edit tx, trade.neighbor_id, trade.terms, note))
   }
 
   ids
+}
+
+// The only offers that differ are those in `ids`. Each is new, and is the trade at its position.
+spec fn has_added(
+  before: State,
+  after: State,
+  ids: [Text],
+  user: User,
+  trades: [Trade],
+  note: Str,
+) -> Bool {
+  keeps_the_rest = every id: Text { ids.has(id) or after.offers.row(id) == before.offers.row(id) }
+  keeps_the_rest and every i in 0..ids.size {
+    before.offers.row(ids[i]) is none
+      and (every j in 0..i { ids[j] != ids[i] })
+      and after.offers.row(ids[i]) is some(made)
+      and made.proposer_id == own_id(before, user)
+      and made.recipient_id == trades[i].neighbor_id
+      and made.terms == trades[i].terms
+      and made.note == note
+  }
+}
+
+spec fn is_within_means(db: State, user: User, now: Moment, trades: [Trade]) -> Bool {
+  basis(user, db, now) returns start
+    and start.is_within_ours(trades)
+    and every neighbor in start.neighbors { neighbor.is_within_theirs(trades) }
 }
 
 pub fn check_is_current(
@@ -69,6 +118,8 @@ pub fn check_is_current(
   choices: Choices,
   shown: Seen<List<Trade>>,
 ) {
+  claim if succeeds { is_within_means(db, user, now, shown.value) }
+
   trades = planning.plan(basis(user, db, now), choices).trades
   shown.check_unchanged(trades, message: "Your plan has changed, so nothing was sent.")
   if trades.is_empty() { fail calls.invalid("There are no trades in your plan.") }

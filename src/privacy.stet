@@ -1,14 +1,17 @@
 // Proves that what a household is told about the others' freezers depends only on their spares and
 // shortages. Each function makes the same call in two states that look alike, and compares the
 // replies or the refusals. Nothing calls this code.
+import calls { Seen }
 import time { Date }
 import server/backend { Now, Tx, User }
+import ../share/planning { Choices, Trade }
 import ../share/terms { Terms }
 import ./access { Home }
 import ./alaska
 import ./answers
 import ./neighbors
 import ./offers { Note }
+import ./plans
 import ./state { State }
 import ./stocks
 
@@ -91,6 +94,35 @@ pub fn same_offers(one: State, other: State, user: User, now: Now) -> ProofOnly<
   compare_lists(one, other, user, now)
   first = outcome(() => offers.list(user, one, now))
   second = outcome(() => offers.list(user, other, now))
+  proof_only(identical(first, second))
+}
+
+// The page works out the whole of a plan from this.
+pub fn same_basis(one: State, other: State, user: User, now: Now) -> ProofOnly<Bool> fails nothing {
+  proved require look_alike(one, other, user, now)
+  claim result
+
+  compare_lists(one, other, user, now)
+  first = outcome(() => plans.basis(user, one, now))
+  second = outcome(() => plans.basis(user, other, now))
+  proof_only(identical(first, second))
+}
+
+// After this check, sending a plan only proposes each of its trades, which is covered below.
+pub fn same_plan_check(
+  one: State,
+  other: State,
+  user: User,
+  now: Now,
+  choices: Choices,
+  shown: Seen<List<Trade>>,
+) -> ProofOnly<Bool> fails nothing {
+  proved require look_alike(one, other, user, now)
+  claim result
+
+  _ = same_basis(one, other, user, now)
+  first = outcome(() => plans.check_is_current(user, one, now, choices, shown))
+  second = outcome(() => plans.check_is_current(user, other, now, choices, shown))
   proof_only(identical(first, second))
 }
 
