@@ -1,5 +1,7 @@
 // Scenes run the real main on a simulated network, disk and clock.
+import calls { Seen }
 import server/scenarios { TestClient, move_clock }
+import ../share/planning { Choices, Trade }
 import ../share/terms { Terms }
 import ./account { joined, signed_in }  // so that stet eval has `joined`
 import ./answers
@@ -7,6 +9,7 @@ import ./freezer { lot }
 import ./households { change_details, household }
 import ./neighbors
 import ./offers { id_of }
+import ./plans
 import ./stocks { count_of, entry_of, recount }
 
 // Starts the server and runs a scene.
@@ -32,6 +35,7 @@ type Answer = accept | decline | withdraw
 
 type Step =
   | offer(giver: Who, taker: Who, packages: Few, is_asked_for: Bool)
+  | send_plan(Who, gives_away: Bool)
   | answer(Answer)
   | recount(Who, Few)
   | move(Who)
@@ -42,7 +46,14 @@ type Steps = List<Step> where it.size <= 12
 
 data House { named_for: Who, packages: Int, harvest_day: Int, is_in_nome: Bool = false }
 data Gift { id: Text, giver: Int, taker: Int, packages: Int, is_asked_for: Bool, made_on: Int }
-data Village { houses: List<House>, open: List<Gift> = [], given: List<Gift> = [], today: Int = 0 }
+
+data Village {
+  houses: List<House>,
+  open: List<Gift> = [],
+  given: List<Gift> = [],
+  declined: List<Gift> = [],
+  today: Int = 0,
+}
 
 // This is negative for a shortage.
 fn Village.left_over(self, who: Int) -> Int {
@@ -78,10 +89,59 @@ fn Gift.recipient(self) -> Int {
   if @is_asked_for { @giver } else { @taker }
 }
 
+fn Gift.terms(self) -> Terms {
+  salmon = lot(@packages, :salmon)
+  if @is_asked_for { Terms { gets: salmon } } else { Terms { gives: salmon } }
+}
+
+// With only one food, a plan has no swaps, and no run makes enough offers to reach the day's limit.
+fn Village.plan(self, who: Int, gives_away: Bool) -> List<Gift> {
+  is_asked_for = @left_over(who) < 0
+  if not is_asked_for and not gives_away { return [] }
+  counted =
+    @open.filter(it => @can_give(it) and who == if is_asked_for { it.taker } else { it.giver })
+  var to_move = @left_over(who).abs() - counted.sum(it => it.packages), gifts = List<Gift>()
+
+  sign = if is_asked_for { 1 } else { -1 }
+  for other in [0, 1, 2].sorted_by(it => -sign * @left_over(it)) {
+    (giver, taker) = if is_asked_for { (other, who) } else { (who, other) }
+    is_left_out = @open.any(
+      it => (it.giver, it.taker) == (who, other) or (it.giver, it.taker) == (other, who)
+    )
+      or @declined.any(
+        it => it.proposer() == who and it.recipient() == other and @today - it.made_on < 14
+      )
+    packages = min(to_move, sign * @left_over(other))
+    if packages <= 0 or is_left_out or not @are_neighbors(who, other) { continue }
+    gifts.push(Gift { id: "", giver, taker, packages, is_asked_for, made_on: @today })
+    to_move -= packages
+  }
+
+  gifts
+}
+
+fn as_trades(gifts: [Gift], ids: [Text]) -> List<Trade> {
+  gifts.map(it => Trade { neighbor_id: ids[it.recipient()], terms: it.terms() })
+}
+
+fn send_plan_in_both(
+  edit village: Village,
+  client: TestClient,
+  ids: [Text],
+  who: Int,
+  gives_away: Bool,
+) {
+  gifts = village.plan(who, gives_away)
+  sending = Server.plans.send(Choices { gives_away }, Seen.of(as_trades(gifts, ids)), "")
+  if gifts.is_empty() {
+    expect client.send(sending) fails e and e.message == "There are no trades in your plan."
+  } else {
+    for i, id in client.send(sending) { village.open.push(Gift { ..gifts[i], id }) }
+  }
+}
+
 fn propose_in_both(edit village: Village, clients: [TestClient], ids: [Text], gift: Gift) {
-  salmon = lot(gift.packages, :salmon)
-  deal = if gift.is_asked_for { Terms { gets: salmon } } else { Terms { gives: salmon } }
-  proposing = Server.offers.propose(ids[gift.recipient()], deal, "")
+  proposing = Server.offers.propose(ids[gift.recipient()], gift.terms(), "")
   is_repeat = village.open.any(it => it.giver == gift.giver and it.taker == gift.taker)
   if village.can_give(gift) and not is_repeat {
     village.open.push(Gift { ..gift, id: clients[gift.proposer()].send(proposing) })
@@ -98,7 +158,10 @@ fn answer_in_both(edit village: Village, clients: [TestClient], answer: Answer) 
   gift = village.open.remove(0)
   recipient = clients[gift.recipient()]
   match answer {
-    :decline => recipient.send(Server.answers.decline(gift.id))
+    :decline => {
+      recipient.send(Server.answers.decline(gift.id))
+      village.declined.push(gift)
+    }
     :withdraw => clients[gift.proposer()].send(Server.answers.withdraw(gift.id))
     :accept if village.can_give(gift) => {
       recipient.send(Server.answers.accept(gift.id))
@@ -150,6 +213,8 @@ fn take_in_both(edit village: Village, edit clients: List<TestClient>, ids: [Tex
 
       propose_in_both(edit village, clients, ids, gift)
     }
+    :send_plan(who, gives_away) =>
+      send_plan_in_both(edit village, clients[Int(who)], ids, Int(who), gives_away)
     :answer(answer) => answer_in_both(edit village, clients, answer)
     :recount(who, few) => if village.today < village.houses[Int(who)].harvest_day {
       recount(clients[Int(who)], :salmon, few * 3)
@@ -195,6 +260,9 @@ fn compare(village: Village, clients: [TestClient], ids: [Text]) {
     matches = client.send(Server.neighbors.matches())
     expect matches.map(it => (it.neighbor_id, it.terms.gain(:salmon))).sorted()
       == suggested.sorted()
+
+    expect planning.plan(client.send(Server.plans.basis()), Choices { gives_away: true }).trades
+      == as_trades(village.plan(who, gives_away: true), ids)
 
     var reachable = List<(Text, Text)>()
     for gift in village.given {

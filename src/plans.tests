@@ -358,3 +358,32 @@ test "a plan stops at the day's limit, and its offers count toward it" {
     expect plan_of(ann) == first_plan[2..]
   })
 }
+
+test "the longest plan is sent whole, and its trades leave nobody short of what they gave" {
+  play(() => {
+    (ann, bo, cy, _) = four_households()
+    for i, food in Food.all {
+      is_anns = i % 2 == 0
+      fill(ann, [(food, if is_anns { 9_999 - i } else { 0 })])
+      for neighbor in [bo, cy] {
+        fill(neighbor, [(food, if is_anns { i % 7 } else { 21 + i })])
+      }
+    }
+
+    sent = ann.send(Server.plans.send(Choices {}, shown_to(ann), "a".repeat(500)))
+    expect sent.size == 20
+    for client in [bo, cy] {
+      was = client.send(Server.stocks.outlook()).listing
+      for offer in client.send(Server.offers.list()) {
+        client.send(Server.answers.accept(offer.id))
+      }
+
+      after = client.send(Server.stocks.outlook()).listing
+      expect after.shortages.all(it => it.packages <= was.shortage(it.food))
+      expect after.spares.all(it => it.packages <= was.spare(it.food))
+    }
+
+    expect ann.send(Server.offers.list()).all(it => it.stage == :accepted)
+    expect ann.send(Server.stocks.outlook()).listing.spares.size == 14
+  })
+}
