@@ -1,6 +1,6 @@
 # Enough Until Next Season
 
-A freezer swap for Alaskan households. Each lists its packages, how many it eats a week and when it expects more. The app works out what's spare and what will run out, matches neighbors who can help each other, and changes both freezers when a swap or a gift is accepted. Several people can share a household. NOTES.md has the rules.
+A freezer swap for Alaskan households. Each lists its packages, how many it eats a week and when it expects more. The app works out what's spare and what will run out, matches neighbors who can help each other, plans a few trades that fit together, and changes both freezers when a swap or a gift is accepted. Several people can share a household. NOTES.md has the rules.
 
     stet run --watch    # serves it at http://127.0.0.1:8081, and prints the mail that it would send
     stet test           # runs the tests, which need Node 22.15 or later, and Chromium
@@ -15,6 +15,7 @@ To try a swap, join in two browsers, and give both households the same town. Any
 - **A count can fall early,** since it falls by the week. One package, eaten at 0.25 a week with the harvest 29 days off, shows as none left on the next day.
 - **The server's clock is trusted.** If it runs days fast and is then put right, a count made meanwhile stands still until its date, so what's eaten shows as spare until a recount. An offer made meanwhile stays open, and shows contact details, for that much longer.
 - **An offer outlasts its maker,** who could offer all of a household's spares, be removed, join the other household and accept. Those who stay can see the offer and withdraw it first.
+- **A plan holds nothing in place.** It can't see its neighbors' offers with anyone else, so two households' plans may count on the same spares, and the later acceptance is then refused. It takes the largest trade each time, which isn't always the way to cover the most.
 - **Barter law is only a reminder.** It depends on how and where a food was taken, which the app can't know.
 
 ## What's proved
@@ -49,8 +50,16 @@ All of that starts from the saved count, and assumes that a household eats what 
 
 Which foods are paired, and gathering the suggestions into one list without those already on offer, are only tested.
 
+### Plans
+- A plan's trades together give only what we can spare and get only what we're short of, beyond our counted offers. They keep within each neighbor's spares and shortages too. Those are the saved freezers' at the moment that it's sent.
+- A plan has no trade with a neighbor who is left out, and no more trades than we have offers left. Its swaps are package for package, and it has a gift of ours only if we chose that.
+- Unless it has reached that number, it doesn't stop while a neighbor who is in it can spare something that we're still short of. With "Give away what's left", the same goes for what we can spare.
+- Sending a plan adds one new offer for each trade that the page sent, with that neighbor, those terms and the note. It changes no other offer, and no freezer.
+
+Finding the offers that count, the neighbors with an open offer or a recent decline, and how many offers are left is only tested. So are the order and size of the trades, the figures under them, refusing a plan that has changed, the mail, and that a refusal or a crash leaves none of the offers.
+
 ### Private counts
-- Other households' freezers can be replaced by any with the same spares and shortages, and a person gets the same reply or refusal when they read their freezer, neighbors, matches or offers, propose or accept.
+- Other households' freezers can be replaced by any with the same spares and shortages, and a person gets the same reply or refusal when they read their freezer, neighbors, matches or offers, propose or accept. The same goes for all that a plan is worked out from, and for the check that it hasn't changed. After that check, sending a plan is one proposal after another.
 
 That's about one call at a time. It doesn't cover timing, mail, a new offer's id, or watching over weeks, by which a neighbor can work out the count of a food that's short (see Limits). For every other route, the compiler checks that only the four functions named in src/main.stet can look inside a saved freezer.
 
@@ -64,7 +73,7 @@ That covers offers that an earlier release saved. That the details do reach the 
 Only staff set someone else's name, or disable or enable someone. A change that breaks either rule isn't saved.
 
 ## What's only tested
-- That an offer which ought to work does, and that each refusal says why. Generated runs of gifts, recounts, moves, renamings and waits are compared with a plain model.
+- That an offer which ought to work does, and that each refusal says why. Generated runs of gifts, plans, recounts, moves, renamings and waits are compared with a plain model. Plans of several foods are compared with another.
 - That only its two households see an offer. Scenes that differ only in an offer, in contact details or in a freezer's counts compare what outsiders get from each route.
 - That a name which is free can be taken, and that households which already share one carry on. Those tests call the exports on rows in memory, and don't open an older release's files.
 - The date in Alaska, which spellings are the same place or name, the other limits, signing in, disabling an account, what's erased when someone leaves and the warning of it, and mail.
@@ -72,11 +81,13 @@ Only staff set someone else's name, or disable or enable someone. A change that 
 - Everything that the page shows.
 
 ## Reading the code
-Start with share/stock.stet, which is the arithmetic, and then src/freezer.stet and src/matching.stet. src/state.stet is what's saved, src/rules.stet is how it may change, and src/access.stet is who may see it. src/privacy.stet proves that counts stay private. Most of the other files in src/ export what the screens in site/src/ call.
+Start with share/stock.stet, which is the arithmetic, and then src/freezer.stet and src/matching.stet. share/planning.stet chooses a plan's trades, on the page and again in src/plans.stet when it's sent. src/state.stet is what's saved, src/rules.stet is how it may change, and src/access.stet is who may see it. src/privacy.stet proves that counts stay private. Most of the other files in src/ export what the screens in site/src/ call.
 
-The page uses Stet's look, data tables, dialogs, toasts, menus, combobox, avatars and icons. It leaves out three parts that might have fitted:
+The page uses Stet's look, data tables, dialogs, toasts, menus, combobox, avatars and icons. It leaves out these parts, which might have fitted:
 - Matches and offers are cards and not data tables, since each is a decision with two sides, and there are no columns to compare.
 - They're grouped under headings and not tabs, so that nothing that's waiting is out of sight.
+- A plan's trades are a list and not a data table, since their order is fixed, and a table's cards would make each several lines long on a phone.
+- A neighbor is left out with a combobox and not a MultiSelect, since each needs a reason and perhaps links, which don't fit in a chip.
 - A food is chosen from a plain select and not a combobox, since the list is short and grouped, and a phone has its own picker.
 
 ## Putting it online
