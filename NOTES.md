@@ -1,7 +1,9 @@
 # Notes
 
 ## Open questions
-None. README.md lists the limits that the owner has accepted.
+- Should a trade under "To hand over" show how to reach the other household beyond 30 days, or after one has moved away? The ticket keeps it there with those details "however long that takes", but the rule on contact details below ends them, and the ticket doesn't name that rule. So the trade stays, and says why it can't show them. Otherwise a household could follow another's details forever, by never pressing "Handed over" or by putting an old trade back.
+
+README.md lists the limits that the owner has accepted.
 
 ## Rules that must always hold
 ### Who may see and do what
@@ -29,6 +31,11 @@ None. README.md lists the limits that the owner has accepted.
 - An offer is made and accepted only while the two households are neighbors.
 - Only the household that made an offer can withdraw it, and only the other can accept or decline it.
 
+### Handing over
+- An accepted swap or gift goes on both households' "To hand over" lists. Nothing is on a household's list but its own accepted trades.
+- A trade leaves a household's list only when someone in that household says that it's handed over.
+- Neither "Handed over" nor "Not handed over yet" changes a freezer, what was agreed, or anything that the other household sees. No mail is sent.
+
 ### Plans
 - A plan's trades together give only what the household can spare, and get only what it's short of, beyond its counted offers. They keep within each neighbor's spares and shortages too.
 - Sending a plan makes just the offers that were shown, all or none, and changes no freezer. Each is an ordinary offer.
@@ -55,7 +62,11 @@ None. README.md lists the limits that the owner has accepted.
 - An open offer sets no food aside, so the same spares can be offered to several neighbors. It expires after 14 days.
 - Two households can have only one open offer for the same foods going the same ways. A household can make 20 offers in any 24 hours.
 - While an accepted offer shows contact details, they're the current ones. They come back if the two households become neighbors again within its 30 days.
-- A household's list of offers has all those of the last 14 days, and older ones until there are 50.
+- A household's list of offers has all those of the last 14 days, and older ones until there are 50. Trades to hand over count toward the 50, and those that are older still are listed as well.
+- "To hand over" is just below "Waiting for you", with the offer that was made first at the top. Its trades say "You give" and "You get", and those under "Traded" say "You gave" and "You got".
+- "Handed over" moves a trade to "Traded", or off the screen if it's too old to be listed. "Not handed over yet" puts it back, from there or from its own page. Asking for what's already so does nothing, and marking an offer that isn't accepted is refused.
+- A trade can be marked either way even after the other household has moved away or closed.
+- Trades that were accepted before there was a "To hand over" start under "Traded".
 - A suggested swap is package for package, and as large as both spares and both shortages allow. Where only one household can help, a gift is suggested. The proposer may choose any amounts that are spare.
 - A plan starts from today's spares and shortages. What we'd give in our counted offers comes off the spares, and what we'd get comes off the shortages, never going below zero. An offer is counted if it's open and could go ahead right now, whoever made it.
 - Nothing is planned with a neighbor while we have any open offer with them, counted or not. We can leave any other out, or put them back. One who declined an offer of ours, sent less than 14 days (336 hours) ago, starts left out.
