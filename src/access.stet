@@ -175,6 +175,13 @@ pub fn recent_offers(db: State, mine: Home, now: Moment) -> Map<Text, Offer> {
   found
 }
 
+// In the order that the offers were made.
+pub fn ids_to_hand_over(db: State, mine: Home) -> List<Text> {
+  db.handovers.all().under(mine.id).keys().map(key => key.1)
+}
+
+pub fn has_to_hand_over(db: State, mine: Home, id: Str) -> Bool { db.handovers.has((mine.id, id)) }
+
 // The other household in an offer.
 pub data Partner { id: Text, name: Text, contact: Text? }
 

@@ -7,7 +7,7 @@ import ./alaska
 import ./offer { Offer, Status }
 import ./offer_mail
 import ./offers
-import ./state { State }
+import ./state { Handover, State }
 
 // Rechecks both freezers as they are now, and changes them in one transaction.
 export mutation accept(user: User, edit db: State, edit tx: Tx, id: Text) {
@@ -19,6 +19,8 @@ export mutation accept(user: User, edit db: State, edit tx: Tx, id: Text) {
 
   db.trade(saved, alaska.date(tx.now))
   db.offers.put(id, Offer { ..saved, status: :accepted })
+  db.handovers.put((saved.proposer_id, id), Handover {})
+  db.handovers.put((saved.recipient_id, id), Handover {})
   offer_mail.queue(db, edit tx, :accepted, id, saved.proposer_id)
 }
 

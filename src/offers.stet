@@ -26,6 +26,7 @@ pub data OfferView {
   made_at: Moment,
   expires_at: Moment,
   stage: Stage,
+  is_to_hand_over: Bool,
   obstacle: Text?,  // why an open offer couldn't be accepted right now
 }
 
@@ -91,6 +92,7 @@ pub fn view_of(db: State, home: Home, id: Str, saved: Offer, now: Moment) -> Off
     made_at: saved.made_at,
     expires_at: saved.expires_at(),
     stage,
+    is_to_hand_over: access.has_to_hand_over(db, home, id),
     obstacle: if is_open(stage) {
       obstacle(db, home, partner.id, deal, alaska.date(now))
     } else {

@@ -4,6 +4,7 @@ import server/http
 import ./account
 import ./account_mail
 import ./answers
+import ./handovers
 import ./households
 import ./housemates
 import ./neighbors
@@ -26,6 +27,7 @@ pub fn config() -> http.Config {
 pub fn add(edit router: backend.Router) {
   account.add_routes(edit router)
   answers.add_routes(edit router)
+  handovers.add_routes(edit router)
   households.add_routes(edit router)
   housemates.add_routes(edit router)
   neighbors.add_routes(edit router)

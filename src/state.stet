@@ -54,6 +54,9 @@ pub OfferIndexes is store.Indexes<Text, Offer> {
   }
 }
 
+// A trade that a household still has to hand over. One with no such row is under "Traded".
+pub data Handover {}
+
 pub type State {
   // By user id. Show these to others, and not email addresses.
   pub names: store.Table<Text, UserName> = store.Table(),
@@ -71,6 +74,9 @@ pub type State {
 
   // By offer id, which is the order that they were made in.
   pub offers: store.Table<Text, Offer, store.InMemory, OfferIndexes> = store.Table(),
+
+  // By household id, and then offer id.
+  pub handovers: store.Table<(Text, Text), Handover> = store.Table(),
 }
 
 pub State is store.Tables
@@ -105,6 +111,7 @@ pub State is saved_state.Stored {
       freezers: _,
       invitations: _,
       offers: _,
+      handovers: _,
     } = after
 
     only_own_name = names.all_changes(before.names, (member_id, _, _) => member_id == tx.user_id)
