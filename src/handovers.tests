@@ -1,11 +1,14 @@
-import server/scenarios { TestClient, move_clock }
+import tasks
+import server/scenarios {
+  TestClient, anonymous, checkpoint, kill, move_clock, start, stored_rows, wait,
+}
 import ../share/foods { Food }
 import ../share/terms { Terms }
-import ./account { signed_in }
+import ./account { joined, signed_in }
 import ./answers
 import ./freezer { lot }
-import ./households { change_details, household }
-import ./housemates { move_out, own_id }
+import ./households { change_details, household, start_household }
+import ./housemates { move_in, move_out, own_id }
 import ./main { play }
 import ./offers { offer_to }
 import ./people
@@ -50,6 +53,20 @@ pub fn to_hand_over(client: TestClient) -> List<Text> {
   listed.map(it => it.id)
 }
 
+pub fn hand_over(client: TestClient, id: Str) {
+  client.send(Server.handovers.mark(id, is_handed_over: true))
+}
+
+pub fn put_back(client: TestClient, id: Str) {
+  client.send(Server.handovers.mark(id, is_handed_over: false))
+}
+
+pub fn housemate_of(host: TestClient) -> TestClient {
+  guest = joined("Di")
+  move_in(host, guest, "Di")
+  guest
+}
+
 fn traded(client: TestClient) -> List<Text> {
   client.send(Server.offers.list())
     .filter(it => it.stage == :accepted and not it.is_to_hand_over)
@@ -91,6 +108,127 @@ test "the offer that was made first comes first, whichever was accepted first" {
   })
 }
 
+// ## Marking a trade
+
+test "handing over is saved for the whole household, and changes nothing else" {
+  play(() => {
+    (ann, bo, swap) = accepted_swap()
+    di = housemate_of(ann)
+    wait(1m)
+    (since, bos_offers) = (checkpoint(), bo.send(Server.offers.list()))
+    other_rows = stored_rows("freezers") + stored_rows("offers")
+    hand_over(ann, swap)
+    if each(false, true) {
+      kill()
+      start([])
+    }
+
+    for client in [ann, di] {
+      expect traded(client) == [swap] and to_hand_over(client).is_empty()
+    }
+
+    expect counts(ann, bo) == [38, 15, 12, 20]
+    expect to_hand_over(bo) == [swap] and bo.send(Server.offers.list()) == bos_offers
+
+    put_back(di, swap)
+    wait(1m)
+    expect to_hand_over(ann) == [swap] and since.outgoing_calls("MAIL").is_empty()
+    expect stored_rows("freezers") + stored_rows("offers") == other_rows
+  })
+}
+
+test "a trade that's put back shows the current details" {
+  play(() => {
+    (ann, bo, swap) = accepted_swap()
+    hand_over(ann, swap)
+    move_clock(24h)
+    change_details(bo, contact: "555-0102")
+    put_back(ann, swap)
+    expect to_hand_over(ann) == [swap] and traded(ann).is_empty() and contacts(ann) == ["555-0102"]
+  })
+}
+
+test "asking for what's already so does nothing" {
+  play(() => {
+    (ann, _, swap) = accepted_swap()
+    put_back(ann, swap)
+    expect to_hand_over(ann) == [swap]
+    for _ in 0..2 { hand_over(ann, swap) }
+    expect to_hand_over(ann).is_empty() and traded(ann) == [swap]
+  })
+}
+
+test "two housemates hand over at the same moment, and neither gets an error" {
+  set_time_limit(2m)
+  play(() => {
+    (ann, bo, swap) = accepted_swap()
+    marking = Server.handovers.mark(swap, is_handed_over: true)
+    racing = [ann.new_call(marking), housemate_of(ann).new_call(marking)]
+    simulate(only: [], () => {
+      expect tasks.map(racing, call => call.send().status()) == [200, 200]
+    })
+
+    expect traded(ann) == [swap] and to_hand_over(ann).is_empty() and to_hand_over(bo) == [swap]
+  })
+}
+
+test "an outsider is refused just as for an offer that doesn't exist" (is_handed_over: Bool) {
+  play(() => {
+    ((ann, bo, swap), cy) = (accepted_swap(), cys_household())
+    hand_over(ann, swap)
+    rows = stored_rows("handovers")
+    for id in [swap, "no-such-offer"] {
+      marking = Server.handovers.mark(id, is_handed_over)
+      expect cy.send(marking) fails e
+        and e.kind is :not_found
+        and e.message == "Your household has no such offer."
+      expect signed_in("admin").send(marking) fails e and e.code == "no_household"
+      expect anonymous().send(marking) fails e and e.kind is :signed_out
+    }
+
+    expect stored_rows("handovers") == rows and to_hand_over(bo) == [swap]
+  })
+}
+
+// Returns the ids of Ann's offers that are expired, declined, withdrawn and open.
+pub fn unaccepted_offers() -> (TestClient, TestClient, List<Text>) {
+  (ann, bo, expired) = swap_on_offer()
+  move_clock(24h * 14)
+  gift = Terms { gives: lot(1, :salmon) }
+  declined = offer_to(ann, "Bo", gift)
+  bo.send(Server.answers.decline(declined))
+  withdrawn = offer_to(ann, "Bo", gift)
+  ann.send(Server.answers.withdraw(withdrawn))
+  (ann, bo, [expired, declined, withdrawn, offer_to(ann, "Bo", gift)])
+}
+
+test "an offer that isn't accepted can't be marked" (is_handed_over: Bool) {
+  play(() => {
+    (ann, bo, ids) = unaccepted_offers()
+    for client in [ann, bo] {
+      listed = client.send(Server.offers.list())
+      for id in ids {
+        expect client.send(Server.handovers.mark(id, is_handed_over)) fails e
+          and e.message == "This offer hasn't been accepted, so there's nothing to hand over."
+      }
+
+      expect client.send(Server.offers.list()) == listed and to_hand_over(client).is_empty()
+    }
+  })
+}
+
+test "the list stays with the household when its people come and go" {
+  play(() => {
+    (ann, _, swap) = accepted_swap()
+    di = housemate_of(ann)
+    move_out(di, ann)
+    expect hand_over(ann, swap) fails e and e.code == "no_household"
+    start_household(ann, "Ann", "Nome")
+    expect hand_over(ann, swap) fails e and e.kind is :not_found
+    expect to_hand_over(di) == [swap] and to_hand_over(ann).is_empty()
+  })
+}
+
 // ## Contact details end as they do for any trade
 
 test "a trade stays on the list after 720 hours, but its contact details don't" {
@@ -101,6 +239,9 @@ test "a trade stays on the list after 720 hours, but its contact details don't" 
     for later in [1h, 24h * 700] {
       move_clock(later)
       for client in [signed_in("Ann"), signed_in("Bo")] {
+        expect to_hand_over(client) == [swap] and contacts(client) == [none]
+        hand_over(client, swap)
+        put_back(client, swap)
         expect to_hand_over(client) == [swap] and contacts(client) == [none]
       }
     }
@@ -123,6 +264,10 @@ test "a trade stays on the list when the other household has gone, but its detai
   play(() => {
     (ann, bo, swap) = accepted_swap()
     depart(bo, departure)
+    expect to_hand_over(ann) == [swap] and contacts(ann) == [none]
+    hand_over(ann, swap)
+    expect traded(ann) == [swap]
+    put_back(ann, swap)
     expect to_hand_over(ann) == [swap] and contacts(ann) == [none]
   })
 }

@@ -8,6 +8,7 @@ import ../share/forecasting { Entry }
 import ../share/profile { Profile }
 import ./account { joined, mailed_code, signed_in }
 import ./freezer { lot }
+import ./handovers { accepted_swap, cys_household, hand_over, put_back }
 import ./households { change_details, household }
 import ./housemates { send_invitation }
 import ./main { play }
@@ -19,9 +20,9 @@ import ./stocks { entry_of, put_away, recount }
 
 with scenarios
 
-// two_worlds can't make up an invitation, a mailed code or a plan. So here each outsider tries to
-// set a password, to join Ann's household, to join the host's, which has invited Di, and to send a
-// plan.
+// two_worlds can't make up an invitation, a mailed code, a trade or a plan. So here each outsider
+// tries to set a password, to join Ann's household, to join the host's, which has invited Di, to
+// hand over a trade and to send a plan.
 fn try_to_get_in(outsiders: [TestClient], host: TestClient, host_id: Str) {
   send_invitation(host, "Di")
   (_, since) = (joined("mal"), checkpoint())
@@ -34,7 +35,11 @@ fn try_to_get_in(outsiders: [TestClient], host: TestClient, host_id: Str) {
   }
 
   put_away(host, :rhubarb, 0, 1)
-  put_away(household("Flo"), :rhubarb, 12, 1)
+  flo = household("Flo")
+  put_away(flo, :rhubarb, 13, 1)
+  gift = offer_to(host, "Flo", Terms { gets: lot(1, :rhubarb) })
+  flo.send(Server.answers.accept(gift))
+  for outsider in outsiders { _ = outsider.post_call(Server.handovers.mark(gift, true)) }
   try_plans(outsiders)
 }
 
@@ -179,6 +184,26 @@ test "nobody can tell how to reach a household from an old trade, or from anothe
       () => ann.post_call(Server.households.update(Edit.of(was, first))),
       () => ann.post_call(Server.households.update(Edit.of(was, second))),
     )
+    try_to_get_in(outsiders, bo, id_of(ann, "Bo"))
+  })
+}
+
+test "nobody else can tell whether a household has handed a trade over" {
+  set_time_limit(5m)
+  two_worlds.run(play, worlds => {
+    ((ann, bo, swap), cy) = (accepted_swap(), cys_household())
+    outsiders = [bo, cy, joined("Di"), signed_in("admin"), anonymous()]
+    _ = worlds.secretly_either(
+      owner: ann,
+      outsiders: outsiders,
+      () => ann.post_call(Server.handovers.mark(swap, is_handed_over: true)),
+      () => ann.post_call(Server.handovers.mark(swap, is_handed_over: false)),
+    )
+
+    // Nor does marking it himself tell Bo anything.
+    hand_over(bo, swap)
+    put_back(bo, swap)
+    _ = offer_to(bo, "Ann", Terms { gets: lot(1, :salmon) })
     try_to_get_in(outsiders, bo, id_of(ann, "Bo"))
   })
 }
