@@ -192,7 +192,7 @@ test "Bo accepts a swap, and both see how many weeks their food now lasts" with 
     expect his.address() == "/offers/{id}" and his.count(css(".count")) == 0
     expect his.texts(css(".lasts")) == ["Now lasts 10 weeks", "Now lasts 7 weeks"]
     expect becomes_true(5s, () => hers.is_visible("Accepted"))
-    expect hers.texts(css(".direction")) == ["You gave", "You got"]
+    expect hers.texts(css(".direction")) == ["You give", "You get"]
     expect hers.texts(css(".lasts")) == ["Now lasts 12 weeks", "Now lasts 10 weeks"]
     expect hers.texts(css(".status")) == ["Enough until the harvest", "Enough until the harvest"]
     expect hers.has_text(css("main"), "Ask for Bo on channel 68")

@@ -78,7 +78,7 @@ fn contacts(client: TestClient) -> List<Text?> {
 }
 
 // Ann's salmon and moose, and then Bo's.
-fn counts(ann: TestClient, bo: TestClient) -> List<Int> {
+pub fn counts(ann: TestClient, bo: TestClient) -> List<Int> {
   [count_of(ann, :salmon), count_of(ann, :moose), count_of(bo, :salmon), count_of(bo, :moose)]
 }
 

@@ -6,10 +6,13 @@ import widgets/relative_time { RelativeTime }
 import widgets/toasts
 import ../../share/forecasting { Forecast }
 import ../../src/answers
+import ../../src/handovers
 import ../../src/offers { OfferView, Stage }
 import ./trade_sides { Progress, TradeSides }
 
 pub view OfferCard(offer: OfferView, forecasts: List<Forecast>) {
+  progress = progress_at(offer.stage, offer.is_to_hand_over)
+
   <article class="card stack">
     <div class="with-icon">
       <Avatar name={offer.partner_name}/>
@@ -17,14 +20,14 @@ pub view OfferCard(offer: OfferView, forecasts: List<Forecast>) {
         <h3>{headline(offer)}</h3>
         <small>
           "Sent " <RelativeTime at={offer.made_at} is_past={true}/>
-          if progress_at(offer.stage) == :planned {
+          if progress == :planned {
             " · open until {locale.moment_date(offer.expires_at, :month_and_day)}"
           }
         </small>
       </div>
       <StageBadge stage={offer.stage}/>
     </div>
-    <TradeSides deal={offer.terms} forecasts={forecasts} progress={progress_at(offer.stage)}/>
+    <TradeSides deal={offer.terms} forecasts={forecasts} progress={progress}/>
     if not offer.note.is_blank() { <p class="note">"“{offer.note}”"</p> }
     if offer.obstacle is some(reason) {
       <p class="alert warning">"This can't go ahead right now. {reason}"</p>
@@ -62,6 +65,21 @@ view Answers(offer: OfferView) {
     <div class="row">
       <button on.click={await Server.answers.withdraw(offer.id)}>"Withdraw"</button>
     </div>
+  } else if offer.is_to_hand_over {
+    <div class="row">
+      <button
+        class="primary"
+        on.click={await Server.handovers.mark(offer.id, is_handed_over: true)}
+      >
+        "Handed over"
+      </button>
+    </div>
+  } else if offer.stage == :accepted {
+    <div class="row">
+      <button on.click={await Server.handovers.mark(offer.id, is_handed_over: false)}>
+        "Not handed over yet"
+      </button>
+    </div>
   }
 }
 
@@ -83,10 +101,11 @@ fn headline(offer: OfferView) -> Text {
   }
 }
 
-table progress_at(stage: Stage) -> Progress {
-  :yours_to_answer or :theirs_to_answer => :planned
-  :accepted                             => :done
-  :declined or :withdrawn or :expired   => :off
+table progress_at(stage: Stage, is_to_hand_over: Bool) -> Progress {
+  :yours_to_answer or :theirs_to_answer | _     => :planned
+  :accepted                             | true  => :agreed
+  :accepted                             | false => :done
+  :declined or :withdrawn or :expired   | _     => :off
 }
 
 view StageBadge(stage: Stage) {

@@ -1,6 +1,7 @@
 // All of a household's offers, and one by itself.
 import icons { Icon }
 import ../../share/forecasting { Forecast }
+import ../../src/handovers
 import ../../src/offers { OfferView }
 import ../../src/stocks
 import ./layout { Shell }
@@ -8,6 +9,7 @@ import ./offer_card { OfferCard }
 
 view OffersScreen() at "/offers" in Shell {
   live all = await Server.offers.list()
+  live to_hand_over = await Server.handovers.list()
   live outlook = await Server.stocks.outlook()
 
   <title>"Offers"</title>
@@ -26,6 +28,7 @@ view OffersScreen() at "/offers" in Shell {
     shown={@all.filter(it => it.stage == :yours_to_answer)}
     forecasts={@outlook.forecasts}
   />
+  <OfferGroup title="To hand over" shown={@to_hand_over} forecasts={@outlook.forecasts}/>
   <OfferGroup
     title="Waiting for them"
     shown={@all.filter(it => it.stage == :theirs_to_answer)}
@@ -33,7 +36,7 @@ view OffersScreen() at "/offers" in Shell {
   />
   <OfferGroup
     title="Traded"
-    shown={@all.filter(it => it.stage == :accepted)}
+    shown={@all.filter(it => it.stage == :accepted and not it.is_to_hand_over)}
     forecasts={@outlook.forecasts}
   />
   <OfferGroup

@@ -5,9 +5,10 @@ import ../../share/forecasting { Forecast, Standing }
 import ../../share/terms { Lot, Terms }
 import ./food_views { FoodIcon, weeks_text }
 
-// A trade that's done is already in the forecasts, and one that's off never will be.
+// A trade that's agreed or done is already in the forecasts, and one that's off never will be.
 pub table Progress | give: Str              | get: Str {
   planned          | "You give"             | "You get"
+  agreed           | "You give"             | "You get"
   done             | "You gave"             | "You got"
   off              | "You would have given" | "You would have gotten"
 }
@@ -44,11 +45,11 @@ view Effect(food: Food, deal: Terms, forecasts: List<Forecast>, progress: Progre
   if progress == :off { return }
 
   current = forecasts.first_where(it => it.food == food) else return
-  traded = (if progress == :done { current } else { current.after_trade(deal) }) else return
+  traded = (if progress == :planned { current.after_trade(deal) } else { current }) else return
 
   if traded.weeks_lasting is some(weeks) {
     <span class="lasts">
-      if progress == :done {
+      if progress is :agreed | :done {
         "Now lasts " <b>{weeks_text(weeks)}</b>
       } else {
         "Lasts {current.weeks_lasting else 0} → " <b>{weeks_text(weeks)}</b>
