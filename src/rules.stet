@@ -179,3 +179,27 @@ fn has_gained(was: Stock, current: Stock, packages: Int, today: Date) -> Bool {
     and current.per_week == was.per_week
     and current.harvest == was.harvest
 }
+
+pub fn accepting_lists_the_trade(before: State, after: State) -> Bool {
+  after.offers.all_changes(before.offers, (id, was, current) => {
+    agreed = just_accepted(was, current) else return true
+    after.handovers.has((agreed.proposer_id, id)) and after.handovers.has((agreed.recipient_id, id))
+  })
+}
+
+pub fn lists_only_own_trades(before: State, after: State) -> Bool {
+  after.handovers.all_changes(before.handovers, ((household_id, id), _, current) => {
+    if current is none { return true }
+    agreed = after.offers.get(id) else return false
+    agreed.status == :accepted
+      and (agreed.proposer_id == household_id or agreed.recipient_id == household_id)
+  })
+}
+
+pub fn only_own_handovers(before: State, after: State, user_id: Str) -> Bool {
+  after.handovers.all_changes(before.handovers, ((household_id, id), _, current) => {
+    before.lives_in(user_id, household_id)
+      or (current is not none
+        and just_accepted(before.offers.get(id), after.offers.get(id)) is not none)
+  })
+}

@@ -209,6 +209,24 @@ pub State is saved_state.Stored {
       rules.accepting_trades_spares(before, after, today),
     )
     proved require kept_trades
+
+    kept_listing = tx.keeps_rule(
+      "accepting puts a trade on both households' lists to hand over",
+      rules.accepting_lists_the_trade(before, after),
+    )
+    proved require kept_listing
+
+    kept_lists = tx.keeps_rule(
+      "a household has only its own accepted trades to hand over",
+      rules.lists_only_own_trades(before, after),
+    )
+    proved require kept_lists
+
+    kept_handovers = tx.keeps_rule(
+      "only its own people take a trade off a household's list, or put it back",
+      rules.only_own_handovers(before, after, tx.user_id),
+    )
+    proved require kept_handovers
   }
 }
 

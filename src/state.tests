@@ -179,6 +179,11 @@ test "an offer starts open, in its proposer's name" {
 fn force_acceptance(edit db: State, id: Str) {
   db.trade(anns_offer(:open), day(0))
   db.offers.put(id, anns_offer(:accepted))
+  list_for_both(edit db, id)
+}
+
+fn list_for_both(edit db: State, id: Str) {
+  for household_id in ["anns", "bos"] { db.handovers.put((household_id, id), Handover {}) }
 }
 
 test "an offer is answered once, unchanged, by the right household" {
@@ -205,6 +210,7 @@ test "an offer is dated when it's made, and answered before it expires" {
     expect is_in_time == is_allowed_in(before, "bo", 0, db => {
       db.trade(waiting, day(0))
       db.offers.put("open", Offer { ..waiting, status: :accepted })
+      list_for_both(edit db, "open")
     })
   }
 }
@@ -249,4 +255,32 @@ test "accepting moves only spares, and changes both freezers" {
     one_short.stocks[:salmon] = one_short.stock(:salmon, day(0)).plus(-1, day(0))
     db.put_freezer("anns", one_short)
   })
+}
+
+test "accepting puts a trade on both households' lists to hand over" {
+  skipped = each("anns", "bos")
+  expect not is_allowed("bo", db => {
+    force_acceptance(edit db, "open")
+    db.handovers.remove((skipped, "open"))
+  })
+}
+
+test "a household has only its own accepted trades to hand over" {
+  var before = village()
+  before.offers.put("traded", anns_offer(:accepted))
+  (name, id) = (each("ann", "bo", "cy"), each("traded", "open", "declined", "unknown"))
+  expect is_allowed_in(before, name, 0, db => db.handovers.put(("{name}s", id), Handover {}))
+    == (name != "cy" and id == "traded")
+}
+
+test "only its own people take a trade off a household's list, or put it back" {
+  var before = village()
+  before.offers.put("traded", anns_offer(:accepted))
+  (name, role) = (each("ann", "bo", "cy", ""), each(0, Role.admin.rank()))
+  expect is_allowed_in(before, name, role, db => db.handovers.put(("anns", "traded"), Handover {}))
+    == (name == "ann")
+
+  list_for_both(edit before, "traded")
+  expect is_allowed_in(before, name, role, db => db.handovers.remove(("anns", "traded")))
+    == (name == "ann")
 }
