@@ -1,17 +1,21 @@
 import tasks
+import server/backend { fake_user }
 import server/scenarios {
   TestClient, anonymous, checkpoint, kill, move_clock, start, stored_rows, wait,
 }
 import ../share/foods { Food }
+import ../share/profile { Profile }
 import ../share/terms { Terms }
 import ./account { joined, signed_in }
 import ./answers
 import ./freezer { lot }
-import ./households { change_details, household, start_household }
+import ./households { change_as, change_details, household, midday, start_household }
 import ./housemates { move_in, move_out, own_id }
 import ./main { play }
+import ./offer { Offer }
 import ./offers { offer_to }
 import ./people
+import ./state { Household, Resident }
 import ./stocks { count_of, entry_of }
 
 with scenarios
@@ -67,10 +71,10 @@ pub fn housemate_of(host: TestClient) -> TestClient {
   guest
 }
 
-fn traded(client: TestClient) -> List<Text> {
-  client.send(Server.offers.list())
-    .filter(it => it.stage == :accepted and not it.is_to_hand_over)
-    .map(it => it.id)
+fn traded(client: TestClient) -> List<Text> { traded_among(client.send(Server.offers.list())) }
+
+fn traded_among(listed: [OfferView]) -> List<Text> {
+  listed.filter(it => it.stage == :accepted and not it.is_to_hand_over).map(it => it.id)
 }
 
 fn contacts(client: TestClient) -> List<Text?> {
@@ -227,6 +231,42 @@ test "the list stays with the household when its people come and go" {
     expect hand_over(ann, swap) fails e and e.kind is :not_found
     expect to_hand_over(di) == [swap] and to_hand_over(ann).is_empty()
   })
+}
+
+// No scene can save such an offer, so this calls the exports themselves.
+test "a trade that was accepted before there were lists starts as traded, and can be put on one" {
+  var db = State {}
+  for who in ["ann", "bo"] {
+    db.households.insert("{who}s", Household {
+      profile: Profile { name: who, community: "Bethel" },
+    })
+
+    db.residents.insert(who, Resident { household_id: "{who}s" })
+  }
+
+  db.offers.insert("swap", Offer {
+    proposer_id: "anns",
+    recipient_id: "bos",
+    terms: Terms { gives: lot(12, :salmon), gets: lot(12, :moose) },
+    note: "",
+    made_at: midday() - 24h,
+    status: :accepted,
+  })
+
+  expect groups_in(db, "ann") == ([], ["swap"]) and groups_in(db, "bo") == ([], ["swap"])
+
+  change_as(
+    edit db,
+    "bo",
+    (user, draft, _) => mark(user, edit draft, "swap", is_handed_over: false),
+  )
+  expect groups_in(db, "ann") == ([], ["swap"]) and groups_in(db, "bo") == (["swap"], [])
+}
+
+// What someone has to hand over, and then what they've traded.
+fn groups_in(db: State, who: Str) -> (List<Text>, List<Text>) {
+  user = fake_user(who)
+  (list(user, db, midday()).map(it => it.id), traded_among(offers.list(user, db, midday())))
 }
 
 // ## Contact details end as they do for any trade

@@ -237,10 +237,10 @@ fn two_johnsons() -> State {
   db
 }
 
-fn midday() -> Moment { day(0).start_of_day() + 21h }
+pub fn midday() -> Moment { day(0).start_of_day() + 21h }
 
 // Makes a change for someone, which has to pass the rules.
-fn change_as<T: Owned, E>(
+pub fn change_as<T: Owned, E>(
   edit db: State,
   who: Str,
   change: fn(User, edit State, edit Tx) -> T fails E,

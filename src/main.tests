@@ -6,6 +6,7 @@ import ../share/terms { Terms }
 import ./account { joined, signed_in }  // so that stet eval has `joined`
 import ./answers
 import ./freezer { lot }
+import ./handovers { to_hand_over }
 import ./households { change_details, household }
 import ./neighbors
 import ./offers { id_of }
@@ -37,6 +38,7 @@ type Step =
   | offer(giver: Who, taker: Who, packages: Few, is_asked_for: Bool)
   | send_plan(Who, gives_away: Bool)
   | answer(Answer)
+  | mark(Who, which: Few, is_handed_over: Bool)
   | recount(Who, Few)
   | move(Who)
   | rename(Who, after: Who, is_loud: Bool)
@@ -49,10 +51,17 @@ data Gift { id: Text, giver: Int, taker: Int, packages: Int, is_asked_for: Bool,
 
 data Village {
   houses: List<House>,
+  made: List<Gift> = [],
   open: List<Gift> = [],
   given: List<Gift> = [],
   declined: List<Gift> = [],
+  handed_over: Set<(Int, Text)> = Set(),  // who said so, and the gift's id
   today: Int = 0,
+}
+
+fn Village.add_offer(edit self, gift: Gift) {
+  @made.push(gift)
+  @open.push(gift)
 }
 
 // This is negative for a shortage.
@@ -88,6 +97,8 @@ fn Gift.proposer(self) -> Int {
 fn Gift.recipient(self) -> Int {
   if @is_asked_for { @giver } else { @taker }
 }
+
+fn Gift.involves(self, who: Int) -> Bool { who == @giver or who == @taker }
 
 fn Gift.terms(self) -> Terms {
   salmon = lot(@packages, :salmon)
@@ -136,7 +147,7 @@ fn send_plan_in_both(
   if gifts.is_empty() {
     expect client.send(sending) fails e and e.message == "There are no trades in your plan."
   } else {
-    for i, id in client.send(sending) { village.open.push(Gift { ..gifts[i], id }) }
+    for i, id in client.send(sending) { village.add_offer(Gift { ..gifts[i], id }) }
   }
 }
 
@@ -144,7 +155,7 @@ fn propose_in_both(edit village: Village, clients: [TestClient], ids: [Text], gi
   proposing = Server.offers.propose(ids[gift.recipient()], gift.terms(), "")
   is_repeat = village.open.any(it => it.giver == gift.giver and it.taker == gift.taker)
   if village.can_give(gift) and not is_repeat {
-    village.open.push(Gift { ..gift, id: clients[gift.proposer()].send(proposing) })
+    village.add_offer(Gift { ..gift, id: clients[gift.proposer()].send(proposing) })
   } else {
     expect clients[gift.proposer()].send(proposing) fails e
       and e.kind
@@ -173,6 +184,29 @@ fn answer_in_both(edit village: Village, clients: [TestClient], answer: Answer) 
       expect recipient.send(Server.answers.accept(gift.id)) fails e and e.kind is :invalid
       village.open.push(gift)
     }
+  }
+}
+
+fn mark_in_both(
+  edit village: Village,
+  client: TestClient,
+  who: Int,
+  which: Int,
+  is_handed_over: Bool,
+) {
+  gift = copy village.made[(which - 1) % village.made.size]
+  marking = Server.handovers.mark(gift.id, is_handed_over)
+  if not gift.involves(who) or not village.given.has(gift) {
+    expect client.send(marking) fails e
+      and e.kind == if gift.involves(who) { :invalid } else { :not_found }
+    return
+  }
+
+  client.send(marking)
+  if is_handed_over {
+    _ = village.handed_over.add((who, gift.id))
+  } else {
+    _ = village.handed_over.swap_remove((who, gift.id))
   }
 }
 
@@ -216,6 +250,8 @@ fn take_in_both(edit village: Village, edit clients: List<TestClient>, ids: [Tex
     :send_plan(who, gives_away) =>
       send_plan_in_both(edit village, clients[Int(who)], ids, Int(who), gives_away)
     :answer(answer) => answer_in_both(edit village, clients, answer)
+    :mark(who, which, is_handed_over) =>
+      mark_in_both(edit village, clients[Int(who)], Int(who), which, is_handed_over)
     :recount(who, few) => if village.today < village.houses[Int(who)].harvest_day {
       recount(clients[Int(who)], :salmon, few * 3)
       village.houses[Int(who)].packages = few * 3
@@ -283,6 +319,12 @@ fn compare(village: Village, clients: [TestClient], ids: [Text]) {
         .filter_map(it => it.partner_contact.map(contact => (it.id, contact)))
         .sorted()
       == reachable.sorted()
+
+    expect to_hand_over(client)
+      == village.made
+        .filter(it => it.involves(who) and village.given.has(it))
+        .map(it => it.id)
+        .filter(id => not village.handed_over.has((who, id)))
   }
 }
 
@@ -303,12 +345,13 @@ test "the server agrees with a plain model of a village" (steps: Steps) with sce
       clients[who].send(Server.stocks.add(:salmon, entry_of(house.packages, 2, house.harvest_day)))
     }
 
-    // Each run begins with offers that compete for Ann's spares. It ends by trying to accept them,
-    // and then waiting 29 days and one more, by when no offer shows any contact details.
+    // Each run begins with offers that compete for Ann's spares. It ends by trying to accept them
+    // and to hand the first over, and then waiting 29 days and one more, by when no offer shows any
+    // contact details.
     opening: List<Step> = [
       :offer(:ann, :bo, 7, false), :offer(:ann, :cy, 6, true), :offer(:cy, :bo, 5, false),
     ]
-    closing: List<Step> = List.filled(3, :answer(:accept))
+    closing = List<Step>.filled(3, :answer(:accept)) + [:mark(:ann, 1, true)]
     waiting: List<Step> = [:wait(9), :wait(9), :wait(9), :wait(2), :wait(1)]
     for step in opening + steps + closing + waiting {
       take_in_both(edit village, edit clients, ids, step)
