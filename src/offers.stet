@@ -47,7 +47,7 @@ export query one(user: User, db: State, now: Now, id: Text) -> OfferView {
 
 // Whoever is sent contact details lives in a neighboring household, and the two have accepted an
 // offer that's less than 30 days old. This goes by the saved rows, and not by access.stet.
-spec fn OfferView.leaks_no_contact(self, db: State, user: User, now: Moment) -> Bool {
+pub spec fn OfferView.leaks_no_contact(self, db: State, user: User, now: Moment) -> Bool {
   contact = @partner_contact else return true
   own_id = db.residents.row(user.id)?.household_id else return false
   own = db.households.row(own_id)?.profile else return false

@@ -1,6 +1,7 @@
 // Proves that what a household is told about the others' freezers depends only on their spares and
-// shortages. Each function makes the same call in two states that look alike, and compares the
-// replies or the refusals. Nothing calls this code.
+// shortages, and that it's told nothing of what they have handed over. Each function makes the same
+// call in two states that look alike, and compares the replies or the refusals. Nothing calls this
+// code.
 import calls { Seen }
 import time { Date }
 import server/backend { Now, Tx, User }
@@ -9,7 +10,9 @@ import ../share/terms { Terms }
 import ./access { Home }
 import ./alaska
 import ./answers
+import ./handovers
 import ./neighbors
+import ./offer { Offer }
 import ./offers { Note }
 import ./plans
 import ./state { State }
@@ -19,9 +22,17 @@ pub spec fn look_alike(one: State, other: State, user: User, now: Moment) -> Boo
   look_alike_to(one, other, one.residents.row(user.id)?.household_id else "", alaska.date(now))
 }
 
-// The states differ only in other households' freezers, and each of those has the same listing.
+// The states differ only in other households' lists to hand over, and in their freezers, each of
+// which has the same listing.
 spec fn look_alike_to(one: State, other: State, own_id: Str, today: Date) -> Bool {
-  identical(other, State { ..one, freezers: other.freezers })
+  identical(other, State { ..one, freezers: other.freezers, handovers: other.handovers })
+    and identical(
+      one.handovers.all().under(own_id).keys(),
+      other.handovers.all().under(own_id).keys(),
+    )
+    and (every id: Text {
+      one.handovers.has((own_id, id)) == other.handovers.has((own_id, id))
+    })
     and identical(one.open_freezer(own_id), other.open_freezer(own_id))
     and every id: Text {
       identical(one.open_freezer(id).listing(today), other.open_freezer(id).listing(today))
@@ -81,6 +92,10 @@ pub fn same_offer(one: State, other: State, user: User, now: Now, id: Text) -> P
   proved require look_alike(one, other, user, now)
   claim result
 
+  if outcome(() => access.home(one, user)) is :replied(home) and one.offers.get(id) is some(saved) {
+    compare_views(one, other, home, id, saved, now)
+  }
+
   first = outcome(() => offers.one(user, one, now, id))
   second = outcome(() => offers.one(user, other, now, id))
   proof_only(identical(first, second))
@@ -94,6 +109,36 @@ pub fn same_offers(one: State, other: State, user: User, now: Now) -> ProofOnly<
   compare_lists(one, other, user, now)
   first = outcome(() => offers.list(user, one, now))
   second = outcome(() => offers.list(user, other, now))
+  proof_only(identical(first, second))
+}
+
+pub fn same_handovers(one: State, other: State, user: User, now: Now) -> ProofOnly<Bool>
+    fails nothing {
+  proved require look_alike(one, other, user, now)
+  claim result
+
+  if outcome(() => access.home(one, user)) is :replied(home) {
+    compare_handovers(one, other, home, now)
+  }
+
+  first = outcome(() => handovers.list(user, one, now))
+  second = outcome(() => handovers.list(user, other, now))
+  proof_only(identical(first, second))
+}
+
+pub fn same_marking(
+  edit one: State,
+  edit other: State,
+  user: User,
+  now: Now,
+  id: Text,
+  is_handed_over: Bool,
+) -> ProofOnly<Bool> fails nothing {
+  proved require look_alike(one, other, user, now)
+  claim result
+
+  first = outcome(() => handovers.mark(user, edit one, id, is_handed_over))
+  second = outcome(() => handovers.mark(user, edit other, id, is_handed_over))
   proof_only(identical(first, second))
 }
 
@@ -170,9 +215,7 @@ pub fn same_acceptance(
   claim result
 
   if outcome(() => access.home(one, user)) is :replied(home) and one.offers.get(id) is some(saved) {
-    first_view = offers.view_of(one, home, id, saved, one_tx.now)
-    second_view = offers.view_of(other, home, id, saved, one_tx.now)
-    prove first_view.obstacle == second_view.obstacle
+    compare_views(one, other, home, id, saved, one_tx.now)
   }
 
   first = outcome(() => answers.accept(user, edit one, edit one_tx, id))
@@ -213,6 +256,20 @@ fn compare_neighbors(one: State, other: State, mine: Home, today: Date) {
   prove identical(first, second)
 }
 
+fn compare_views(one: State, other: State, mine: Home, id: Str, saved: Offer, now: Moment) {
+  proved require look_alike_to(one, other, mine.id, alaska.date(now))
+  claim identical(
+    offers.view_of(one, mine, id, saved, now),
+    offers.view_of(other, mine, id, saved, now),
+  )
+
+  first = offers.view_of(one, mine, id, saved, now)
+  second = offers.view_of(other, mine, id, saved, now)
+  prove first.partner_id == second.partner_id
+  prove first.obstacle == second.obstacle
+  prove identical(first, second)
+}
+
 fn compare_offers(one: State, other: State, mine: Home, now: Moment) {
   proved require look_alike_to(one, other, mine.id, alaska.date(now))
   claim identical(offers.views(one, mine, now), offers.views(other, mine, now))
@@ -220,6 +277,26 @@ fn compare_offers(one: State, other: State, mine: Home, now: Moment) {
   (first, second) = (offers.views(one, mine, now), offers.views(other, mine, now))
   prove identical(access.recent_offers(one, mine, now), access.recent_offers(other, mine, now))
   prove first.size == second.size
-  prove every i in 0..first.size { identical(first[i], second[i]) }
+  for done, (id, saved) in access.recent_offers(one, mine, now).map((id, saved) => (id, saved)) {
+    invariant every i in 0..done { identical(first[i], second[i]) }
+
+    compare_views(one, other, mine, id, saved, now)
+  }
+
+  prove identical(first, second)
+}
+
+fn compare_handovers(one: State, other: State, mine: Home, now: Moment) {
+  proved require look_alike_to(one, other, mine.id, alaska.date(now))
+  claim identical(handovers.views(one, mine, now), handovers.views(other, mine, now))
+
+  (first, second) = (handovers.views(one, mine, now), handovers.views(other, mine, now))
+  prove identical(access.ids_to_hand_over(one, mine), access.ids_to_hand_over(other, mine))
+  for done, id in access.ids_to_hand_over(one, mine) {
+    invariant every i in 0..done { identical(first[i], second[i]) }
+
+    if one.offers.get(id) is some(saved) { compare_views(one, other, mine, id, saved, now) }
+  }
+
   prove identical(first, second)
 }
