@@ -3,7 +3,7 @@
 ## Open questions
 - Should a trade under "To hand over" show how to reach the other household beyond 30 days, or after one has moved away? The ticket keeps it there with those details "however long that takes", but the rule on contact details below ends them, and the ticket doesn't name that rule. So the trade stays, and says why it can't show them. Otherwise a household could follow another's details forever, by never pressing "Handed over" or by putting an old trade back.
 
-README.md lists the limits that the owner has accepted.
+README.md lists the known limits.
 
 ## Rules that must always hold
 ### Who may see and do what

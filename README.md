@@ -1,6 +1,6 @@
 # Enough Until Next Season
 
-A freezer swap for Alaskan households. Each lists its packages, how many it eats a week and when it expects more. The app works out what's spare and what will run out, matches neighbors who can help each other, plans a few trades that fit together, and changes both freezers when a swap or a gift is accepted. Several people can share a household. NOTES.md has the rules.
+A freezer swap for Alaskan households. Each lists its packages, how many it eats a week and when it expects more. The app works out what's spare and what will run out, matches neighbors who can help each other, plans a few trades that fit together, and changes both freezers when a swap or a gift is accepted. Each then keeps a list of the trades that it still has to hand over. Several people can share a household. NOTES.md has the rules.
 
     stet run --watch    # serves it at http://127.0.0.1:8081, and prints the mail that it would send
     stet test           # runs the tests, which need Node 22.15 or later, and Chromium
@@ -16,6 +16,8 @@ To try a swap, join in two browsers, and give both households the same town. Any
 - **The server's clock is trusted.** If it runs days fast and is then put right, a count made meanwhile stands still until its date, so what's eaten shows as spare until a recount. An offer made meanwhile stays open, and shows contact details, for that much longer.
 - **An offer outlasts its maker,** who could offer all of a household's spares, be removed, join the other household and accept. Those who stay can see the offer and withdraw it first.
 - **A plan holds nothing in place.** It can't see its neighbors' offers with anyone else, so two households' plans may count on the same spares, and the later acceptance is then refused. It takes the largest trade each time, which isn't always the way to cover the most.
+- **A trade to hand over can outlast its contact details.** It stays listed until it's handed over, but shows how to reach them only between neighbors, and for 30 days from when it was sent. NOTES.md asks whether that should change.
+- **An old trade leaves Offers once it's handed over,** if it's beyond the newest 50. It can be put back from its own page, which the mail about it links to.
 - **Barter law is only a reminder.** It depends on how and where a food was taken, which the app can't know.
 
 ## What's proved
@@ -31,6 +33,7 @@ The proofs take Stet's store at its word, and say nothing of a call that panics.
 - When someone leaves a household or is removed, no invitation to it is left for them or from them.
 - No household gets a name and place that another household with people in it has, even if they're all disabled. That covers starting, renaming, moving, and joining one that has closed.
 - A person gets to start a household at most three times in any 24 hours.
+- Accepting puts a trade on both households' lists to hand over. Nothing is put on a list but that household's own accepted trades, and apart from accepting, only its own people change it.
 
 These rules don't look at rows that an earlier release saved. They go by the server's clock, and a server that refused everything would keep them. Which email address is whose is only tested, and so is refusing the invitations of someone who is disabled.
 
@@ -58,13 +61,20 @@ Which foods are paired, and gathering the suggestions into one list without thos
 
 Finding the offers that count, the neighbors with an open offer or a recent decline, and how many offers are left is only tested. So are the order and size of the trades, the figures under them, refusing a plan that has changed, the mail, and that a refusal or a crash leaves none of the offers.
 
+### Handing over
+- A household is sent every trade on its list, however old, and no others.
+- Marking a trade works just when it's an accepted offer of the caller's household, even if it's already marked that way. The trade is then on or off their list, as they asked. Nothing else in the app's tables changes, so no freezer, no offer and no other household's list does.
+- Other households' lists can be replaced by any others, and a person gets the same reply or refusal from each call that's named under Private counts.
+
+The list's order is only tested. So is that nothing else a household's own people do takes a trade off it, and that marking sends no mail.
+
 ### Private counts
-- Other households' freezers can be replaced by any with the same spares and shortages, and a person gets the same reply or refusal when they read their freezer, neighbors, matches or offers, propose or accept. The same goes for all that a plan is worked out from, and for the check that it hasn't changed. After that check, sending a plan is one proposal after another.
+- Other households' freezers can be replaced by any with the same spares and shortages, and a person gets the same reply or refusal when they read their freezer, neighbors, matches, offers or trades to hand over, propose, accept or mark a trade. The same goes for all that a plan is worked out from, and for the check that it hasn't changed. After that check, sending a plan is one proposal after another.
 
 That's about one call at a time. It doesn't cover timing, mail, a new offer's id, or watching over weeks, by which a neighbor can work out the count of a food that's short (see Limits). For every other route, the compiler checks that only the four functions named in src/main.stet can look inside a saved freezer.
 
 ### Contact details
-- An offer, listed or by itself, has another household's contact details only if it's between that household and the reader's, is accepted and was sent less than 720 hours ago. That household also has to be in the same place, and have someone who isn't disabled.
+- An offer, whether it's listed, to hand over or by itself, has another household's contact details only if it's between that household and the reader's, is accepted and was sent less than 720 hours ago. That household also has to be in the same place, and have someone who isn't disabled.
 - Any details that it has are that household's current ones.
 
 That covers offers that an earlier release saved. That the details do reach the screen when they should, and that no other route sends them, are only tested.
@@ -73,9 +83,9 @@ That covers offers that an earlier release saved. That the details do reach the 
 Only staff set someone else's name, or disable or enable someone. A change that breaks either rule isn't saved.
 
 ## What's only tested
-- That an offer which ought to work does, and that each refusal says why. Generated runs of gifts, plans, recounts, moves, renamings and waits are compared with a plain model. Plans of several foods are compared with another.
-- That only its two households see an offer. Scenes that differ only in an offer, in contact details or in a freezer's counts compare what outsiders get from each route.
-- That a name which is free can be taken, and that households which already share one carry on. Those tests call the exports on rows in memory, and don't open an older release's files.
+- That an offer which ought to work does, and that each refusal says why. Generated runs of gifts, plans, handovers, recounts, moves, renamings and waits are compared with a plain model. Plans of several foods are compared with another.
+- That only its two households see an offer. Scenes that differ only in an offer, in contact details, in a freezer's counts or in what's been handed over compare what outsiders get from each route.
+- That a name which is free can be taken, and that households which already share one carry on. That a trade from before "To hand over" starts under "Traded". Those tests call the exports on rows in memory, and don't open an older release's files.
 - The date in Alaska, which spellings are the same place or name, the other limits, signing in, disabling an account, what's erased when someone leaves and the warning of it, and mail.
 - Screens that are out of date, people who act at the same time, lost replies, crashes and restarts. A race is tried in only some of its orders.
 - Everything that the page shows.
