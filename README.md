@@ -62,7 +62,7 @@ Which foods are paired, and gathering the suggestions into one list without thos
 Finding the offers that count, the neighbors with an open offer or a recent decline, and how many offers are left is only tested. So are the order and size of the trades, the figures under them, refusing a plan that has changed, the mail, and that a refusal or a crash leaves none of the offers.
 
 ### Handing over
-- A household is sent every trade on its list, however old, and no others.
+- What the server sends for "To hand over" has every trade on the household's list, however old, and no others.
 - Marking a trade works just when it's an accepted offer of the caller's household, even if it's already marked that way. The trade is then on or off their list, as they asked. Nothing else in the app's tables changes, so no freezer, no offer and no other household's list does.
 - Other households' lists can be replaced by any others, and a person gets the same reply or refusal from each call that's named under Private counts.
 
