@@ -21,21 +21,23 @@ To try a swap, join in two browsers, and give both households the same town. Any
 - **Barter law is only a reminder.** It depends on how and where a food was taken, which the app can't know.
 
 ## What's proved
-The proofs take Stet's store at its word, and say nothing of a call that panics.
+The proofs are about the saved counts, and not the food that's really in a freezer. Accepting changes the counts before any food moves. So a household that recounts before the handover, and includes packages that it owes, is told that it can spare them again (see REVIEWS.md).
+
+The proofs also trust Stet's store, and say nothing of a call that panics.
 
 ### Every change that the server makes
 - Accepting an offer takes only what each household can spare on that day, and changes both freezers by just what was offered.
 - Nobody changes another household's freezer, except by accepting an offer that it made.
 - A count is dated the day that it's saved.
-- An offer is made in its proposer's own name, and its terms never change. It's answered at most once, and within 14 days of being made. Only its proposer withdraws it, and only the other household accepts or declines it.
+- Only a household's own people make an offer in its name, and the terms never change. It's answered at most once, and within 14 days of being made. Only that household withdraws it, and only the other accepts or declines it.
 - An offer is made or accepted only while the other household is in the same place, and has someone in it who isn't disabled.
 - Only a household's own people change its details, invite someone or remove someone. Nobody joins one that exists without an invitation. An invitation is removed only by its household, or by its guest's joining.
 - When someone leaves a household or is removed, no invitation to it is left for them or from them.
 - No household gets a name and place that another household with people in it has, even if they're all disabled. That covers starting, renaming, moving, and joining one that has closed.
-- A person gets to start a household at most three times in any 24 hours.
-- Accepting puts a trade on both households' lists to hand over. Nothing is put on a list but that household's own accepted trades, and apart from accepting, only its own people change it.
+- An account starts a household at most three times in any 24 hours.
+- Accepting puts a trade on both households' lists to hand over. Apart from that, only a household's own people change its list, and they can add only its own accepted trades.
 
-These rules don't look at rows that an earlier release saved. They go by the server's clock, and a server that refused everything would keep them. Which email address is whose is only tested, and so is refusing the invitations of someone who is disabled.
+These rules don't look at rows that an earlier release saved. They go by the server's clock, and a server that refused everything would keep them. Three jobs are only tested: showing each household an offer's saved terms the right way round, telling which email address is whose, and refusing the invitations of someone who is disabled.
 
 ### The arithmetic
 - Each time the harvest comes a week closer, a week's eating comes off a count, until none is left. Rounding never adds up to a whole package, and a trade doesn't change when or how much comes off.
@@ -43,41 +45,43 @@ These rules don't look at rows that an earlier release saved. They go by the ser
 - From the day of a count, waiting never makes more food spare. That leaves out a clock that's set back to before the count.
 - A household that gives away all of its spares can still eat until its harvest. A trade makes no shortage worse, and neither makes nor loses a package.
 - The weeks that a food lasts are the full weeks that it fills.
-- The figures in a preview are those that the server works out after the trade, for the same freezer on the same day. Drawing them is only tested.
+- The figures worked out for a preview are those that the trade would give, if it were accepted that day and the freezer hadn't changed.
 
-All of that starts from the saved count, and assumes that a household eats what it said it would. Saving just what was entered is only tested, and so is asking for a fresh count when a date or a rate changes.
+All of that assumes that a household eats what it said it would. Three jobs around the arithmetic are only tested: saving just what was entered, asking for a fresh count when a date or a rate changes, and giving a household today's figures for its own freezer.
 
 ### Neighbors and suggestions
 - A household's neighbors are all the others in the same place that have someone who isn't disabled. Each one's list has all of its spares and shortages, exactly, once each and in a fixed order.
-- Between two households' lists, each food that one can spare and the other is short of is in exactly one suggestion. A swap is package for package, and each suggestion is just as large as the spares and shortages allow. A food is a gift only if nothing is left to swap for it.
+- If one household can spare a food that a neighbor is short of, that food is in exactly one of their suggestions. A swap is package for package, and each suggestion is as large as the spares and shortages allow.
+- A gift is suggested only when every food that could come back is already in a swap, even if that swap uses only some of it.
 
 Which foods are paired, and gathering the suggestions into one list without those already on offer, are only tested.
 
 ### Plans
-- A plan's trades together give only what we can spare and get only what we're short of, beyond our counted offers. They keep within each neighbor's spares and shortages too. Those are the saved freezers' at the moment that it's sent.
+- A plan's trades together give only what we can spare and get only what we're short of, after allowing for our open offers that could go ahead. They keep within each neighbor's spares and shortages too. That holds for the freezers as they are when it's sent.
 - A plan has no trade with a neighbor who is left out, and no more trades than we have offers left. Its swaps are package for package, and it has a gift of ours only if we chose that.
-- Unless it has reached that number, it doesn't stop while a neighbor who is in it can spare something that we're still short of. With "Give away what's left", the same goes for what we can spare.
+- Until we run out of offers, a plan goes on while any neighbor in it can spare something that we're still short of. With "Give away what's left", it also goes on while we can spare something that one of them is short of.
 - Sending a plan adds one new offer for each trade that the page sent, with that neighbor, those terms and the note. It changes no other offer, and no freezer.
 
-Finding the offers that count, the neighbors with an open offer or a recent decline, and how many offers are left is only tested. So are the order and size of the trades, the figures under them, refusing a plan that has changed, the mail, and that a refusal or a crash leaves none of the offers.
+Gathering what a plan starts from is only tested: that no neighbor is missed, which open offers could go ahead, who has an open offer or a recent decline, and how many offers are left. So are the order and size of the trades, the figures under them, refusing a plan that has changed, the mail, and that a refusal or a crash leaves none of the offers.
 
 ### Handing over
 - What the server sends for "To hand over" has every trade on the household's list, however old, and no others.
-- Marking a trade works just when it's an accepted offer of the caller's household, even if it's already marked that way. The trade is then on or off their list, as they asked. Nothing else in the app's tables changes, so no freezer, no offer and no other household's list does.
-- Other households' lists can be replaced by any others, and a person gets the same reply or refusal from each call that's named under Private counts.
+- A household can mark any of its own accepted trades either way, even twice, and can mark nothing else. That takes the trade off its list or puts it back, and changes no freezer, no offer and no other list.
+- What a household has handed over makes no difference to the replies that others get, for the calls named under Private counts.
 
-The list's order is only tested. So is that nothing else a household's own people do takes a trade off it, and that marking sends no mail.
+The list's order is only tested, and so is which of the two buttons a trade has. It's also only tested that marking sends no mail, and that nothing else a household does takes a trade off its list.
 
 ### Private counts
-- Other households' freezers can be replaced by any with the same spares and shortages, and a person gets the same reply or refusal when they read their freezer, neighbors, matches, offers or trades to hand over, propose, accept or mark a trade. The same goes for all that a plan is worked out from, and for the check that it hasn't changed. After that check, sending a plan is one proposal after another.
+- A reply or a refusal reveals nothing of another household's freezer beyond its spares and shortages. That covers reading our freezer, neighbors, matches, offers and trades to hand over, and proposing, accepting or marking a trade.
+- The same goes for working out a plan, and checking that it hasn't changed. After that check, sending it is one proposal after another.
 
 That's about one call at a time. It doesn't cover timing, mail, a new offer's id, or watching over weeks, by which a neighbor can work out the count of a food that's short (see Limits). For every other route, the compiler checks that only the four functions named in src/main.stet can look inside a saved freezer.
 
 ### Contact details
-- An offer, whether it's listed, to hand over or by itself, has another household's contact details only if it's between that household and the reader's, is accepted and was sent less than 720 hours ago. That household also has to be in the same place, and have someone who isn't disabled.
-- Any details that it has are that household's current ones.
+- An offer shows us how to reach a household only if it's between them and us, is accepted, and was sent less than 30 days (720 hours) ago. They also have to be our neighbors still.
+- The details that it shows are their current ones.
 
-That covers offers that an earlier release saved. That the details do reach the screen when they should, and that no other route sends them, are only tested.
+That's proved of the part of an offer that holds those details, in every list and on its own page, even if an earlier release saved it. It's only tested that they're sent nowhere else, and that they do show when they should.
 
 ## What's checked at each change
 Only staff set someone else's name, or disable or enable someone. A change that breaks either rule isn't saved.
