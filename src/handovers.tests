@@ -21,7 +21,7 @@ import ./stocks { count_of, entry_of }
 with scenarios
 
 // Each food is eaten at 1 a week, with its harvest 140 days off.
-fn stocked(name: Str, counts: List<(Food, Size)>) -> TestClient {
+pub fn stocked(name: Str, counts: List<(Food, Size)>) -> TestClient {
   client = household(name)
   for (food, packages) in counts {
     client.send(Server.stocks.add(food, entry_of(packages, 1, 140)))
