@@ -22,6 +22,7 @@ README.md lists the known limits.
 - From its harvest date, a food is neither spare nor short until the household gives a new date, since the harvest may have failed.
 - A count is dated the day that it's saved, and from then on waiting never makes more food spare.
 - Nobody changes another household's freezer, except by accepting an offer that it made.
+- No form saves a changed count, or adds a food, until the household has confirmed what's still to hand over of it.
 
 ### Trades
 - Nothing moves until one household has proposed it and the other has accepted.
@@ -50,6 +51,8 @@ README.md lists the known limits.
 - Counts fall by the week, and not by the day: each time the harvest comes a week closer, a week's eating comes off. A household can recount whenever it likes.
 - Spares and shortages are shown exactly, and the Neighbors screen says what that can give away.
 - Saving a food counts it afresh. So a household that changes its date or rate has to correct the count, or check a box to say that it's right.
+- A count already allows for accepted trades. While a food is in trades on our "To hand over", its form gives the total to leave out, the total to include, or both. Adding it or changing its count then needs "I've allowed for that", and the number is saved as entered.
+- That box clears if a total changes. If the page hasn't heard of the change, the save is refused, unless none of that food is left to hand over.
 - Food lasts only for the weeks that it fills, so 5 packages at 2 a week last 2 weeks.
 - Only the letters and digits matter in the name of a household, a town or a village, and not their case or accents. So all names that have none, such as 🐟 and 🏠, count as one.
 - Starting, renaming or moving a household is refused if its name is taken there. That changes nothing, and isn't one of the day's three starts.

@@ -12,6 +12,8 @@ To try a swap, join in two browsers, and give both households the same town. Any
 - **Nobody's identity is checked,** and nor is where they live. A household can't take a neighbor's name, but look-alike names aren't caught, such as "B0's house" for "Bo's house". Anyone can take a name once it's free, and households that already shared one still do.
 - **Anyone can join.** Each new account can send a neighbor a few dozen offers a day, each with an email, until staff disable it. share/joining.stet can make joining by invitation only.
 - **Exact spares and shortages give counts away in time.** If a shortage stays at 9 and then falls by 3 each week, the household eats 3 a week and has run out, and its harvest date and earlier counts follow. A gift that then shows as spare tells its giver that the household had just enough.
+- **A recount is trusted to allow for trades.** The form says what to leave out and what to include, and then saves the number as entered.
+- **Food counts as ours, and as being eaten, from acceptance.** After a late handover, or one that falls through, the household has to recount.
 - **A count can fall early,** since it falls by the week. One package, eaten at 0.25 a week with the harvest 29 days off, shows as none left on the next day.
 - **The server's clock is trusted.** If it runs days fast and is then put right, a count made meanwhile stands still until its date, so what's eaten shows as spare until a recount. An offer made meanwhile stays open, and shows contact details, for that much longer.
 - **An offer outlasts its maker,** who could offer all of a household's spares, be removed, join the other household and accept. Those who stay can see the offer and withdraw it first.
@@ -21,7 +23,7 @@ To try a swap, join in two browsers, and give both households the same town. Any
 - **Barter law is only a reminder.** It depends on how and where a food was taken, which the app can't know.
 
 ## What's proved
-The proofs are about the saved counts, and not the food that's really in a freezer. Accepting changes the counts before any food moves. So a household that recounts before the handover, and includes packages that it owes, is told that it can spare them again (see REVIEWS.md).
+The proofs are about the saved counts, and not the food that's really in a freezer. Accepting changes the counts before any food moves (see Limits).
 
 The proofs also trust Stet's store, and say nothing of a call that panics.
 

@@ -40,6 +40,7 @@ td .with-icon { padding-block: 0.35rem }
 .two-lines { display: grid; align-content: start; min-width: 0 }
 .two-lines small { color: var(--muted-foreground) }
 .field { display: grid; gap: 0.25rem; align-content: start }
+.field > p { margin: 0 }
 .note { white-space: pre-line; overflow-wrap: anywhere }
 .apart { margin-inline-end: auto }
 .reading-width { width: 100%; max-width: 44rem; margin-inline: auto }

@@ -100,7 +100,8 @@ fn set_up_users(name: Str) -> Customer {
   put_away(neighbor, :moose, 0, 1)
   _ = offer_to(user, "next-to-{name}", salmon_for_berries(1, 1), note: "From {name}")
   gift = Terms { gives: lot(1, :blueberries) }
-  user.send(Server.answers.accept(offer_to(neighbor, "founder-{name}", gift)))
+  large_gift = Terms { gives: lot(packages / 5, :blueberries) }
+  user.send(Server.answers.accept(offer_to(neighbor, "founder-{name}", large_gift)))
   user.send(Server.answers.decline(offer_to(neighbor, "founder-{name}", gift)))
   _ = offer_to(neighbor, "founder-{name}", gift)
   send_invitation(neighbor, name)

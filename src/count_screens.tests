@@ -1,15 +1,17 @@
 // What the forms that add and update a food ask before they save a count.
 import calls { Seen }
-import test_tabs { BrowserTab }
+import test_tabs { BrowserTab, css }
 import server/scenarios { TestClient, wait }
 import ../share/foods { Food }
 import ../share/terms { Terms }
+import ./account { joined }
 import ./answers
 import ./freezer { lot }
-import ./handovers { accepted_swap, hand_over, stocked }
+import ./handovers { accepted_swap, cys_household, hand_over, put_back, stocked, swap_on_offer }
+import ./housemates { move_in }
 import ./main { play }
 import ./offers { offer_to }
-import ./stocks { count_of, forecast_of }
+import ./stocks { count_of, forecast_of, put_away }
 
 with scenarios, test_tabs
 
@@ -24,6 +26,12 @@ fn update_form(client: TestClient, food: Food) -> BrowserTab {
 
 // ## Food that's still to hand over
 
+fn reminders(tab: BrowserTab) -> List<Text> { tab.texts(css("dialog .field p")) }
+
+fn leave_out(packages: Int) -> Text { "Leave out the {packages} that you still have to hand over." }
+
+fn include(packages: Int) -> Text { "Include the {packages} that you still have to get." }
+
 test "a recount before the handover isn't saved unchecked, by the giver or the receiver" {
   set_time_limit(2m)
   play(() => {
@@ -34,6 +42,109 @@ test "a recount before the handover isn't saved unchecked, by the giver or the r
       tab.click("Save")
       expect count_of(client, :salmon) == agreed
     }
+  })
+}
+
+test "once a swap is accepted, the form says what to allow for, and saves the count as entered" {
+  set_time_limit(2m)
+  play(() => {
+    (ann, bo, swap) = swap_on_offer()
+    tab = update_form(ann, :salmon)
+    expect reminders(tab).is_empty() and not tab.is_visible(allowed_box)
+    tab.click("Cancel")
+
+    bo.send(Server.answers.accept(swap))
+    wait(3s)
+    tab.click("Update moose")
+    expect reminders(tab) == [include(12)]
+    tab.click("Cancel")
+    tab.click("Update salmon")
+    expect tab.value(count_field) == "38" and reminders(tab) == [leave_out(12)]
+    tab.type(count_field, "50")
+    tab.click("Save")
+    expect tab.is_focused(allowed_box) and count_of(ann, :salmon) == 38
+
+    tab.type(count_field, "36")
+    tab.click(allowed_box)
+    tab.click("Save")
+    expect count_of(ann, :salmon) == 36 and tab.is_visible("16 spare")
+
+    // The box is only for a count that has changed.
+    tab.click("Update salmon")
+    tab.type(count_field, "35")
+    tab.click("Save")
+    expect tab.is_focused(allowed_box) and not tab.is_checked(allowed_box)
+    tab.type(count_field, "36")
+    tab.type("Packages you eat each week", "0.5")
+    tab.click("I still have 36 packages")
+    tab.click("Save")
+    expect tab.is_visible("26 spare")
+  })
+}
+
+test "adding a food asks about just the one that's chosen" {
+  set_time_limit(2m)
+  play(() => {
+    (_, bo, _) = accepted_swap()
+    tab = update_form(bo, :salmon)
+    expect tab.value(count_field) == "12" and reminders(tab) == [include(12)]
+    tab.click("Remove")
+    tab.click("Stop listing it")
+
+    tab.click("Add food")
+    tab.type("Which food", "salmon")
+    tab.click(allowed_box)
+    tab.type("Which food", "cod")
+    expect reminders(tab).is_empty() and not tab.is_visible(allowed_box)
+
+    tab.type("Which food", "salmon")
+    tab.type(count_field, "12")
+    tab.type("Packages you eat each week", "1")
+    tab.click("Add to freezer")
+    expect reminders(tab) == [include(12)] and tab.is_focused(allowed_box)
+    expect bo.send(Server.stocks.outlook()).forecasts.map(it => it.food) == [Food.moose]
+    tab.click(allowed_box)
+    tab.click("Add to freezer")
+    expect count_of(bo, :salmon) == 12
+  })
+}
+
+test "the form totals the trades on our own list, and its box clears when a total changes" {
+  set_time_limit(2m)
+  play(() => {
+    ((ann, bo, swap), cy, di) = (accepted_swap(), cys_household(), stocked("Di", [(:salmon, 30)]))
+    to_cy = offer_to(ann, "Cy", Terms { gives: lot(5, :salmon) })
+    cy.send(Server.answers.accept(to_cy))
+    from_di = offer_to(di, "Ann", Terms { gives: lot(3, :salmon) })
+    ann.send(Server.answers.accept(from_di))
+    housemate = joined("Ed")
+    move_in(ann, housemate, "Ed")
+
+    tab = update_form(ann, :salmon)
+    expect tab.value(count_field) == "36" and reminders(tab) == [leave_out(17), include(3)]
+    tab.type(count_field, "30")
+    tab.click(allowed_box)
+    hand_over(housemate, swap)
+    wait(3s)
+    expect reminders(tab) == [leave_out(5), include(3)] and not tab.is_checked(allowed_box)
+
+    put_back(housemate, swap)
+    wait(3s)
+    expect reminders(tab) == [leave_out(17), include(3)] and not tab.is_checked(allowed_box)
+
+    // A trade of another food changes neither total.
+    put_away(cy, :cod, 30, 1)
+    tab.click(allowed_box)
+    ann.send(Server.answers.accept(offer_to(cy, "Ann", Terms { gives: lot(1, :cod) })))
+    wait(3s)
+    expect tab.is_checked(allowed_box)
+
+    for id in [swap, to_cy, from_di] { hand_over(housemate, id) }
+    wait(3s)
+    expect reminders(tab).is_empty() and not tab.is_visible(allowed_box)
+    tab.click("Save")
+    expect count_of(ann, :salmon) == 30 and tab.is_visible("10 spare")
+    expect reminders(update_form(bo, :salmon)) == [include(12)]
   })
 }
 

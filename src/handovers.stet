@@ -1,6 +1,8 @@
 // The accepted trades whose food a household still has to hand over. Each keeps its own list.
 import calls
 import server/backend { Now, User }
+import ../share/foods { Food }
+import ../share/terms { packages_of }
 import ./access { Home }
 import ./offers { OfferView }
 import ./state { Handover, State }
@@ -35,6 +37,21 @@ pub fn views(db: State, home: Home, now: Moment) -> List<OfferView> {
 
     offers.view_of(db, home, id, saved, now)
   })
+}
+
+// How much of one food is in the trades on a household's list. Its count already allows for them.
+pub data Outstanding { key food: Food, to_give: Int, to_get: Int }
+
+// A food that's in none of those trades is left out.
+export query totals(user: User, db: State, now: Now) -> List<Outstanding> {
+  listed = views(db, access.home(db, user), now)
+  Food.all.filter_map(food => outstanding(listed, food))
+}
+
+pub fn outstanding(listed: [OfferView], food: Food) -> Outstanding? {
+  to_give = listed.sum(it => packages_of(it.terms.gives, food))
+  to_get = listed.sum(it => packages_of(it.terms.gets, food))
+  if to_give == 0 and to_get == 0 { none } else { Outstanding { food, to_give, to_get } }
 }
 
 // This doesn't toggle, so a housemate who presses the same button doesn't undo it.

@@ -1,17 +1,17 @@
 // Scenes run the real main on a simulated network, disk and clock.
-import calls { Seen }
+import calls { Edit, Seen }
 import server/scenarios { TestClient, move_clock }
 import ../share/planning { Choices, Trade }
 import ../share/terms { Terms }
 import ./account { joined, signed_in }  // so that stet eval has `joined`
 import ./answers
 import ./freezer { lot }
-import ./handovers { to_hand_over }
+import ./handovers { Outstanding, to_hand_over }
 import ./households { change_details, household }
 import ./neighbors
 import ./offers { id_of }
 import ./plans
-import ./stocks { count_of, entry_of, recount }
+import ./stocks { count_of, entry_of }
 
 // Starts the server and runs a scene.
 pub fn play(scene: fn()) {
@@ -39,7 +39,7 @@ type Step =
   | send_plan(Who, gives_away: Bool)
   | answer(Answer)
   | mark(Who, which: Few, is_handed_over: Bool)
-  | recount(Who, Few)
+  | recount(Who, Few, is_confirmed: Bool)
   | move(Who)
   | rename(Who, after: Who, is_loud: Bool)
   | wait(days: Few)
@@ -87,6 +87,16 @@ fn Village.pass_day(edit self) {
   @open.retain(gift => today - gift.made_on < 14)
   for edit house in @houses {
     if (house.harvest_day - today) % 7 == 0 { house.packages = max(0, house.packages - 2) }
+  }
+}
+
+fn Village.outstanding(self, who: Int) -> Outstanding? {
+  waiting = @given.filter(it => it.involves(who) and not @handed_over.has((who, it.id)))
+  if waiting.is_empty() { return none }
+  Outstanding {
+    food: :salmon,
+    to_give: waiting.filter(it => it.giver == who).sum(it => it.packages),
+    to_get: waiting.filter(it => it.taker == who).sum(it => it.packages),
   }
 }
 
@@ -210,6 +220,27 @@ fn mark_in_both(
   }
 }
 
+fn recount_in_both(
+  edit village: Village,
+  client: TestClient,
+  who: Int,
+  packages: Int,
+  is_confirmed: Bool,
+) {
+  (house, owed) = (village.houses[who], village.outstanding(who))
+  change = Edit.of(
+    entry_of(house.packages, 2, house.harvest_day),
+    entry_of(packages, 2, house.harvest_day),
+  )
+  recounting = Server.stocks.update(:salmon, change, if is_confirmed { owed } else { none })
+  if is_confirmed or owed is none or packages == house.packages {
+    _ = client.send(recounting)
+    village.houses[who].packages = packages
+  } else {
+    expect client.send(recounting) fails e and e.kind is :invalid
+  }
+}
+
 // Renames or moves a household, unless a neighbor there would have the same name.
 fn change_in_both(
   edit village: Village,
@@ -252,9 +283,8 @@ fn take_in_both(edit village: Village, edit clients: List<TestClient>, ids: [Tex
     :answer(answer) => answer_in_both(edit village, clients, answer)
     :mark(who, which, is_handed_over) =>
       mark_in_both(edit village, clients[Int(who)], Int(who), which, is_handed_over)
-    :recount(who, few) => if village.today < village.houses[Int(who)].harvest_day {
-      recount(clients[Int(who)], :salmon, few * 3)
-      village.houses[Int(who)].packages = few * 3
+    :recount(who, few, is_confirmed) => if village.today < village.houses[Int(who)].harvest_day {
+      recount_in_both(edit village, clients[Int(who)], Int(who), few * 3, is_confirmed)
     }
     :move(who) => {
       house = village.houses[Int(who)]
@@ -325,6 +355,7 @@ fn compare(village: Village, clients: [TestClient], ids: [Text]) {
         .filter(it => it.involves(who) and village.given.has(it))
         .map(it => it.id)
         .filter(id => not village.handed_over.has((who, id)))
+    expect client.send(Server.handovers.totals()) == [village.outstanding(who)].filter_map(it => it)
   }
 }
 

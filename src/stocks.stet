@@ -6,8 +6,9 @@ import ../share/foods { Food }
 import ../share/forecasting { Entry, Forecast, entry_for, forecast }
 import ../share/stock { Stock }
 import ../share/terms { Listing }
-import ./access
+import ./access { Home }
 import ./alaska
+import ./handovers { Outstanding }
 import ./state { State }
 
 pub data Outlook { today: Date, forecasts: List<Forecast>, listing: Listing }
@@ -21,7 +22,14 @@ export query outlook(user: User, db: State, now: Now) -> Outlook {
   Outlook { today, forecasts, listing: mine.listing(today) }
 }
 
-export mutation add(user: User, edit db: State, now: Now, food: Food, entry: Entry) {
+export mutation add(
+  user: User,
+  edit db: State,
+  now: Now,
+  food: Food,
+  entry: Entry,
+  allowed_for: Outstanding? = none,
+) {
   home = access.home(db, user)
   var mine = access.own_freezer(db, home)
   if mine.stocks.has(food) {
@@ -29,6 +37,7 @@ export mutation add(user: User, edit db: State, now: Now, food: Food, entry: Ent
   }
 
   mine.stocks[food] = counted_today(entry, alaska.date(now))
+  check_allowed_for(db, home, food, allowed_for, now)
   db.put_freezer(home.id, mine)
 }
 
@@ -39,12 +48,15 @@ export mutation update(
   now: Now,
   food: Food,
   change: Edit<Entry>,
+  allowed_for: Outstanding? = none,
 ) -> Entry {
   (home, today) = (access.home(db, user), alaska.date(now))
   var mine = access.own_freezer(db, home)
   saved = mine.stocks.get(food) else fail calls.not_found("That's no longer in your freezer.")
-  entry = change.over(entry_for(saved, today))
+  current = entry_for(saved, today)
+  entry = change.over(current)
   mine.stocks[food] = counted_today(entry, today)
+  if entry.packages != current.packages { check_allowed_for(db, home, food, allowed_for, now) }
   db.put_freezer(home.id, mine)
   entry
 }
@@ -55,6 +67,18 @@ export mutation remove(user: User, edit db: State, now: Now, food: Food, seen: S
   removed = mine.stocks.swap_remove(food) else return
   seen.check_unchanged(entry_for(removed, alaska.date(now)))
   db.put_freezer(home.id, mine)
+}
+
+// `allowed_for` is what the form said was still to hand over, if its box was checked. The page may
+// not have heard that the list has changed since.
+fn check_allowed_for(db: State, home: Home, food: Food, allowed_for: Outstanding?, now: Moment) {
+  current = handovers.outstanding(handovers.views(db, home, now), food) else return
+  if allowed_for != current {
+    fail calls.invalid(
+      "What you still have to hand over or get has changed. Check your count.",
+      field: "packages",
+    )
+  }
 }
 
 // The limits only catch slips of the finger. A trade may take a count past its limit, since

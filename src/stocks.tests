@@ -6,6 +6,7 @@ import ../share/terms { Terms }
 import ./account { joined }
 import ./answers
 import ./freezer { lot }
+import ./handovers { accepted_swap }
 import ./households { household }
 import ./main { play }
 import ./offers { offer_to }
@@ -23,7 +24,12 @@ pub fn put_away(client: TestClient, food: Food, packages: Count, per_week: PerWe
 
 pub fn recount(client: TestClient, food: Food, packages: Count) {
   was = forecast_of(client, food).entry
-  _ = client.send(Server.stocks.update(food, Edit.of(was, Entry { ..was, packages })))
+  change = Edit.of(was, Entry { ..was, packages })
+  _ = client.send(Server.stocks.update(food, change, outstanding_of(client, food)))
+}
+
+pub fn outstanding_of(client: TestClient, food: Food) -> Outstanding? {
+  client.send(Server.handovers.totals()).first_where(it => it.food == food)
 }
 
 pub fn forecast_of(client: TestClient, food: Food) -> Forecast {
@@ -66,6 +72,27 @@ test "a screen that's out of date can't overwrite or remove a newer count" {
     expect ann.send(Server.stocks.remove(:salmon, Seen.of(entry_of(30, 2)))) fails e
       and e.code == "changed_elsewhere"
     expect count_of(ann, :salmon) == 25
+  })
+}
+
+test "a count is refused unless it allows for just what's still to hand over of that food" {
+  play(() => {
+    (ann, _, _) = accepted_swap()
+    (was, owed) = (entry_of(38, 1, 140), Outstanding { food: :salmon, to_give: 12, to_get: 0 })
+    allowed_for = each(
+      none,
+      some(Outstanding { ..owed, food: :moose }),
+      some(Outstanding { ..owed, to_give: 11 }),
+      some(Outstanding { ..owed, to_get: 1 }),
+    )
+
+    reason = "What you still have to hand over or get has changed. Check your count."
+    recounting = Server.stocks.update(:salmon, Edit.of(was, entry_of(50, 1, 140)), allowed_for)
+    expect ann.send(recounting) fails e and e.message == reason
+    ann.send(Server.stocks.remove(:salmon, Seen.of(was)))
+    expect ann.send(Server.stocks.add(:salmon, was, allowed_for)) fails e and e.message == reason
+    ann.send(Server.stocks.add(:salmon, was, owed))
+    expect count_of(ann, :salmon) == 38
   })
 }
 
@@ -238,7 +265,7 @@ test "however a household changes its plans, what isn't spare feeds it until the
     tab.click("Save")
     if tab.is_visible("Save") {
       tab.type("Packages you have", "{real_count}")
-      if tab.count(css("[type=checkbox]")) > 0 { tab.click("I still have {real_count} packages") }
+      for box in tab.texts(css("label:has([type=checkbox])")) { tab.click(box) }
       tab.click("Save")
     }
 

@@ -3,6 +3,7 @@ import icons { Icon }
 import locale
 import ../../share/foods { Food }
 import ../../share/forecasting { Forecast }
+import ../../src/handovers
 import ../../src/households
 import ../../src/stocks
 import ./freezer_table { FreezerTable }
@@ -12,6 +13,7 @@ import ./stock_forms { AddFoodDialog, UpdateFoodDialog }
 view FreezerScreen() at "/" in Shell {
   live profile = await Server.households.mine()
   live outlook = await Server.stocks.outlook()
+  live outstanding = await Server.handovers.totals()
   live forecasts = @outlook.forecasts
   live unlisted = Food.all.filter(food => not @forecasts.any(it => it.food == food))
   var is_adding = false
@@ -43,10 +45,15 @@ view FreezerScreen() at "/" in Shell {
   }
 
   if @is_adding {
-    <AddFoodDialog unlisted={@unlisted} today={@outlook.today} on.close={@is_adding = false}/>
+    <AddFoodDialog
+      unlisted={@unlisted}
+      outstanding={@outstanding}
+      today={@outlook.today}
+      on.close={@is_adding = false}
+    />
   }
   if @forecasts.first_where(it => it.food == @updating) is some(forecast) {
-    <UpdateFoodDialog forecast={forecast} on.close={@updating = none}/>
+    <UpdateFoodDialog forecast={forecast} outstanding={@outstanding} on.close={@updating = none}/>
   }
 }
 

@@ -6,10 +6,16 @@ import time { Date }
 import widgets/dialog
 import ../../share/foods { Food, Kind }
 import ../../share/forecasting { Entry, Forecast }
+import ../../src/handovers { Outstanding }
 import ../../src/stocks
 import ./layout { Field }
 
-pub view AddFoodDialog(unlisted: List<Food>, today: Date, on.close) {
+pub view AddFoodDialog(
+  unlisted: List<Food>,
+  outstanding: List<Outstanding>,
+  today: Date,
+  on.close,
+) {
   var chosen = unlisted.first() else Food.salmon
 
   <dialog.Dialog aria-label="Add a food" on.close={on.close()}>
@@ -40,6 +46,9 @@ pub view AddFoodDialog(unlisted: List<Food>, today: Date, on.close) {
         inputmode="numeric"
         required
       />
+      if outstanding.first_where(it => it.food == @chosen) is some(totals) {
+        <HandoverCheck key={totals} totals={totals} is_required={true}/>
+      }
       <Field
         label="Packages you eat each week"
         hint={per_week_hint}
@@ -63,7 +72,7 @@ pub view AddFoodDialog(unlisted: List<Food>, today: Date, on.close) {
   </dialog.Dialog>
 }
 
-pub view UpdateFoodDialog(forecast: Forecast, on.close) {
+pub view UpdateFoodDialog(forecast: Forecast, outstanding: List<Outstanding>, on.close) {
   live food = forecast.food
   live decision = calls.deciding_on(forecast.entry)
   var draft = Draft.of(forecast.entry)
@@ -105,6 +114,13 @@ pub view UpdateFoodDialog(forecast: Forecast, on.close) {
         inputmode="numeric"
         required
       />
+      if outstanding.first_where(it => it.food == @food) is some(totals) {
+        <HandoverCheck
+          key={totals}
+          totals={totals}
+          is_required={@draft.packages.value() != forecast.entry.packages}
+        />
+      }
       <Field
         label="Packages you eat each week"
         hint={per_week_hint}
@@ -129,6 +145,29 @@ pub view UpdateFoodDialog(forecast: Forecast, on.close) {
       </footer>
     </form>
   </dialog.Dialog>
+}
+
+// Its key clears the box when a total changes. The server is sent the totals that were checked.
+view HandoverCheck(totals: Outstanding, is_required: Bool) {
+  var is_checked = false
+
+  <div class="field">
+    if totals.to_give > 0 {
+      <p>"Leave out the {totals.to_give.with_commas()} that you still have to hand over."</p>
+    }
+    if totals.to_get > 0 {
+      <p>"Include the {totals.to_get.with_commas()} that you still have to get."</p>
+    }
+    <label>
+      <input type="checkbox" checked={edit @is_checked} required={is_required}/>
+      "I've allowed for that"
+    </label>
+    if @is_checked {
+      <input type="hidden" name="allowed_for.food" value={totals.food.name}/>
+      <input type="hidden" name="allowed_for.to_give" value={totals.to_give}/>
+      <input type="hidden" name="allowed_for.to_get" value={totals.to_get}/>
+    }
+  </div>
 }
 
 // The form begins with the app's estimate, which may still hold up to a week's eating. The old date
