@@ -1,8 +1,9 @@
 // What the forms that add and update a food ask before they save a count.
 import calls { Seen }
 import test_tabs { BrowserTab, css }
-import server/scenarios { TestClient, wait }
+import server/scenarios { TestClient, move_clock, wait }
 import ../share/foods { Food }
+import ../share/stock { day }
 import ../share/terms { Terms }
 import ./account { joined }
 import ./answers
@@ -16,6 +17,8 @@ import ./stocks { count_of, forecast_of, put_away }
 with scenarios, test_tabs
 
 const count_field = "Packages you have"
+const rate_field = "Packages you eat each week"
+const date_field = "When you expect more"
 const allowed_box = "I've allowed for that"
 
 fn update_form(client: TestClient, food: Food) -> BrowserTab {
@@ -75,7 +78,7 @@ test "once a swap is accepted, the form says what to allow for, and saves the co
     tab.click("Save")
     expect tab.is_focused(allowed_box) and not tab.is_checked(allowed_box)
     tab.type(count_field, "36")
-    tab.type("Packages you eat each week", "0.5")
+    tab.type(rate_field, "0.5")
     tab.click("I still have 36 packages")
     tab.click("Save")
     expect tab.is_visible("26 spare")
@@ -99,7 +102,7 @@ test "adding a food asks about just the one that's chosen" {
 
     tab.type("Which food", "salmon")
     tab.type(count_field, "12")
-    tab.type("Packages you eat each week", "1")
+    tab.type(rate_field, "1")
     tab.click("Add to freezer")
     expect reminders(tab) == [include(12)] and tab.is_focused(allowed_box)
     expect bo.send(Server.stocks.outlook()).forecasts.map(it => it.food) == [Food.moose]
@@ -209,7 +212,7 @@ test "whoever counts as the form says is left with what they'll have after their
 
     tab = ann.open_tab("/")
     tab.click(if is_adding { "Add food" } else { "Update salmon" })
-    tab.type("Packages you eat each week", "1")
+    tab.type(rate_field, "1")
     button = if is_adding { "Add to freezer" } else { "Save" }
     if late_mark == :unheard { tab.set_network(:offline) }
     count_as_told(tab, in_the_freezer: 200)
@@ -231,5 +234,35 @@ test "whoever counts as the form says is left with what they'll have after their
     waiting = marked.filter(it => it.is_salmon and not it.is_marked)
     to_come = waiting.sum(it => if it.is_hers { -it.packages } else { it.packages })
     expect count_of(ann, :salmon) == 200 + to_come
+  })
+}
+
+// ## A new date or rate
+
+// Returns Cy, four weeks after he was handed 12 moose that he didn't list.
+fn cy_with_moose() -> TestClient {
+  (bo, cy) = (stocked("Bo", [(:moose, 32)]), cys_household())
+  gift = offer_to(bo, "Cy", Terms { gives: lot(12, :moose) })
+  cy.send(Server.answers.accept(gift))
+  hand_over(cy, gift)
+  move_clock(24h * 28)
+  cy
+}
+
+test "filling in a food that came by a trade is stopped until its count is corrected or confirmed" {
+  set_time_limit(2m)
+  is_corrected = each(true, false)
+  play(() => {
+    cy = cy_with_moose()
+    tab = update_form(cy, :moose)
+    expect tab.value(count_field) == "12"
+    tab.type(rate_field, "1")
+    tab.type(date_field, "{day(28 + 56)}")
+    tab.click("Save")
+    expect forecast_of(cy, :moose).standing == :needs_new_date
+
+    if is_corrected { tab.type(count_field, "8") } else { tab.click("I still have 12 packages") }
+    tab.click("Save")
+    expect tab.is_visible(if is_corrected { "Just enough" } else { "4 spare" })
   })
 }
