@@ -9,6 +9,7 @@ import ./account { joined }
 import ./answers
 import ./freezer { lot }
 import ./handovers { accepted_swap, cys_household, hand_over, put_back, stocked, swap_on_offer }
+import ./households { household }
 import ./housemates { move_in }
 import ./main { play }
 import ./offers { offer_to }
@@ -264,5 +265,54 @@ test "filling in a food that came by a trade is stopped until its count is corre
     if is_corrected { tab.type(count_field, "8") } else { tab.click("I still have 12 packages") }
     tab.click("Save")
     expect tab.is_visible(if is_corrected { "Just enough" } else { "4 spare" })
+  })
+}
+
+type Origin = gift | entered_as_uneaten | entered_as_eaten
+type Revision = rate | date | both
+type Weeks = Int where 0 <= it <= 4
+
+// However the cod came to be listed, Ann really eats one a week. She corrects her count only if the
+// page won't save without that.
+test "no new date or rate is saved on a count above 0 that wasn't corrected or confirmed" (
+  packages: Few,
+  weeks: Weeks,
+  revision: Revision,
+) {
+  set_time_limit(5m)
+  origin = each(Origin.gift, :entered_as_uneaten, :entered_as_eaten)
+  play(() => {
+    (ann, bo) = (household("Ann"), stocked("Bo", [(:cod, 99)]))
+    if origin == :gift {
+      gift = offer_to(bo, "Ann", Terms { gives: lot(packages, :cod) })
+      ann.send(Server.answers.accept(gift))
+      hand_over(ann, gift)
+    } else {
+      put_away(ann, :cod, packages, if origin == :entered_as_eaten { 1 } else { 0 })
+    }
+
+    move_clock(24h * 7 * weeks)
+    (was, real_count) = (forecast_of(ann, :cod).entry, max(0, packages - weeks))
+    tab = update_form(ann, :cod)
+    claims_eating = tab.screen().contains("Each week's eating since then has been taken off.")
+    owns_up = tab.screen().contains("nothing has been taken off.")
+
+    // A gift has no date yet, so it needs one either way.
+    if revision != :date { tab.type(rate_field, "2") }
+    if revision != :rate or origin == :gift { tab.type(date_field, "{day(35)}") }
+    tab.click("Save")
+    expect (forecast_of(ann, :cod).entry == was) == (was.packages > 0)
+    if was.packages > 0 {
+      if real_count == was.packages {
+        tab.click("I still have {real_count.with_noun("package", "packages")}")
+      } else {
+        tab.type(count_field, "{real_count}")
+      }
+
+      tab.click("Save")
+    }
+
+    expect forecast_of(ann, :cod).entry != was and count_of(ann, :cod) == real_count
+    expect claims_eating == (origin == :entered_as_eaten) and owns_up != claims_eating
   })
 }
