@@ -23,6 +23,7 @@ README.md lists the known limits.
 - A count is dated the day that it's saved, and from then on waiting never makes more food spare.
 - Nobody changes another household's freezer, except by accepting an offer that it made.
 - No form saves a changed count, or adds a food, until the household has confirmed what's still to hand over of it.
+- No form saves a new date or rate on a count above 0 that the household hasn't corrected or confirmed.
 
 ### Trades
 - Nothing moves until one household has proposed it and the other has accepted.
@@ -50,7 +51,7 @@ README.md lists the known limits.
 - A household can enter up to 9,999 packages, eaten at 0 to 99 a week to two decimal places, with a harvest from tomorrow to two years off.
 - Counts fall by the week, and not by the day: each time the harvest comes a week closer, a week's eating comes off. A household can recount whenever it likes.
 - Spares and shortages are shown exactly, and the Neighbors screen says what that can give away.
-- Saving a food counts it afresh. So a household that changes its date or rate has to correct the count, or check a box to say that it's right.
+- Saving a food counts it afresh. So a household that changes its date or rate has to correct the count, or check a box to say that it's right. That goes for a rate that was 0 or never given too, and the form then says that nothing has been taken off. A count of 0 needs no confirming.
 - A count already allows for accepted trades. While a food is in trades on our "To hand over", its form gives the total to leave out, the total to include, or both. Adding it or changing its count then needs "I've allowed for that", and the number is saved as entered.
 - That box clears if a total changes. If the page hasn't heard of the change, the save is refused, unless none of that food is left to hand over.
 - Food lasts only for the weeks that it fills, so 5 packages at 2 a week last 2 weeks.

@@ -13,7 +13,7 @@ import ./households { household }
 import ./housemates { move_in }
 import ./main { play }
 import ./offers { offer_to }
-import ./stocks { count_of, forecast_of, put_away }
+import ./stocks { count_of, forecast_of, put_away, recount }
 
 with scenarios, test_tabs
 
@@ -256,7 +256,7 @@ test "filling in a food that came by a trade is stopped until its count is corre
   play(() => {
     cy = cy_with_moose()
     tab = update_form(cy, :moose)
-    expect tab.value(count_field) == "12"
+    expect tab.value(count_field) == "12" and tab.screen().contains("nothing has been taken off.")
     tab.type(rate_field, "1")
     tab.type(date_field, "{day(28 + 56)}")
     tab.click("Save")
@@ -265,6 +265,45 @@ test "filling in a food that came by a trade is stopped until its count is corre
     if is_corrected { tab.type(count_field, "8") } else { tab.click("I still have 12 packages") }
     tab.click("Save")
     expect tab.is_visible(if is_corrected { "Just enough" } else { "4 spare" })
+  })
+}
+
+test "a food that was entered at 0 a week is asked about too, unless none is left" {
+  set_time_limit(2m)
+  play(() => {
+    ann = household("Ann")
+    put_away(ann, :cod, 12, 0)
+    put_away(ann, :crab, 0, 0)
+    (field, text) = each((rate_field, Text("1")), (date_field, Text("{day(56)}")))
+    for (food, is_stopped) in [(Food.cod, true), (Food.crab, false)] {
+      (was, tab) = (forecast_of(ann, food).entry, update_form(ann, food))
+      tab.type(field, text)
+      tab.click("Save")
+      expect (forecast_of(ann, food).entry == was) == is_stopped
+      expect tab.is_visible("Save") == is_stopped
+    }
+  })
+}
+
+test "a count that has changed behind an open form has to be confirmed afresh" {
+  set_time_limit(2m)
+  is_corrected = each(true, false)
+  play(() => {
+    ann = stocked("Ann", [(:salmon, 50)])
+    tab = update_form(ann, :salmon)
+    tab.type(rate_field, "2")
+    if is_corrected { tab.type(count_field, "45") } else { tab.click("I still have 50 packages") }
+    recount(ann, :salmon, 44)
+    wait(3s)
+    tab.click("Save")
+    if is_corrected { tab.click("Use theirs") }
+    tab.click("Save")
+    expect forecast_of(ann, :salmon).entry.per_week == 1
+
+    tab.click("I still have 44 packages")
+    tab.click("Save")
+    if not is_corrected { tab.click("Save") }  // Stet's form stops once to show the change.
+    expect tab.is_visible("4 spare")
   })
 }
 

@@ -104,7 +104,12 @@ pub view UpdateFoodDialog(forecast: Forecast, outstanding: List<Outstanding>, on
       <hgroup>
         <h2>{@food.label}</h2>
         <p>
-          "Last counted or traded on {locale.date(forecast.as_of)}. Each week's eating since then has been taken off."
+          "Last counted or traded on {locale.date(forecast.as_of)}. "
+          if forecast.entry.per_week > 0 {
+            "Each week's eating since then has been taken off."
+          } else {
+            "It's listed at 0 a week, so nothing has been taken off."
+          }
         </p>
       </hgroup>
       <Field
@@ -136,7 +141,7 @@ pub view UpdateFoodDialog(forecast: Forecast, outstanding: List<Outstanding>, on
         required
       />
       if rests_on_estimate(@draft, forecast.entry) {
-        <CountCheck key={forecast.entry.packages} packages={forecast.entry.packages}/>
+        <CountCheck key={forecast.entry.packages} shown={forecast.entry}/>
       }
       <footer>
         <button type="button" class="ghost danger apart" on.click={remove()}>"Remove"</button>
@@ -170,21 +175,21 @@ view HandoverCheck(totals: Outstanding, is_required: Bool) {
   </div>
 }
 
-// The form begins with the app's estimate, which may still hold up to a week's eating. The old date
-// and rate allow for that, but new ones would take it for food that's there.
+// The form begins with the app's estimate, which may still hold up to a week's eating, or all of it
+// if the rate is 0. A new date or rate would take that for food that's there.
 fn rests_on_estimate(draft: Draft<Entry>, shown: Entry) -> Bool {
-  is_being_eaten = shown.packages > 0 and shown.per_week > 0
   has_new_plan = draft.harvest.value() != shown.harvest or draft.per_week.value() != shown.per_week
-  is_being_eaten and has_new_plan and draft.packages.value() == shown.packages
+  shown.packages > 0 and has_new_plan and draft.packages.value() == shown.packages
 }
 
-view CountCheck(packages: Int) {
+view CountCheck(shown: Entry) {
   <div class="field">
     <label>
-      <input type="checkbox" required/>"I still have {packages.with_noun("package", "packages")}"
+      <input type="checkbox" required/>"I still have {shown.packages.with_noun("package", "packages")}"
     </label>
     <small class="muted">
-      "This week's eating may not have come off yet. If you have fewer, change the count above."
+      if shown.per_week > 0 { "This week's eating may not have come off yet. " }
+      "If you have fewer, change the count above."
     </small>
   </div>
 }
