@@ -32,6 +32,7 @@ README.md lists the known limits.
 - An offer's terms never change, and it's answered only once, before it expires.
 - An offer is made and accepted only while the two households are neighbors.
 - Only the household that made an offer can withdraw it, and only the other can accept or decline it.
+- The Offers screen never accepts an offer that arrived while it was open, until we've said yes to its terms.
 
 ### Handing over
 - An accepted swap or gift goes on both households' "To hand over" lists. Nothing is on a household's list but its own accepted trades.
@@ -64,6 +65,7 @@ README.md lists the known limits.
 - An offer is the household's, and outlasts the person who made it. It shows the other household's current name.
 - Whoever proposes a swap is reminded that fish and game rules limit barter, and nothing is refused for that.
 - An open offer sets no food aside, so the same spares can be offered to several neighbors. It expires after 14 days.
+- If an offer arrived while Offers was open, its "Accept" asks first, however much later, and again after a Cancel. The question names the neighbor, what we give and what we get, and goes if the offer is withdrawn or answered. Any other offer takes one press, as does an offer's own page.
 - Two households can have only one open offer for the same foods going the same ways. A household can make 20 offers in any 24 hours.
 - While an accepted offer shows contact details, they're the current ones. They come back if the two households become neighbors again within its 30 days.
 - A household's list of offers has all those of the last 14 days, and older ones until there are 50. Trades to hand over count toward the 50, and those that are older still are listed as well.

@@ -14,7 +14,7 @@
 main .brand { display: flex; align-items: center; gap: 0.5rem; font: 700 1.2rem var(--font-heading); text-decoration: none }
 main.narrow { max-width: 42rem }
 main.narrow form, main > .alert { max-width: none }
-h1, h3 { overflow-wrap: anywhere }
+h1, h3, dialog h2 { overflow-wrap: anywhere }
 
 .count {
   margin-inline-start: 0.4em;

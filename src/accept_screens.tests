@@ -1,10 +1,11 @@
 // What it takes to accept an offer on a screen that has changed since it was opened.
 import test_tabs { BrowserTab, css }
-import server/scenarios { TestClient, kill, start, wait }
+import server/scenarios { TestClient, becomes_true, kill, start, wait }
 import ../share/terms { Terms }
 import ./answers
 import ./freezer { lot }
 import ./handovers { counts, stocked }
+import ./households { change_details }
 import ./main { play }
 import ./offers { offer_to }
 
@@ -25,14 +26,103 @@ fn replaced_offer() -> (TestClient, TestClient, BrowserTab, Text) {
   (ann, bo, tab, moose_for_salmon(bo, 1, 30))
 }
 
-test "Accept doesn't take an offer that has replaced the one that was read" {
+const yes = "Yes, accept"
+
+fn question(tab: BrowserTab) -> Text? { tab.texts(css("dialog h2")).first() }
+
+test "Accept asks before it takes an offer that has replaced the one that was read" {
   set_time_limit(2m)
   play(() => {
-    (ann, bo, tab, _) = replaced_offer()
+    (ann, bo, tab, id) = replaced_offer()
     wait(each(1s, 1h))
     if each(false, true) { tab.double_click("Accept") } else { tab.click("Accept") }
     wait(5s)
+    asked = "Give Bo's house 30 packages of salmon, and get 1 package of moose?"
+    expect counts(ann, bo) == [50, 3, 0, 32] and question(tab) == asked
+
+    tab.click("Cancel")
+    wait(1s)
+    expect counts(ann, bo) == [50, 3, 0, 32] and question(tab) is none
+    tab.click("Accept")
+    expect question(tab) == asked
+    tab.click(yes)
+    expect counts(ann, bo) == [20, 4, 30, 31] and tab.address() == "/offers/{id}"
+  })
+}
+
+test "pressing Enter twice on Accept doesn't answer its question" {
+  set_time_limit(2m)
+  play(() => {
+    (ann, bo, tab, _) = replaced_offer()
+    wait(1s)
+    tab.press_in("Accept", "enter")
+    wait(each(0s, 1s))
+    tab.press("enter")
+    wait(5s)
     expect counts(ann, bo) == [50, 3, 0, 32]
+  })
+}
+
+test "no answer moves any food once the offer in the question is replaced too" {
+  set_time_limit(2m)
+  is_heard = each(true, false)
+  play(() => {
+    (ann, bo, tab, id) = replaced_offer()
+    wait(1s)
+    tab.click("Accept")
+    if not is_heard { tab.set_network(:offline) }
+    bo.send(Server.answers.withdraw(id))
+    _ = moose_for_salmon(bo, 1, 29)
+    wait(1s)
+    if is_heard {
+      expect question(tab) is none and tab.screen().contains("changed before you could answer")
+    } else {
+      tab.click(yes)
+      tab.set_network(:ok)
+      expect becomes_true(10s, () => tab.is_visible("This offer has already been withdrawn."))
+    }
+
+    expect counts(ann, bo) == [50, 3, 0, 32]
+
+    tab.reload()
+    tab.click("Accept")
+    expect counts(ann, bo) == [21, 4, 29, 31]
+  })
+}
+
+test "saying yes accepts the offer in the question alone, though another has come since" {
+  set_time_limit(2m)
+  play(() => {
+    (ann, bo, tab, _) = replaced_offer()
+    wait(1s)
+    tab.click("Accept")
+    _ = offer_to(bo, "Ann", Terms { gets: lot(30, :salmon) })
+    wait(1s)
+    tab.click(yes)
+    expect counts(ann, bo) == [20, 4, 30, 31]
+  })
+}
+
+test "the question fits a phone, however long the neighbor's name is" {
+  set_time_limit(2m)
+  play(() => {
+    (_, bo, tab, _) = replaced_offer()
+    change_details(bo, name: "W".repeat(60))
+    tab.resize(390, 800)
+    wait(1s)
+    tab.click("Accept")
+    expect not tab.overflows_horizontally(css("dialog"))
+  })
+}
+
+test "an offer's own page takes one press, even if it arrived while Offers was open" {
+  set_time_limit(2m)
+  play(() => {
+    (ann, bo, tab, id) = replaced_offer()
+    wait(1s)
+    tab.visit("/offers/{id}")
+    tab.click("Accept")
+    expect counts(ann, bo) == [20, 4, 30, 31]
   })
 }
 
@@ -127,14 +217,14 @@ test "one press accepts just the offers that were there when Offers was opened" 
     tab.click(css("article:nth-of-type({at + 1}) .row > .primary"))
     if is_late {
       expect accepted_ids(ann).is_empty()
-      question = tab.texts(css("dialog"))[0]
-      expect question.contains("{made.from.name}'s house")
+      asked = question(tab) else ""
+      expect asked.contains("{made.from.name}'s house")
       for side in [made.terms().gives, made.terms().gets] {
-        expect question.contains(side?.phrase() else "nothing")
+        expect asked.contains(side?.phrase() else "nothing")
       }
 
       wait(1s)
-      tab.click("Yes, accept")
+      tab.click(yes)
     }
 
     expect accepted_ids(ann) == [id]

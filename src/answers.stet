@@ -1,5 +1,5 @@
 // Accepting, declining and withdrawing an offer. Its terms never change, so its id is enough to say
-// what the person saw.
+// what the page showed.
 import calls
 import server/backend { Tx, User }
 import ./access { Home }

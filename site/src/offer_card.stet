@@ -2,6 +2,7 @@
 import avatar { Avatar }
 import locale
 import router
+import widgets/dialog
 import widgets/relative_time { RelativeTime }
 import widgets/toasts
 import ../../share/forecasting { Forecast }
@@ -10,7 +11,7 @@ import ../../src/handovers
 import ../../src/offers { OfferView, Stage }
 import ./trade_sides { Progress, TradeSides }
 
-pub view OfferCard(offer: OfferView, forecasts: List<Forecast>) {
+pub view OfferCard(offer: OfferView, forecasts: List<Forecast>, asks_first: Bool) {
   progress = progress_at(offer.stage, offer.is_to_hand_over)
 
   <article class="card stack">
@@ -33,7 +34,7 @@ pub view OfferCard(offer: OfferView, forecasts: List<Forecast>) {
       <p class="alert warning">"This can't go ahead right now. {reason}"</p>
     }
     if offer.stage == :accepted { <Handoff contact={offer.partner_contact}/> }
-    <Answers offer={offer}/>
+    <Answers offer={offer} asks_first={asks_first}/>
   </article>
 }
 
@@ -49,13 +50,13 @@ view Handoff(contact: Text?) {
   }
 }
 
-view Answers(offer: OfferView) {
+view Answers(offer: OfferView, asks_first: Bool) {
   if offer.stage == :yours_to_answer {
     <div class="row">
       <button
         class="primary"
         disabled={offer.obstacle is not none}
-        on.click={await accept(offer.id)}
+        on.click={await accept(offer, asks_first)}
       >
         "Accept"
       </button>
@@ -83,10 +84,23 @@ view Answers(offer: OfferView) {
   }
 }
 
-fn accept(id: Text) {
-  await Server.answers.accept(id)
+fn accept(offer: OfferView, asks_first: Bool) {
+  if asks_first and not await agrees_to(offer) { return }
+  await Server.answers.accept(offer.id)
   toasts.show("Both freezers have been updated.", kind: :success)
-  router.push("/offers/{id}")
+  router.push("/offers/{offer.id}")
+}
+
+// If the offer's card goes meanwhile, Stet takes the question away and says so.
+fn agrees_to(offer: OfferView) -> Bool {
+  given = offer.terms.gives?.phrase() else "nothing"
+  gotten = offer.terms.gets?.phrase() else "nothing"
+  await dialog.confirm(
+    "Give {offer.partner_name} {given}, and get {gotten}?",
+    detail: "This offer arrived while you had Offers open. Accepting it can't be undone.",
+    accept: "Yes, accept",
+    is_destructive: true,
+  )
 }
 
 fn headline(offer: OfferView) -> Text {

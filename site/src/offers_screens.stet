@@ -12,6 +12,9 @@ view OffersScreen() at "/offers" in Shell {
   live to_hand_over = await Server.handovers.list()
   live outlook = await Server.stocks.outlook()
 
+  // An offer that comes later may take the place of one that's being read, so its Accept asks first.
+  var ids_at_opening = Set.of(@all.map(it => it.id))
+
   <title>"Offers"</title>
   <header>
     <hgroup><h1>"Offers"</h1><p>"Nothing leaves a freezer until an offer is accepted."</p></hgroup>
@@ -27,6 +30,7 @@ view OffersScreen() at "/offers" in Shell {
     title="Waiting for you"
     shown={@all.filter(it => it.stage == :yours_to_answer)}
     forecasts={@outlook.forecasts}
+    ids_at_opening={@ids_at_opening}
   />
   <OfferGroup title="To hand over" shown={@to_hand_over} forecasts={@outlook.forecasts}/>
   <OfferGroup
@@ -46,13 +50,13 @@ view OffersScreen() at "/offers" in Shell {
   />
 }
 
-view OfferGroup(title: Str, shown: List<OfferView>, forecasts: List<Forecast>) {
+view OfferGroup(title: Str, shown: List<OfferView>, forecasts: List<Forecast>, ids_at_opening: Set<Text> = Set()) {
   if shown.is_empty() { return }
 
   <section class="group">
     <h2>{title}</h2>
     <div class="cards">
-      for offer in shown { <OfferCard offer={offer} forecasts={forecasts}/> }
+      for offer in shown { <OfferCard offer={offer} forecasts={forecasts} asks_first={not ids_at_opening.has(offer.id)}/> }
     </div>
   </section>
 }
@@ -65,6 +69,6 @@ view OfferScreen(id: Text) at "/offers/{id}" in Shell {
   <div class="stack reading-width">
     <a href="/offers">"All offers"</a>
     <h1>"A trade with {@offer.partner_name}"</h1>
-    <OfferCard offer={@offer} forecasts={@outlook.forecasts}/>
+    <OfferCard offer={@offer} forecasts={@outlook.forecasts} asks_first={false}/>
   </div>
 }
