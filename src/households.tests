@@ -223,6 +223,33 @@ test "both forms show the refusal beside the name, and keep what was typed"
   })
 }
 
+// ## A letter or a digit
+
+const needs_a_letter = "Include a letter or a digit."
+
+test "a town or a name with no letter or digit is refused, and trying isn't a start"
+    with scenarios {
+  play(() => {
+    di = joined("Di")
+    for (name, community, field) in [
+      ("Di's house", "...", "community"),
+      ("Di's house", "-", "community"),
+      ("Di's house", "🐟", "community"),
+      ("🐟", "Bethel", "name"),
+      ("\u{200b}", "Bethel", "name"),
+    ] {
+      expect start_as(di, name, community) fails e
+        and e.message == needs_a_letter
+        and e.field == field
+    }
+
+    start_as(di, "🐟 Camp", "Mile 7")
+    expect change_details(di, community: "...") fails e and e.message == needs_a_letter
+    expect change_details(di, name: "🐟") fails e and e.message == needs_a_letter
+    expect di.send(Server.households.mine()) == Profile { name: "🐟 Camp", community: "Mile 7" }
+  })
+}
+
 // ## Households that shared a name before names were checked
 
 // No scene can save such rows, so these tests call the exports themselves.
