@@ -32,6 +32,12 @@ pub fn community_key(community: Str) -> Text {
   key
 }
 
+// This isn't part of the types above, since a household that was saved without one still has to
+// open. Unicode counts a few invisible fillers as letters, but no reader would.
+pub fn has_letter_or_digit(text: Str) -> Bool {
+  community_key(text).chars.any(it => not unicode.is_default_ignorable(it))
+}
+
 expect community_key(" St. Mary’s") == community_key("st marys")
 expect community_key("Utqiaġvik") == community_key("UTQIAGVIK")
 expect community_key("Homer") != community_key("Hope")

@@ -22,3 +22,16 @@ test "another letter or digit does make another place" {
   places = "abcdefghijklmnopqrstuvwxyz0123456789жк村".chars.list().map(it => Text("Mile {it}"))
   expect Set.of(places.map(place => community_key(place))).size == places.size
 }
+
+// The okina and the modifier apostrophe are typed as punctuation, and the tatweel only stretches a
+// word.
+test "a name needs a letter or a digit that can be seen, in any script" {
+  for mark in all_chars() {
+    kind = unicode.category(mark).label
+    if kind == "Cn" { continue }  // These aren't characters yet.
+    is_filler = mark is '\u{115f}' | '\u{1160}' | '\u{3164}' | '\u{ffa0}'
+    is_punctuation = mark is '\u{2bb}' | '\u{2bc}' | '\u{640}'
+    expect has_letter_or_digit("-{mark}.")
+      == ((kind.starts_with("L") or kind == "Nd") and not is_filler and not is_punctuation)
+  }
+}

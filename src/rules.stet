@@ -3,11 +3,12 @@
 import time { Date }
 import server/members { Members }
 import ../share/foods { Food }
+import ../share/profile { has_letter_or_digit }
 import ../share/stock { Stock }
 import ../share/terms { Terms }
 import ./freezer { Freezer }
 import ./offer { Offer }
-import ./state { Resident, State }
+import ./state { Household, Resident, State }
 
 pub fn only_own_profile(before: State, after: State, user_id: Str) -> Bool {
   after.households.all_changes(before.households, (id, was, _) => {
@@ -30,6 +31,15 @@ pub fn takes_only_free_names(before: State, after: State) -> Bool {
 fn has_own_name(db: State, id: Str) -> Bool {
   household = db.households.get(id) else return true
   not db.is_name_taken(household.profile, id)
+}
+
+// A household may keep a name or a place that it already has.
+pub fn new_names_have_letters(before: State, after: State) -> Bool {
+  after.households.all_changes(before.households, (_, was, current) => {
+    Household { profile } = current else return true
+    (was?.profile.name == profile.name or has_letter_or_digit(profile.name))
+      and (was?.profile.community == profile.community or has_letter_or_digit(profile.community))
+  })
 }
 
 // Each new household can make its own offers and send its own mail, and its row is never removed.

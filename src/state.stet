@@ -136,6 +136,12 @@ pub State is saved_state.Stored {
     )
     proved require kept_names
 
+    kept_letters = tx.keeps_rule(
+      "a household's new name or place has a letter or a digit",
+      rules.new_names_have_letters(before, after),
+    )
+    proved require kept_letters
+
     kept_starts = tx.keeps_rule(
       "a person starts only a few households in a day",
       rules.few_starts_a_day(before, after, tx.user_id, tx.now),

@@ -89,6 +89,27 @@ test "a household keeps a name that it shares, unless it has closed" {
   expect is_allowed_in(before, "di", 0, db => join_anns(edit db, "")) == not is_closed
 }
 
+test "a household's new name or place has a letter or a digit" {
+  for household in [named("🐟"), named("Fish camp", "...")] {
+    expect not is_allowed("ann", db => db.households.put("anns", household))
+    expect not is_allowed("di", db => {
+      db.households.insert("dis", household)
+      db.household_starts.put("di", [now()])
+    })
+  }
+
+  var before = village()
+  before.households.put("anns", named("🐟", "..."))
+  for (household, is_fine) in [
+    (named("🐟", "Nome"), true),
+    (named("Fish camp", "..."), true),
+    (named("🏠", "..."), false),
+    (named("🐟", "-"), false),
+  ] {
+    expect is_allowed_in(before, "ann", 0, db => db.households.put("anns", household)) == is_fine
+  }
+}
+
 test "a person starts only a few households in a day" {
   oldest = now() - each(24h, 24h - 1ms)
   var before = village()
