@@ -56,7 +56,9 @@ README.md lists the known limits.
 - A count already allows for accepted trades. While a food is in trades on our "To hand over", its form gives the total to leave out, the total to include, or both. Adding it or changing its count then needs "I've allowed for that", and the number is saved as entered.
 - That box clears if a total changes. If the page hasn't heard of the change, the save is refused, unless none of that food is left to hand over.
 - Food lasts only for the weeks that it fills, so 5 packages at 2 a week last 2 weeks.
-- Only the letters and digits matter in the name of a household, a town or a village, and not their case or accents. So all names that have none, such as 🐟 and 🏠, count as one.
+- Only the letters and digits matter in the name of a household, a town or a village, and not their case or accents.
+- A name or a town with no letter or digit is refused, and an invisible filler such as U+3164 isn't a letter. That changes nothing, and isn't one of the day's three starts.
+- One that's already saved can be kept, just as it's spelled, while the household's other details change. Those that have none, such as 🐟 and 🏠, count as one name, or one place.
 - Starting, renaming or moving a household is refused if its name is taken there. That changes nothing, and isn't one of the day's three starts.
 - A household keeps its name while its people are disabled. The name is free once it's renamed, has moved, or its last person has left.
 - Households that shared a name before names were checked keep it, and trade as usual. A change that leaves the name and the place comparing the same is never refused for this.

@@ -237,6 +237,7 @@ test "a town or a name with no letter or digit is refused, and trying isn't a st
       ("Di's house", "🐟", "community"),
       ("🐟", "Bethel", "name"),
       ("\u{200b}", "Bethel", "name"),
+      ("\u{3164}", "Bethel", "name"),
     ] {
       expect start_as(di, name, community) fails e
         and e.message == needs_a_letter
@@ -248,6 +249,46 @@ test "a town or a name with no letter or digit is refused, and trying isn't a st
     expect change_details(di, name: "🐟") fails e and e.message == needs_a_letter
     expect di.send(Server.households.mine()) == Profile { name: "🐟 Camp", community: "Mile 7" }
   })
+}
+
+test "both forms say so beside each field that has no letter or digit" with scenarios, test_tabs {
+  set_time_limit(120s)
+  is_new = each(true, false)
+  play(() => {
+    di = if is_new { joined("Di") } else { household("Di") }
+    (tab, button) = (di.open_tab("/household"), if is_new { "Start our household" } else { "Save" })
+    for (name, community, refused) in [
+      ("🐟", "...", [1, 1]),
+      ("🐟 Camp", "-", [0, 1]),
+      ("🐟", "Mile 7", [1, 0]),
+    ] {
+      tab.type("Town or village", community)
+      tab.type("Household name", name)
+      tab.click(button)
+      expect [1, 2].map(
+        n => tab.count(css(".field:nth-child({n}) .field-error", text: needs_a_letter))
+      ) == refused
+    }
+
+    tab.type("Household name", "🐟 Camp")
+    tab.click(button)
+    expect di.send(Server.households.mine()).name == "🐟 Camp"
+  })
+}
+
+// No scene can save such a row, so this calls the exports themselves.
+test "a household that was saved with no letter or digit can keep its name and its place" {
+  var db = State {}
+  db.households.insert("dis", Household { profile: Profile { name: "🐟", community: "..." } })
+  db.residents.insert("di", Resident { household_id: "dis" })
+
+  save_as(edit db, "di", "🐟", community: "...", contact: "555-0142")
+  expect save_as(edit db, "di", "🏠", community: "...") fails calls.CallError(e)
+    and e.message == needs_a_letter
+  save_as(edit db, "di", "🐟", community: "Nome")
+  expect mine(fake_user("di"), db) == Profile { name: "🐟", community: "Nome" }
+  expect save_as(edit db, "di", "🐟", community: "...") fails calls.CallError(e)
+    and e.message == needs_a_letter
 }
 
 // ## Households that shared a name before names were checked
@@ -280,8 +321,8 @@ pub fn change_as<T: Owned, E>(
   reply
 }
 
-fn save_as(edit db: State, who: Str, name: Str, contact: Str = "") {
-  change = Edit.of(db.profile_of("{who}s"), Profile { name, community: "Bethel", contact })
+fn save_as(edit db: State, who: Str, name: Str, community: Str = "Bethel", contact: Str = "") {
+  change = Edit.of(db.profile_of("{who}s"), Profile { name, community, contact })
   _ = change_as(edit db, who, (user, draft, _) => update(user, edit draft, change))
 }
 
