@@ -355,3 +355,31 @@ test "no new date or rate is saved on a count above 0 that wasn't corrected or c
     expect claims_eating == (origin == :entered_as_eaten) and owns_up != claims_eating
   })
 }
+
+// ## The largest count
+
+test "a food that a gift has taken past 9,999 can still be updated, but not raised" {
+  set_time_limit(2m)
+  play(() => {
+    (ann, bo) = (stocked("Ann", [(:cod, 40)]), stocked("Bo", [(:cod, 9_990)]))
+    gift = offer_to(ann, "Bo", Terms { gives: lot(20, :cod) })
+    bo.send(Server.answers.accept(gift))
+    hand_over(bo, gift)
+
+    tab = update_form(bo, :cod)
+    tab.type(rate_field, "2")
+    tab.click("I still have 10,010 packages")
+    tab.click("Save")
+    expect count_of(bo, :cod) == 10_010 and tab.is_visible("9,970 spare")
+
+    too_many = "Enter up to 9,999 packages."
+    for (entered, saved) in [(10_011, 10_010), (10_005, 10_005), (10_010, 10_005)] {
+      form = update_form(bo, :cod)
+      form.type(count_field, "{entered}")
+      form.click("Save")
+      expect count_of(bo, :cod) == saved and form.is_visible(too_many) == (entered != saved)
+    }
+
+    expect put_away(bo, :crab, 10_000, 1) fails e and e.message == too_many
+  })
+}
