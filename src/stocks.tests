@@ -61,6 +61,35 @@ test "an entry that can't be right is refused, with the reason" {
   })
 }
 
+type Near = Int where -20 <= it <= 20
+type FewWeeks = Int where 0 <= it <= 3
+
+// The count that's entered is near the current one, which is near the limit.
+test "a count is refused just when it's above both 9,999 and the food's current count" (
+  traded: Near,
+  weeks: FewWeeks,
+  difference: Near,
+) {
+  play(() => {
+    (ann, bo) = (household("Ann"), household("Bo"))
+    put_away(ann, :cod, 99, 0)
+    put_away(bo, :cod, 9_978, 2)
+    bo.send(Server.answers.accept(offer_to(ann, "Bo", Terms { gives: lot(21 + traded, :cod) })))
+    move_clock(24h * 7 * weeks)
+
+    current = 9_999 + traded - 2 * weeks
+    entered = current + each(0, 1, difference)
+    change = Edit.of(entry_of(current, 2), entry_of(entered, 3))
+    updating = Server.stocks.update(:cod, change, outstanding_of(bo, :cod))
+    if entered > 9_999 and entered > current {
+      expect bo.send(updating) fails e and e.message == "Enter up to 9,999 packages."
+    } else {
+      _ = bo.send(updating)
+      expect forecast_of(bo, :cod).entry == entry_of(entered, 3)
+    }
+  })
+}
+
 test "a screen that's out of date can't overwrite or remove a newer count" {
   play(() => {
     ann = household("Ann")
