@@ -49,7 +49,7 @@ README.md lists the known limits.
 - Anyone can join, and a neighbor is any household that names the same town or village.
 - A person belongs to one household at a time, and can start three in any 24 hours.
 - Foods come from a fixed list, which gives each a size of package. A household lists each food once.
-- A household can enter up to 9,999 packages, eaten at 0 to 99 a week to two decimal places, with a harvest from tomorrow to two years off.
+- A household can enter up to 9,999 packages, eaten at 0 to 99 a week to two decimal places, with a harvest from tomorrow to two years off. A count that a trade has taken past 9,999 can be kept or lowered, but not raised.
 - Counts fall by the week, and not by the day: each time the harvest comes a week closer, a week's eating comes off. A household can recount whenever it likes.
 - Spares and shortages are shown exactly, and the Neighbors screen says what that can give away.
 - Saving a food counts it afresh. So a household that changes its date or rate has to correct the count, or check a box to say that it's right. That goes for a rate that was 0 or never given too, and the form then says that nothing has been taken off. A count of 0 needs no confirming.

@@ -36,7 +36,7 @@ export mutation add(
     fail calls.invalid("You already list {food.noun()}. Update that instead.", field: "food")
   }
 
-  mine.stocks[food] = counted_today(entry, alaska.date(now))
+  mine.stocks[food] = counted_today(entry, alaska.date(now), current_count: 0)
   check_allowed_for(db, home, food, allowed_for, now)
   db.put_freezer(home.id, mine)
 }
@@ -55,7 +55,7 @@ export mutation update(
   saved = mine.stocks.get(food) else fail calls.not_found("That's no longer in your freezer.")
   current = entry_for(saved, today)
   entry = change.over(current)
-  mine.stocks[food] = counted_today(entry, today)
+  mine.stocks[food] = counted_today(entry, today, current_count: current.packages)
   if entry.packages != current.packages { check_allowed_for(db, home, food, allowed_for, now) }
   db.put_freezer(home.id, mine)
   entry
@@ -82,11 +82,11 @@ fn check_allowed_for(db: State, home: Home, food: Food, allowed_for: Outstanding
 }
 
 // The limits only catch slips of the finger. A trade may take a count past its limit, since
-// refusing one for that would tell a neighbor about the count.
-fn counted_today(entry: Entry, today: Date) -> Stock {
+// refusing one for that would tell a neighbor about the count. It can then be kept or lowered.
+fn counted_today(entry: Entry, today: Date, current_count: Int) -> Stock {
   Entry { packages, per_week, harvest } = entry
   days = time.days_between(today, harvest)
-  if packages > max_count {
+  if packages > max(max_count, current_count) {
     fail calls.invalid("Enter up to 9,999 packages.", field: "packages")
   }
 
