@@ -178,6 +178,7 @@ pub fn recent_offers(db: State, mine: Home, now: Moment) -> Map<Text, Offer> {
 // In the order that the offers were made.
 pub fn ids_to_hand_over(db: State, mine: Home) -> List<Text> {
   claim every id: Text { result.has(id) == db.handovers.has((mine.id, id)) }
+  claim identical(result, db.handovers.all().under(mine.id).keys().map(key => key.1))
 
   db.handovers.all().under(mine.id).keys().map(key => key.1)
 }

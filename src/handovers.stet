@@ -76,7 +76,7 @@ export mutation mark(user: User, edit db: State, id: Text, is_handed_over: Bool)
   }
 }
 
-spec fn household_of(db: State, user: User) -> Text {
+pub spec fn household_of(db: State, user: User) -> Text {
   db.residents.row(user.id)?.household_id else ""
 }
 

@@ -126,6 +126,20 @@ pub fn same_handovers(one: State, other: State, user: User, now: Now) -> ProofOn
   proof_only(identical(first, second))
 }
 
+pub fn same_totals(one: State, other: State, user: User, now: Now) -> ProofOnly<Bool>
+    fails nothing {
+  proved require look_alike(one, other, user, now)
+  claim result
+
+  if outcome(() => access.home(one, user)) is :replied(home) {
+    compare_handovers(one, other, home, now)
+  }
+
+  first = outcome(() => handovers.totals(user, one, now))
+  second = outcome(() => handovers.totals(user, other, now))
+  proof_only(identical(first, second))
+}
+
 pub fn same_marking(
   edit one: State,
   edit other: State,

@@ -5,10 +5,10 @@ import server/backend { Now, User }
 import ../share/foods { Food }
 import ../share/forecasting { Entry, Forecast, entry_for, forecast }
 import ../share/stock { Stock }
-import ../share/terms { Listing }
+import ../share/terms { Listing, packages_of }
 import ./access { Home }
 import ./alaska
-import ./handovers { Outstanding }
+import ./handovers { Outstanding, household_of }
 import ./state { State }
 
 pub data Outlook { today: Date, forecasts: List<Forecast>, listing: Listing }
@@ -30,6 +30,10 @@ export mutation add(
   entry: Entry,
   allowed_for: Outstanding? = none,
 ) {
+  claim if succeeds {
+    is_confirmed(old db, household_of(old db, user), food, allowed_for)
+  }
+
   home = access.home(db, user)
   var mine = access.own_freezer(db, home)
   if mine.stocks.has(food) {
@@ -50,6 +54,12 @@ export mutation update(
   change: Edit<Entry>,
   allowed_for: Outstanding? = none,
 ) -> Entry {
+  spec count_before = own_stock(old db, user, food)?.on_hand(alaska.date(now))
+  claim if succeeds {
+    own_stock(db, user, food)?.packages == count_before
+      or is_confirmed(old db, household_of(old db, user), food, allowed_for)
+  }
+
   (home, today) = (access.home(db, user), alaska.date(now))
   var mine = access.own_freezer(db, home)
   saved = mine.stocks.get(food) else fail calls.not_found("That's no longer in your freezer.")
@@ -72,7 +82,15 @@ export mutation remove(user: User, edit db: State, now: Now, food: Food, seen: S
 // `allowed_for` is what the form said was still to hand over, if its box was checked. The page may
 // not have heard that the list has changed since.
 fn check_allowed_for(db: State, home: Home, food: Food, allowed_for: Outstanding?, now: Moment) {
-  current = handovers.outstanding(handovers.views(db, home, now), food) else return
+  claim succeeds == is_confirmed(db, home.id, food, allowed_for)
+
+  listed = handovers.views(db, home, now)
+  spec ids = access.ids_to_hand_over(db, home)
+  prove listed.map(it => packages_of(it.terms.gives, food))
+    == ids.map(id => packages_moving(db, id, home.id, food, is_leaving: true))
+  prove listed.map(it => packages_of(it.terms.gets, food))
+    == ids.map(id => packages_moving(db, id, home.id, food, is_leaving: false))
+  current = handovers.outstanding(listed, food) else return
   if allowed_for != current {
     fail calls.invalid(
       "What you still have to hand over or get has changed. Check your count.",
@@ -99,4 +117,26 @@ fn counted_today(entry: Entry, today: Date, current_count: Int) -> Stock {
   }
 
   Stock { packages, per_week, harvest, as_of: today }
+}
+
+spec fn own_stock(db: State, user: User, food: Food) -> Stock? {
+  db.open_freezer(household_of(db, user)).stocks.get(food)
+}
+
+// `allowed_for` has both of a food's totals, unless there's nothing to allow for. This goes by the
+// saved rows, and not by what the page is shown.
+spec fn is_confirmed(db: State, own: Str, food: Food, allowed_for: Outstanding?) -> Bool {
+  ids = db.handovers.all().under(own).keys().map(key => key.1)
+  to_give = ids.sum(id => packages_moving(db, id, own, food, is_leaving: true))
+  to_get = ids.sum(id => packages_moving(db, id, own, food, is_leaving: false))
+  if to_give == 0 and to_get == 0 { return true }
+  sent = allowed_for else return false
+  sent.food == food and sent.to_give == to_give and sent.to_get == to_get
+}
+
+// How much of a food leaves a household in one trade, or else comes to it.
+spec fn packages_moving(db: State, id: Str, own: Str, food: Food, is_leaving: Bool) -> Int {
+  saved = db.offers.row(id) else return 0
+  lot = if (saved.proposer_id == own) == is_leaving { saved.terms.gives } else { saved.terms.gets }
+  if lot is some(it) and it.food == food { it.packages } else { 0 }
 }

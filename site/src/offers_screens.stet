@@ -12,7 +12,8 @@ view OffersScreen() at "/offers" in Shell {
   live to_hand_over = await Server.handovers.list()
   live outlook = await Server.stocks.outlook()
 
-  // An offer that comes later may take the place of one that's being read, so its Accept asks first.
+  // An offer that comes later may take the place of one that's being read, so its Accept asks
+  // first.
   var ids_at_opening = Set.of(@all.map(it => it.id))
 
   <title>"Offers"</title>
@@ -50,13 +51,24 @@ view OffersScreen() at "/offers" in Shell {
   />
 }
 
-view OfferGroup(title: Str, shown: List<OfferView>, forecasts: List<Forecast>, ids_at_opening: Set<Text> = Set()) {
+view OfferGroup(
+  title: Str,
+  shown: List<OfferView>,
+  forecasts: List<Forecast>,
+  ids_at_opening: Set<Text> = Set(),
+) {
   if shown.is_empty() { return }
 
   <section class="group">
     <h2>{title}</h2>
     <div class="cards">
-      for offer in shown { <OfferCard offer={offer} forecasts={forecasts} asks_first={not ids_at_opening.has(offer.id)}/> }
+      for offer in shown {
+        <OfferCard
+          offer={offer}
+          forecasts={forecasts}
+          asks_first={not ids_at_opening.has(offer.id)}
+        />
+      }
     </div>
   </section>
 }

@@ -185,7 +185,8 @@ fn rests_on_estimate(draft: Draft<Entry>, shown: Entry) -> Bool {
 view CountCheck(shown: Entry) {
   <div class="field">
     <label>
-      <input type="checkbox" required/>"I still have {shown.packages.with_noun("package", "packages")}"
+      <input type="checkbox" required/>
+      "I still have {shown.packages.with_noun("package", "packages")}"
     </label>
     <small class="muted">
       if shown.per_week > 0 { "This week's eating may not have come off yet. " }
