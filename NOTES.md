@@ -1,9 +1,7 @@
 # Notes
 
 ## Open questions
-- Should a trade under "To hand over" show how to reach the other household beyond 30 days, or after one has moved away? The ticket keeps it there with those details "however long that takes", but the rule on contact details below ends them, and the ticket doesn't name that rule. So the trade stays, and says why it can't show them. Otherwise a household could follow another's details forever, by never pressing "Handed over" or by putting an old trade back.
-
-README.md lists the known limits.
+None. README.md lists the known limits.
 
 ## Rules that must always hold
 ### Who may see and do what
@@ -14,7 +12,7 @@ README.md lists the known limits.
 - No change gives a household a name and place that another household with people in it already has.
 - Neighbors see a household's name, its spares and its shortages. They're never shown its counts, how much it eats, its harvest dates or how long its food lasts.
 - Only the two households in an offer see it.
-- Another household gets our contact details only through an accepted offer that was sent less than 30 days (720 hours) ago, and only while we're neighbors.
+- Another household gets our contact details only through an accepted offer that was sent less than 30 days (720 hours) ago, and only while we're neighbors. That goes for a trade to hand over too.
 - Staff invite people and disable accounts, and admins also give roles. Neither sees more of a freezer or an offer than anyone else does.
 
 ### Food
@@ -74,6 +72,7 @@ README.md lists the known limits.
 - "To hand over" is just below "Waiting for you", with the offer that was made first at the top. Its trades say "You give" and "You get", and those under "Traded" say "You gave" and "You got".
 - "Handed over" moves a trade to "Traded", or off the screen if it's too old to be listed. "Not handed over yet" puts it back, from there or from its own page. Asking for what's already so does nothing, and marking an offer that isn't accepted is refused.
 - A trade can be marked either way even after the other household has moved away or closed.
+- A trade stays under "To hand over" when it can no longer show contact details, and says why.
 - Trades that were accepted before there was a "To hand over" start under "Traded".
 - A suggested swap is package for package, and as large as both spares and both shortages allow. Where only one household can help, a gift is suggested. The proposer may choose any amounts that are spare.
 - A plan starts from today's spares and shortages. What we'd give in our counted offers comes off the spares, and what we'd get comes off the shortages, never going below zero. An offer is counted if it's open and could go ahead right now, whoever made it.

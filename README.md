@@ -9,7 +9,7 @@ A freezer swap for Alaskan households. Each lists its packages, how many it eats
 To try a swap, join in two browsers, and give both households the same town. Anyone can join, with a code that's mailed to them. Staff can invite people and disable them. Admins also give roles, and can demote or disable each other.
 
 ## Limits
-- **Nobody's identity is checked,** and nor is where they live. A household can't take a neighbor's name, but look-alike names aren't caught, such as "B0's house" for "Bo's house". Anyone can take a name once it's free, and households that already shared one still do.
+- **Nobody's identity is checked,** and nor is where they live. A household can't take a neighbor's name, but look-alike names aren't caught, such as "B0's house" for "Bo's house". Anyone can take a name once it's free, and households that already shared one still do. Those that were saved in a town with no letter or digit are each other's neighbors until they move.
 - **Anyone can join.** Each new account can send a neighbor a few dozen offers a day, each with an email, until staff disable it. share/joining.stet can make joining by invitation only.
 - **Exact spares and shortages give counts away in time.** If a shortage stays at 9 and then falls by 3 each week, the household eats 3 a week and has run out, and its harvest date and earlier counts follow. A gift that then shows as spare tells its giver that the household had just enough.
 - **A recount is trusted to allow for trades.** The form says what to leave out and what to include, and then saves the number as entered.
@@ -18,7 +18,7 @@ To try a swap, join in two browsers, and give both households the same town. Any
 - **The server's clock is trusted.** If it runs days fast and is then put right, a count made meanwhile stands still until its date, so what's eaten shows as spare until a recount. An offer made meanwhile stays open, and shows contact details, for that much longer.
 - **An offer outlasts its maker,** who could offer all of a household's spares, be removed, join the other household and accept. Those who stay can see the offer and withdraw it first.
 - **A plan holds nothing in place.** It can't see its neighbors' offers with anyone else, so two households' plans may count on the same spares, and the later acceptance is then refused. It takes the largest trade each time, which isn't always the way to cover the most.
-- **A trade to hand over can outlast its contact details.** It stays listed until it's handed over, but shows how to reach them only between neighbors, and for 30 days from when it was sent. NOTES.md asks whether that should change.
+- **A trade to hand over can outlast its contact details.** It stays listed until it's handed over, but shows how to reach them only between neighbors, and for 30 days from when it was sent.
 - **An old trade leaves Offers once it's handed over,** if it's beyond the newest 50. It can be put back from its own page, which the mail about it links to.
 - **Barter law is only a reminder.** It depends on how and where a food was taken, which the app can't know.
 
@@ -36,10 +36,11 @@ The proofs also trust Stet's store, and say nothing of a call that panics.
 - Only a household's own people change its details, invite someone or remove someone. Nobody joins one that exists without an invitation. An invitation is removed only by its household, or by its guest's joining.
 - When someone leaves a household or is removed, no invitation to it is left for them or from them.
 - No household gets a name and place that another household with people in it has, even if they're all disabled. That covers starting, renaming, moving, and joining one that has closed.
+- A household's name or place has a letter or a digit, unless it's the one that the household already had.
 - An account starts a household at most three times in any 24 hours.
 - Accepting puts a trade on both households' lists to hand over. Apart from that, only a household's own people change its list, and they can add only its own accepted trades.
 
-These rules don't look at rows that an earlier release saved. They go by the server's clock, and a server that refused everything would keep them. Three jobs are only tested: showing each household an offer's saved terms the right way round, telling which email address is whose, and refusing the invitations of someone who is disabled.
+These rules don't look at rows that an earlier release saved. They go by the server's clock, and a server that refused everything would keep them. Four jobs are only tested: showing each household an offer's saved terms the right way round, telling which email address is whose, telling what's a letter or a digit, and refusing the invitations of someone who is disabled.
 
 ### The arithmetic
 - Each time the harvest comes a week closer, a week's eating comes off a count, until none is left. Rounding never adds up to a whole package, and a trade doesn't change when or how much comes off.
@@ -69,12 +70,13 @@ Gathering what a plan starts from is only tested: that no neighbor is missed, wh
 ### Handing over
 - What the server sends for "To hand over" has every trade on the household's list, however old, and no others.
 - A household can mark any of its own accepted trades either way, even twice, and can mark nothing else. That takes the trade off its list or puts it back, and changes no freezer, no offer and no other list.
+- The server adds a food, or changes its count by a form, only if it's sent the totals that the household still has to give and to get of it, or there are none.
 - What a household has handed over makes no difference to the replies that others get, for the calls named under Private counts.
 
-The list's order is only tested, and so is which of the two buttons a trade has. It's also only tested that marking sends no mail, and that nothing else a household does takes a trade off its list.
+It's only tested that a form shows those totals, and sends them only once its box is checked. So are the list's order, and which of the two buttons a trade has. It's also only tested that marking sends no mail, and that nothing else a household does takes a trade off its list.
 
 ### Private counts
-- A reply or a refusal reveals nothing of another household's freezer beyond its spares and shortages. That covers reading our freezer, neighbors, matches, offers and trades to hand over, and proposing, accepting or marking a trade.
+- A reply or a refusal reveals nothing of another household's freezer beyond its spares and shortages. That covers reading our freezer, neighbors, matches, offers, and trades to hand over with their totals, and proposing, accepting or marking a trade.
 - The same goes for working out a plan, and checking that it hasn't changed. After that check, sending it is one proposal after another.
 
 That's about one call at a time. It doesn't cover timing, mail, a new offer's id, or watching over weeks, by which a neighbor can work out the count of a food that's short (see Limits). For every other route, the compiler checks that only the four functions named in src/main.stet can look inside a saved freezer.
@@ -91,7 +93,8 @@ Only staff set someone else's name, or disable or enable someone. A change that 
 ## What's only tested
 - That an offer which ought to work does, and that each refusal says why. Generated runs of gifts, plans, handovers, recounts, moves, renamings and waits are compared with a plain model. Plans of several foods are compared with another.
 - That only its two households see an offer. Scenes that differ only in an offer, in contact details, in a freezer's counts or in what's been handed over compare what outsiders get from each route.
-- That a name which is free can be taken, and that households which already share one carry on. That a trade from before "To hand over" starts under "Traded". Those tests call the exports on rows in memory, and don't open an older release's files.
+- That Offers asks before it accepts an offer that arrived while it was open, and that a new date or rate needs a corrected or confirmed count. The page does both, and the server doesn't check them. Generated runs try them on many kinds of offer and food.
+- That a name which is free can be taken, and that households which already share one, or have one with no letter or digit, carry on. That a trade from before "To hand over" starts under "Traded". Those tests call the exports on rows in memory, and don't open an older release's files.
 - The date in Alaska, which spellings are the same place or name, the other limits, signing in, disabling an account, what's erased when someone leaves and the warning of it, and mail.
 - Screens that are out of date, people who act at the same time, lost replies, crashes and restarts. A race is tried in only some of its orders.
 - Everything that the page shows.
