@@ -169,9 +169,9 @@ test "one press accepts just the offers that were there when Offers was opened" 
   events: Events,
   last: Made,
   which: Few,
+  is_last_pressed: Bool,
 ) {
   set_time_limit(5m)
-  is_last_pressed = each(true, false)
   play(() => {
     ann = stocked("Ann", [(:salmon, 50), (:moose, 3)])
     neighbors = Neighbor.all.map(it => stocked(it.name, [(:moose, 32)]))

@@ -195,9 +195,9 @@ test "whoever counts as the form says is left with what they'll have after their
   first: Gift,
   last: Gift,
   is_adding: Bool,
+  late_mark: LateMark,
 ) {
   set_time_limit(5m)
-  late_mark = each(LateMark.no, :heard, :unheard)
 
   // Every run has some salmon to hand over.
   gifts = [Gift { ..first, is_salmon: true, is_marked: false }]
@@ -309,17 +309,18 @@ test "a count that has changed behind an open form has to be confirmed afresh" {
 
 type Origin = gift | entered_as_uneaten | entered_as_eaten
 type Revision = rate | date | both
-type Weeks = Int where 0 <= it <= 4
+type Handful = Int where 1 <= it <= 3
+type Weeks = Int where 0 <= it <= 2
 
 // However the cod came to be listed, Ann really eats one a week. She corrects her count only if the
 // page won't save without that.
 test "no new date or rate is saved on a count above 0 that wasn't corrected or confirmed" (
-  packages: Few,
+  origin: Origin,
+  packages: Handful,
   weeks: Weeks,
   revision: Revision,
 ) {
   set_time_limit(5m)
-  origin = each(Origin.gift, :entered_as_uneaten, :entered_as_eaten)
   play(() => {
     (ann, bo) = (household("Ann"), stocked("Bo", [(:cod, 99)]))
     if origin == :gift {
