@@ -1,7 +1,6 @@
 # Notes
 
-## Open questions
-None. README.md lists the known limits.
+These are the rules that must always hold, and then the others that neither SPEC.md nor README.md gives.
 
 ## Rules that must always hold
 ### Who may see and do what
@@ -9,10 +8,10 @@ None. README.md lists the known limits.
 - Someone with no household can start one, or join one that has invited their email address. They see no other household, but anyone who tries a name in a place learns whether it's taken.
 - Everyone in a household has the same say. They see and change its freezer, make and answer its offers, and invite and remove its people. Nobody else can cancel its invitations.
 - Someone who leaves a household, or is removed, needs a new invitation to come back.
-- No change gives a household a name and place that another household with people in it already has.
+- No change gives a household a name and place that another household with people in it already has, even if they're all disabled.
 - Neighbors see a household's name, its spares and its shortages. They're never shown its counts, how much it eats, its harvest dates or how long its food lasts.
 - Only the two households in an offer see it.
-- Another household gets our contact details only through an accepted offer that was sent less than 30 days (720 hours) ago, and only while we're neighbors. That goes for a trade to hand over too.
+- Another household gets our contact details only through an accepted offer that was sent less than 30 days (720 hours) ago, and only while we're neighbors. Whenever all of that holds, the offer shows the current ones. A trade to hand over is no exception, and says why when it can't show them.
 - Staff invite people and disable accounts, and admins also give roles. Neither sees more of a freezer or an offer than anyone else does.
 
 ### Food
@@ -21,13 +20,13 @@ None. README.md lists the known limits.
 - A count is dated the day that it's saved, and from then on waiting never makes more food spare.
 - Nobody changes another household's freezer, except by accepting an offer that it made.
 - No form saves a changed count, or adds a food, until the household has confirmed what's still to hand over of it.
-- No form saves a new date or rate on a count above 0 that the household hasn't corrected or confirmed.
+- No form saves a new date or rate on a count above 0 that the household hasn't corrected or confirmed, even if the rate was 0 or never given.
 
 ### Trades
 - Nothing moves until one household has proposed it and the other has accepted.
 - Nobody gives away food that they can't spare when the offer is accepted, so no trade leaves anyone shorter than they were.
 - Both freezers change together, by just what was offered, or neither does. No package is made or lost.
-- An offer's terms never change, and it's answered only once, before it expires.
+- An offer's terms never change, and it's answered only once, before it expires 14 days after it was sent.
 - An offer is made and accepted only while the two households are neighbors.
 - Only the household that made an offer can withdraw it, and only the other can accept or decline it.
 - The Offers screen never accepts an offer that arrived while it was open, until we've said yes to its terms.
@@ -43,48 +42,43 @@ None. README.md lists the known limits.
 - A plan reveals nothing about a neighbor beyond its spares, its shortages and its offers with us.
 
 ## Other rules that a user would notice
-- A day begins at midnight in Anchorage.
-- Anyone can join, and a neighbor is any household that names the same town or village.
-- A person belongs to one household at a time, and can start three in any 24 hours.
+### Households
+- A person belongs to one household at a time, and can start three in any 24 hours. A start that's refused doesn't count.
+- A household can have ten invitations waiting. One isn't mailed, but shows when its guest signs in. It ends if whoever made it leaves, and doesn't work while they're disabled.
+- When a household's last person leaves, its freezer and contact details are erased, its name is free, and it's no longer anyone's neighbor. They're warned first. If they become the last person, or stop being that, while the question is open, saying yes does nothing.
+
+### Names and places
+- Only the letters and digits matter in the name of a household, a town or a village, and not their case or accents. Those that have none, such as 🐟 and 🏠, count as one name, or one place.
+- Starting, renaming or moving a household is refused if that would take a name that's in use there. Respelling the name or the place that it already has isn't taking one.
+- A new name or town needs a letter or a digit, and an invisible filler such as U+3164 isn't a letter. One that's already saved can be kept, just as it's spelled.
+
+### Counting food
 - Foods come from a fixed list, which gives each a size of package. A household lists each food once.
 - A household can enter up to 9,999 packages, eaten at 0 to 99 a week to two decimal places, with a harvest from tomorrow to two years off. A count that a trade has taken past 9,999 can be kept or lowered, but not raised.
-- Counts fall by the week, and not by the day: each time the harvest comes a week closer, a week's eating comes off. A household can recount whenever it likes.
-- Spares and shortages are shown exactly, and the Neighbors screen says what that can give away.
-- Saving a food counts it afresh. So a household that changes its date or rate has to correct the count, or check a box to say that it's right. That goes for a rate that was 0 or never given too, and the form then says that nothing has been taken off. A count of 0 needs no confirming.
-- A count already allows for accepted trades. While a food is in trades on our "To hand over", its form gives the total to leave out, the total to include, or both. Adding it or changing its count then needs "I've allowed for that", and the number is saved as entered.
-- That box clears if a total changes. If the page hasn't heard of the change, the save is refused, unless none of that food is left to hand over.
-- Food lasts only for the weeks that it fills, so 5 packages at 2 a week last 2 weeks.
-- Only the letters and digits matter in the name of a household, a town or a village, and not their case or accents.
-- A name or a town with no letter or digit is refused, and an invisible filler such as U+3164 isn't a letter. That changes nothing, and isn't one of the day's three starts.
-- One that's already saved can be kept, just as it's spelled, while the household's other details change. Those that have none, such as 🐟 and 🏠, count as one name, or one place.
-- Starting, renaming or moving a household is refused if its name is taken there. That changes nothing, and isn't one of the day's three starts.
-- A household keeps its name while its people are disabled. The name is free once it's renamed, has moved, or its last person has left.
-- Households that shared a name before names were checked keep it, and trade as usual. A change that leaves the name and the place comparing the same is never refused for this.
+- A day begins at midnight in Anchorage.
+- A household can recount whenever it likes, and saving a food counts it afresh. To confirm a count for a new date or rate, it checks a box. At a rate of 0, the form says that nothing has been taken off.
+- While a food is in trades on our "To hand over", its form gives the total to leave out, the total to include, or both, and we confirm them with "I've allowed for that". That box clears if a total changes. If the page hasn't heard of the change, the save is refused, unless none of that food is left to hand over.
+- The Neighbors screen says what showing spares and shortages exactly can give away.
+
+### Offers
+- An offer is one food for another, or a gift of one food, which can be offered or asked for. The proposer may choose any amounts that are spare, whatever was suggested.
 - A household may be given a food that it doesn't list, for which there's no preview. It's added to the freezer, and isn't spare until they fill in its harvest date.
-- An offer is one food for another, or a gift of one food. A household can also ask for a gift.
-- An offer is the household's, and outlasts the person who made it. It shows the other household's current name.
-- Whoever proposes a swap is reminded that fish and game rules limit barter, and nothing is refused for that.
-- An open offer sets no food aside, so the same spares can be offered to several neighbors. It expires after 14 days.
-- If an offer arrived while Offers was open, its "Accept" asks first, however much later, and again after a Cancel. The question names the neighbor, what we give and what we get, and goes if the offer is withdrawn or answered. Any other offer takes one press, as does an offer's own page.
+- An open offer sets no food aside, so the same spares can be offered to several neighbors.
 - Two households can have only one open offer for the same foods going the same ways. A household can make 20 offers in any 24 hours.
-- While an accepted offer shows contact details, they're the current ones. They come back if the two households become neighbors again within its 30 days.
-- A household's list of offers has all those of the last 14 days, and older ones until there are 50. Trades to hand over count toward the 50, and those that are older still are listed as well.
+- Whoever proposes a swap is reminded that fish and game rules limit barter.
+- Everyone in a household is emailed when it's made an offer, and when one of its own is accepted.
+- A household's list of offers has all those of the last 14 days, and older ones until there are 50. Trades to hand over count toward the 50. Each offer shows the other household's current name.
+- The question that "Accept" asks about a newly arrived offer names the neighbor, what we give and what we get. It's asked however much later, and again after a Cancel, and goes if the offer is withdrawn or answered. Any other offer takes one press, as does an offer's own page.
+
+### Handing over
 - "To hand over" is just below "Waiting for you", with the offer that was made first at the top. Its trades say "You give" and "You get", and those under "Traded" say "You gave" and "You got".
-- "Handed over" moves a trade to "Traded", or off the screen if it's too old to be listed. "Not handed over yet" puts it back, from there or from its own page. Asking for what's already so does nothing, and marking an offer that isn't accepted is refused.
-- A trade can be marked either way even after the other household has moved away or closed.
-- A trade stays under "To hand over" when it can no longer show contact details, and says why.
-- Trades that were accepted before there was a "To hand over" start under "Traded".
-- A suggested swap is package for package, and as large as both spares and both shortages allow. Where only one household can help, a gift is suggested. The proposer may choose any amounts that are spare.
+- "Handed over" moves a trade to "Traded", and "Not handed over yet" puts it back. Both work even after the other household has moved away or closed. Asking for what's already so does nothing, and marking an offer that isn't accepted is refused.
+
+### Plans
 - A plan starts from today's spares and shortages. What we'd give in our counted offers comes off the spares, and what we'd get comes off the shortages, never going below zero. An offer is counted if it's open and could go ahead right now, whoever made it.
 - Nothing is planned with a neighbor while we have any open offer with them, counted or not. We can leave any other out, or put them back. One who declined an offer of ours, sent less than 14 days (336 hours) ago, starts left out.
 - Those choices, and "Give away what's left", last while Matches is open, even after the plan is sent. They aren't saved, and nobody is told.
-- A plan takes the largest trade that's left, one at a time: first even swaps, then gifts to ask for, and then, only with "Give away what's left", gifts to neighbors who are short.
+- A plan takes the largest trade that's left, one at a time: first even swaps, then gifts to ask for, and then, only with "Give away what's left", gifts to neighbors who are short. It stops at the number of offers that we may still make in the 24 hours, and says so if there was another trade to take.
 - Between trades of one size, it prefers the neighbor with the most left to spare of the food that we get, or for a gift of ours, the largest shortage left. Then it goes by which household was started first, and then by the food that we get and the food that we give, in the food list's order.
-- A plan stops at the number of offers that we may still make in the 24 hours, and says so if there was another trade to take.
 - A plan shows all that the counted offers bring of a food that we're short of, even beyond the shortage. Spares that they'd bring aren't added to those that would be left.
-- A plan with no trades can't be sent. Nor can one whose trades, or their order, are no longer what our choices give. The screen then shows the new plan, and keeps the choices and the note.
-- If the trades change by themselves on an open screen, the next press of Send is stopped once, since they may not have been read.
-- A household can have ten invitations waiting. One isn't mailed, but shows when its guest signs in, and it ends if whoever made it leaves.
-- When a household's last person leaves, its freezer and contact details are erased, and it's no longer anyone's neighbor. They're warned first. If they become the last person, or stop being that, while the question is open, saying yes does nothing.
-- A household whose people are all disabled is nobody's neighbor, and a disabled person's invitations don't work.
-- Everyone in a household is emailed when it's made an offer, and when one of its own is accepted.
+- A plan with no trades can't be sent. Nor can one whose trades, or their order, are no longer what our choices give, and the screen then shows the new plan, and keeps the choices and the note. If the trades change by themselves on an open screen, the next press of Send is stopped once, since they may not have been read.
