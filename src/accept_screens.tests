@@ -5,7 +5,7 @@ import ../share/terms { Terms }
 import ./answers
 import ./freezer { lot }
 import ./handovers { counts, stocked }
-import ./households { change_details }
+import ./helpers/homes { change_details }
 import ./main { play }
 import ./offers { offer_to }
 

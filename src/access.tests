@@ -1,20 +1,18 @@
-import calls { Edit }
 import server/access_test { Customer }
 import server/scenarios { anonymous }
 import server/two_worlds
 import ../share/foods { Food }
 import ../share/planning { Choices }
 import ../share/terms { Terms }
-import ./account { joined, signed_in }
-import ./freezer { lot }
-import ./households { household, start_household }
-import ./housemates { move_in, send_invitation }
-import ./main { play }
-import ./offers { id_of, offer_to, salmon_for_berries }
-import ./people { invited }
-import ./plans { send_and_withdraw, try_plans }
-import ./stocks { entry_of, put_away }
 import ./answers
+import ./freezer { lot }
+import ./helpers/accounts { invited, joined, signed_in }
+import ./helpers/homes { household, household_id_of, move_in, send_invitation }
+import ./main { play }
+import ./offers { offer_to, salmon_for_berries }
+import ./people
+import ./plans { send_and_withdraw, try_plans }
+import ./stocks { put_away }
 
 // This fails if a user can see or change what's another's, or use what's only for staff. It finds
 // each export by itself.
@@ -45,8 +43,11 @@ test "only staff can tell what a member's email address is" with scenarios {
     move_in(household("Di"), bo, "bo")
     send_invitation(bo, "ann")
     put_away(household("Cy"), :salmon, 30, 2)
-    asking =
-      Server.offers.propose(id_of(bo, "Cy"), Terms { gets: lot(1, :salmon) }, "ann@example.com")
+    asking = Server.offers.propose(
+      household_id_of(bo, "Cy"),
+      Terms { gets: lot(1, :salmon) },
+      "ann@example.com",
+    )
     _ = bo.send(asking)
     expect anonymous().send(asking) fails e and e.kind is :signed_out
     put_away(bo, :moose, 0, 1)

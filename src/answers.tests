@@ -5,9 +5,9 @@ import server/scenarios { TestClient, anonymous, becomes_true, kill, move_clock,
 import ../share/foods { Food }
 import ../share/stock { Hundredths }
 import ../share/terms { Terms }
-import ./account { signed_in }
 import ./freezer { lot }
-import ./households { household }
+import ./helpers/accounts { signed_in }
+import ./helpers/homes { household }
 import ./main { play }
 import ./neighbors { ann_and_bo }
 import ./offers { offer_to, salmon_for_berries }

@@ -5,12 +5,10 @@ import server/scenarios { TestClient, move_clock, wait }
 import ../share/foods { Food }
 import ../share/stock { day }
 import ../share/terms { Terms }
-import ./account { joined }
 import ./answers
 import ./freezer { lot }
 import ./handovers { accepted_swap, cys_household, hand_over, put_back, stocked, swap_on_offer }
-import ./households { household }
-import ./housemates { move_in }
+import ./helpers/homes { household, housemate_of }
 import ./main { play }
 import ./offers { offer_to }
 import ./stocks { count_of, forecast_of, put_away, recount }
@@ -121,8 +119,7 @@ test "the form totals the trades on our own list, and its box clears when a tota
     cy.send(Server.answers.accept(to_cy))
     from_di = offer_to(di, "Ann", Terms { gives: lot(3, :salmon) })
     ann.send(Server.answers.accept(from_di))
-    housemate = joined("Ed")
-    move_in(ann, housemate, "Ed")
+    housemate = housemate_of(ann, "Ed")
 
     tab = update_form(ann, :salmon)
     expect tab.value(count_field) == "36" and reminders(tab) == [leave_out(17), include(3)]

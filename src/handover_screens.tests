@@ -1,14 +1,13 @@
 import test_tabs { BrowserTab, css }
 import server/scenarios { becomes_true, move_clock, wait }
 import ../share/terms { Terms }
-import ./account { signed_in }
 import ./answers
 import ./freezer { lot }
 import ./handovers {
-  accepted_swap, counts, cys_household, hand_over, housemate_of, swap_on_offer, to_hand_over,
-  unaccepted_offers,
+  accepted_swap, counts, cys_household, hand_over, swap_on_offer, to_hand_over, unaccepted_offers,
 }
-import ./households { change_details }
+import ./helpers/accounts { signed_in }
+import ./helpers/homes { change_details, housemate_of }
 import ./main { play }
 import ./offers { offer_to }
 
@@ -26,7 +25,7 @@ test "an accepted swap is under To hand over for both, until each says that it's
     expect groups(hers) == ["Waiting for them"] and groups(his) == ["Waiting for you"]
 
     bo.send(Server.answers.accept(swap))
-    dis = housemate_of(ann).open_tab("/offers")
+    dis = housemate_of(ann, "Di").open_tab("/offers")
     for tab in [hers, his, dis] {
       expect becomes_true(5s, () => groups(tab) == ["To hand over"])
       expect buttons(tab) == ["Handed over"] and tab.count(css(".count")) == 0
@@ -136,7 +135,7 @@ test "a press that a housemate's overtakes is no error, and doesn't undo theirs"
   set_time_limit(2m)
   play(() => {
     (ann, _, swap) = accepted_swap()
-    (tab, di) = (ann.open_tab("/offers/{swap}"), housemate_of(ann))
+    (tab, di) = (ann.open_tab("/offers/{swap}"), housemate_of(ann, "Di"))
     tab.set_network(:late_request(2s))
     tab.click("Handed over")
     hand_over(di, swap)

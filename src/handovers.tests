@@ -3,18 +3,18 @@ import server/backend { fake_user }
 import server/scenarios {
   TestClient, anonymous, checkpoint, kill, move_clock, start, stored_rows, wait,
 }
-import ../share/foods { Food }
 import ../share/profile { Profile }
 import ../share/terms { Terms }
-import ./account { joined, signed_in }
 import ./answers
 import ./freezer { lot }
-import ./households { change_as, change_details, household, midday, start_household }
-import ./housemates { move_in, move_out, own_id }
+import ./helpers/accounts { set_disabled, signed_in }
+import ./helpers/homes {
+  Departure, change_details, household, housemate_of, move_out, start_household,
+}
+import ./households { change_as, midday }
 import ./main { play }
 import ./offer { Offer }
 import ./offers { offer_to }
-import ./people
 import ./state { Household, Resident }
 import ./stocks { count_of, entry_of }
 
@@ -65,12 +65,6 @@ pub fn put_back(client: TestClient, id: Str) {
   client.send(Server.handovers.mark(id, is_handed_over: false))
 }
 
-pub fn housemate_of(host: TestClient) -> TestClient {
-  guest = joined("Di")
-  move_in(host, guest, "Di")
-  guest
-}
-
 fn traded(client: TestClient) -> List<Text> { traded_among(client.send(Server.offers.list())) }
 
 fn traded_among(listed: [OfferView]) -> List<Text> {
@@ -117,7 +111,7 @@ test "the offer that was made first comes first, whichever was accepted first" {
 test "handing over is saved for the whole household, and changes nothing else" {
   play(() => {
     (ann, bo, swap) = accepted_swap()
-    di = housemate_of(ann)
+    di = housemate_of(ann, "Di")
     wait(1m)
     (since, bos_offers) = (checkpoint(), bo.send(Server.offers.list()))
     other_rows = stored_rows("freezers") + stored_rows("offers")
@@ -167,7 +161,7 @@ test "two housemates hand over at the same moment, and neither gets an error" {
   play(() => {
     (ann, bo, swap) = accepted_swap()
     marking = Server.handovers.mark(swap, is_handed_over: true)
-    racing = [ann.new_call(marking), housemate_of(ann).new_call(marking)]
+    racing = [ann.new_call(marking), housemate_of(ann, "Di").new_call(marking)]
     simulate(only: [], () => {
       expect tasks.map(racing, call => call.send().status()) == [200, 200]
     })
@@ -224,8 +218,8 @@ test "an offer that isn't accepted can't be marked" (is_handed_over: Bool) {
 test "the list stays with the household when its people come and go" {
   play(() => {
     (ann, _, swap) = accepted_swap()
-    di = housemate_of(ann)
-    move_out(di, ann)
+    di = housemate_of(ann, "Di")
+    move_out(di, "Ann")
     expect hand_over(ann, swap) fails e and e.code == "no_household"
     start_household(ann, "Ann", "Nome")
     expect hand_over(ann, swap) fails e and e.kind is :not_found
@@ -288,22 +282,17 @@ test "a trade stays on the list after 720 hours, but its contact details don't" 
   })
 }
 
-type Departure = moves_away | leaves | is_disabled
-
-fn depart(client: TestClient, departure: Departure) {
-  match departure {
-    :moves_away => change_details(client, community: "Nome")
-    :leaves => move_out(client, client)
-    :is_disabled => signed_in("admin").send(Server.people.set_disabled(own_id(client), true))
-  }
-}
-
 test "a trade stays on the list when the other household has gone, but its details don't" (
   departure: Departure,
 ) {
   play(() => {
     (ann, bo, swap) = accepted_swap()
-    depart(bo, departure)
+    match departure {
+      :moves_away => change_details(bo, community: "Nome")
+      :leaves => move_out(bo, "Bo")
+      :is_disabled => set_disabled("Bo", true)
+    }
+
     expect to_hand_over(ann) == [swap] and contacts(ann) == [none]
     hand_over(ann, swap)
     expect traded(ann) == [swap]

@@ -5,43 +5,15 @@ import server/saved_state
 import server/scenarios { TestClient, anonymous, move_clock }
 import ../share/stock { day }
 import ../share/terms { Terms }
-import ./account { join_by_form, joined, signed_in }
 import ./answers
 import ./freezer { holding, lot }
-import ./housemates { move_in, move_out, own_id }
+import ./helpers/accounts { join_by_form, joined, set_disabled, signed_in }
+import ./helpers/homes {
+  change_details, household, housemate_of, move_in, move_out, start_household,
+}
 import ./main { play }
 import ./neighbors { ann_and_bo }
 import ./offers { offer_to, salmon_for_berries }
-import ./people
-
-// Has someone join and start a household, which is called "Ann's house" for Ann.
-pub fn household(name: Str, community: Str = "Bethel") -> TestClient {
-  client = joined(name)
-  start_household(client, name, community)
-  client
-}
-
-pub fn start_household(client: TestClient, name: Str, community: Str) {
-  profile = Profile { name: "{name}'s house", community, contact: "Ask for {name} on channel 68" }
-  client.send(Server.households.start(profile))
-}
-
-// Saves a household's details, with whichever of them are given changed.
-pub fn change_details(
-  client: TestClient,
-  name: Str? = none,
-  community: Str? = none,
-  contact: Str? = none,
-) {
-  was = client.send(Server.households.mine())
-  profile = Profile {
-    name: name else was.name,
-    community: community else was.community,
-    contact: contact else was.contact,
-  }
-
-  _ = client.send(Server.households.update(Edit.of(was, profile)))
-}
 
 test "a newcomer joins and sets up a household" with scenarios, test_tabs {
   set_time_limit(120s)
@@ -73,12 +45,12 @@ test "someone who has started three households in a day waits, or joins another"
     ann = joined("Ann")
     for _ in 0..3 {
       start_household(ann, "Ann", "Bethel")
-      move_out(ann, ann)
+      move_out(ann, "Ann")
       move_clock(1h)
     }
 
     move_in(household("Bo"), ann, "Ann")
-    move_out(ann, ann)
+    move_out(ann, "Ann")
     move_clock(20h)
     expect start_household(ann, "Ann", "Bethel") fails e
       and e.message == "You've started 3 households in a day. Try again tomorrow."
@@ -153,16 +125,15 @@ test "nobody takes a neighbor's name by moving or renaming" with scenarios {
 
 test "a name is kept while its people are disabled, and freed when the last leaves" with scenarios {
   play(() => {
-    (bos_id, mal, admin) = (own_id(household("Bo")), joined("Mal"), signed_in("admin"))
-    admin.send(Server.people.set_disabled(bos_id, true))
+    (_, mal) = (household("Bo"), joined("Mal"))
+    set_disabled("Bo", true)
     expect start_as(mal, "Bo's house") fails e and e.message == name_is_taken
 
-    admin.send(Server.people.set_disabled(bos_id, false))
-    (bo, cy) = (signed_in("Bo"), joined("Cy"))
-    move_in(bo, cy, "Cy")
-    move_out(cy, cy)
+    set_disabled("Bo", false)
+    bo = signed_in("Bo")
+    move_out(housemate_of(bo, "Cy"), "Cy")
     expect start_as(mal, "Bo's house") fails e and e.message == name_is_taken
-    move_out(bo, bo)
+    move_out(bo, "Bo")
     start_as(mal, "Bo's house")
   })
 }

@@ -1,33 +1,17 @@
 import test_tabs { css }
-import server/scenarios { TestClient, becomes_true, stored_rows }
-import ./account { joined, signed_in }
+import server/scenarios { becomes_true, stored_rows }
 import ./answers
-import ./households { household }
+import ./helpers/accounts { joined, set_disabled }
+import ./helpers/homes {
+  household, household_id_of, housemate_of, move_in, move_out, send_invitation,
+}
+import ./households
 import ./main { play }
 import ./neighbors { ann_and_bo }
-import ./offers { id_of, offer_to, salmon_for_berries }
-import ./people
+import ./offers { offer_to, salmon_for_berries }
 import ./stocks { count_of, put_away }
 
 with scenarios
-
-pub fn send_invitation(host: TestClient, name: Str) {
-  host.send(Server.housemates.invite(Email.read("{name}@example.com") else never))
-}
-
-pub fn move_in(host: TestClient, guest: TestClient, name: Str) {
-  send_invitation(host, name)
-  guest.send(Server.housemates.join(guest.send(Server.housemates.my_invitations())[0].household_id))
-}
-
-pub fn move_out(host: TestClient, guest: TestClient) {
-  (id, people) = (own_id(guest), host.send(Server.housemates.roster()).people)
-  host.send(Server.housemates.remove(Seen.of(people.first_where(it => it.id == id) else never)))
-}
-
-pub fn own_id(client: TestClient) -> Text {
-  (client.send(Server.housemates.roster()).people.first_where(it => it.is_you) else never).id
-}
 
 test "a housemate shares the freezer and the offers, until they're removed" {
   play(() => {
@@ -38,19 +22,21 @@ test "a housemate shares the freezer and the offers, until they're removed" {
     expect count_of(cy, :salmon) == 10 and count_of(bo, :salmon) == 10
 
     send_invitation(cy, "Cy")
-    move_out(bo, cy)
+    move_out(bo, "Cy")
     expect cy.send(Server.stocks.outlook()) fails e and e.code == "no_household"
-    expect cy.send(Server.housemates.join(id_of(ann, "Bo"))) fails e and e.kind is :not_found
+    expect cy.send(Server.housemates.join(household_id_of(ann, "Bo"))) fails e
+      and e.kind is :not_found
   })
 }
 
 test "someone who is removed needs a new invitation, even if they were invited twice" {
   play(() => {
-    ((ann, bo), cy) = (ann_and_bo(), joined("Cy"))
-    move_in(ann, cy, "Cy")
+    (ann, bo) = ann_and_bo()
+    cy = housemate_of(ann, "Cy")
     for name in ["Cy", "Di"] { send_invitation(ann, name) }
-    move_out(ann, cy)
-    expect cy.send(Server.housemates.join(id_of(bo, "Ann"))) fails e and e.kind is :not_found
+    move_out(ann, "Cy")
+    expect cy.send(Server.housemates.join(household_id_of(bo, "Ann"))) fails e
+      and e.kind is :not_found
     expect ann.send(Server.housemates.roster()).invited == ["di@example.com"]
 
     move_in(ann, cy, "Cy")
@@ -60,8 +46,8 @@ test "someone who is removed needs a new invitation, even if they were invited t
 
 test "a housemate can't accept their own household's offer" {
   play(() => {
-    ((ann, _), cy) = (ann_and_bo(), joined("Cy"))
-    move_in(ann, cy, "Cy")
+    (ann, _) = ann_and_bo()
+    cy = housemate_of(ann, "Cy")
     id = offer_to(ann, "Bo", salmon_for_berries(8, 6))
     expect cy.send(Server.answers.accept(id)) fails e and e.kind is :forbidden
   })
@@ -70,7 +56,7 @@ test "a housemate can't accept their own household's offer" {
 test "nobody joins by another's invitation, a canceled one, or while they have a household" {
   play(() => {
     ((ann, bo), cy, mal) = (ann_and_bo(), joined("Cy"), joined("Mal"))
-    joining = Server.housemates.join(id_of(bo, "Ann"))
+    joining = Server.housemates.join(household_id_of(bo, "Ann"))
     for name in ["Bo", "Cy"] { send_invitation(ann, name) }
     expect mal.send(Server.housemates.my_invitations()).is_empty()
     expect mal.send(joining) fails e and e.kind is :not_found
@@ -88,7 +74,8 @@ test "an invitation isn't for an address that's only like the guest's" {
     }
 
     expect cy.send(Server.housemates.my_invitations()).is_empty()
-    expect cy.send(Server.housemates.join(id_of(bo, "Ann"))) fails e and e.kind is :not_found
+    expect cy.send(Server.housemates.join(household_id_of(bo, "Ann"))) fails e
+      and e.kind is :not_found
   })
 }
 
@@ -120,19 +107,19 @@ test "a household closes when its last person leaves, and no neighbor can make t
 
 test "a household can't be seen, traded with or joined while its only person is disabled" {
   play(() => {
-    ((ann, bo), admin) = (ann_and_bo(), signed_in("admin"))
+    (ann, bo) = ann_and_bo()
     earlier = offer_to(ann, "Bo", salmon_for_berries(1, 1))
     bo.send(Server.answers.accept(earlier))
-    (anns_id, offer_id) = (own_id(ann), offer_to(ann, "Bo", salmon_for_berries(8, 6)))
-    joining = Server.housemates.join(id_of(bo, "Ann"))
+    offer_id = offer_to(ann, "Bo", salmon_for_berries(8, 6))
+    joining = Server.housemates.join(household_id_of(bo, "Ann"))
     send_invitation(ann, "Cy")
-    admin.send(Server.people.set_disabled(anns_id, true))
+    set_disabled("Ann", true)
     expect bo.send(Server.neighbors.list()).is_empty()
     expect bo.send(Server.answers.accept(offer_id)) fails e and e.message.contains("no longer")
     expect bo.send(Server.offers.one(earlier)).partner_contact is none
     expect joined("Cy").send(joining) fails e and e.kind is :not_found
 
-    admin.send(Server.people.set_disabled(anns_id, false))
+    set_disabled("Ann", false)
     expect bo.send(Server.offers.one(earlier)).partner_contact == "Ask for Ann on channel 68"
     bo.send(Server.answers.accept(offer_id))
   })
@@ -159,8 +146,8 @@ test "Ann invites Cy, who joins and later leaves" with test_tabs {
 test "two people leave at once, and the last is warned before the freezer is erased"
     with test_tabs {
   play(() => {
-    ((ann, _), cy) = (ann_and_bo(), joined("Cy"))
-    move_in(ann, cy, "Cy")
+    (ann, _) = ann_and_bo()
+    cy = housemate_of(ann, "Cy")
     (hers, his) = (ann.open_tab("/household"), cy.open_tab("/household"))
     for tab in [hers, his] { tab.click("Leave this household") }
     for tab in [his, hers] { tab.click("Yes, leave") }
@@ -194,7 +181,7 @@ test "leaving does just what its warning said, or nothing" with test_tabs {
     }
 
     for i in when_asked..when_saved { move_in(ann, guests[i], names[i]) }
-    for i in when_saved..when_asked { move_out(ann, guests[i]) }
+    for i in when_saved..when_asked { move_out(ann, names[i]) }
     scenarios.wait(10s)
     if not is_late { tab.click("Yes, leave") }
 

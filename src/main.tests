@@ -3,13 +3,13 @@ import calls { Edit, Seen }
 import server/scenarios { TestClient, move_clock }
 import ../share/planning { Choices, Trade }
 import ../share/terms { Terms }
-import ./account { joined, signed_in }  // so that stet eval has `joined`
 import ./answers
 import ./freezer { lot }
 import ./handovers { Outstanding, to_hand_over }
-import ./households { change_details, household }
+import ./helpers/accounts { joined, signed_in }  // so that stet eval has `joined`
+import ./helpers/homes { change_details, household, household_id_of }
 import ./neighbors
-import ./offers { id_of }
+import ./offers
 import ./plans
 import ./stocks { count_of, entry_of }
 
@@ -371,7 +371,7 @@ test "the server agrees with a plain model of a village" (steps: Steps) with sce
     }
 
     var clients = Who.all.map(who => household(who.name))
-    ids = Who.all.map(who => id_of(clients[(Int(who) + 1) % 3], who.name))
+    ids = Who.all.map(who => household_id_of(clients[(Int(who) + 1) % 3], who.name))
     for who, house in village.houses {
       clients[who].send(Server.stocks.add(:salmon, entry_of(house.packages, 2, house.harvest_day)))
     }

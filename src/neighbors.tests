@@ -1,11 +1,11 @@
 import test_tabs { css }
 import server/scenarios { TestClient, becomes_true }
-import ./account { joined }
-import ./households { household }
+import ./answers
+import ./helpers/accounts { joined }
+import ./helpers/homes { household }
 import ./main { play }
 import ./offers { offer_to, salmon_for_berries }
 import ./stocks { put_away, recount }
-import ./answers
 
 with scenarios
 

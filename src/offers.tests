@@ -1,23 +1,18 @@
 import test_tabs { css }
 import server/scenarios { TestClient, becomes_true, move_clock, wait }
-import ./account { signed_in }
+import ../share/foods { Food }
 import ./answers
 import ./freezer { lot }
-import ./households { change_details, household }
+import ./helpers/accounts { signed_in }
+import ./helpers/homes { change_details, household, household_id_of }
 import ./main { play }
 import ./neighbors { ann_and_bo }
 import ./stocks { count_of, put_away }
-import ../share/foods { Food }
 
 with scenarios
 
-pub fn id_of(asker: TestClient, name: Str) -> Text {
-  everyone = asker.send(Server.neighbors.list())
-  (everyone.first_where(it => it.name == "{name}'s house") else panic("not a neighbor")).id
-}
-
 pub fn offer_to(proposer: TestClient, name: Str, deal: Terms, note: Note = "") -> Text {
-  proposer.send(Server.offers.propose(id_of(proposer, name), deal, note))
+  proposer.send(Server.offers.propose(household_id_of(proposer, name), deal, note))
 }
 
 pub fn salmon_for_berries(salmon: Int, berries: Int) -> Terms {
@@ -58,7 +53,7 @@ test "nobody can offer or ask for more than is spare" {
 test "a household can't make an offer to itself, or to one in another place" {
   play(() => {
     ((ann, bo), far) = (ann_and_bo(), household("Cy", community: "Nome"))
-    asking = Server.offers.propose(id_of(bo, "Ann"), Terms { gets: lot(1, :salmon) }, "")
+    asking = Server.offers.propose(household_id_of(bo, "Ann"), Terms { gets: lot(1, :salmon) }, "")
     expect ann.send(asking) fails e and e.kind is :not_found
     expect far.send(asking) fails e and e.kind is :not_found
   })

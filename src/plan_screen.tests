@@ -2,14 +2,13 @@
 import test_tabs { BrowserTab, css }
 import server/scenarios { TestClient, becomes_true, checkpoint, wait }
 import ../share/terms { Terms }
-import ./account { joined }
 import ./answers
 import ./freezer { lot }
-import ./households { household }
-import ./housemates { move_in }
+import ./helpers/homes { household, housemate_of }
+import ./helpers/mailboxes { mails_since }
 import ./main { play }
 import ./offers { offer_to }
-import ./plans { bethel, mails_since, make_and_withdraw, offers_of, only_blueberries }
+import ./plans { bethel, make_and_withdraw, offers_of, only_blueberries }
 import ./stocks { recount }
 
 with scenarios, test_tabs
@@ -244,8 +243,8 @@ test "a plan that has changed isn't sent, and the new one keeps our choices and 
 
 test "someone whose housemate has just sent the plan is told so, and keeps their note" {
   play(() => {
-    (ann, al) = (bethel().0, joined("Al"))
-    move_in(ann, al, "Al")
+    ann = bethel().0
+    al = housemate_of(ann, "Al")
     (hers, his) = (ann.open_tab("/matches"), al.open_tab("/matches"))
     hers.type(note_field, "Saturday?")
     hers.set_network(:late_request(1s))

@@ -1,15 +1,14 @@
 import tasks
-import server/scenarios { Checkpoint, TestClient, checkpoint, move_clock, wait }
+import server/scenarios { TestClient, checkpoint, move_clock }
 import ../share/foods { Food }
-import ../share/planning { Choices, in_words }
+import ../share/planning { in_words }
 import ../share/terms { Terms }
-import ./account { joined }
 import ./answers
 import ./freezer { lot }
-import ./households { change_details, household }
-import ./housemates { move_in }
+import ./helpers/homes { change_details, household, household_id_of, housemate_of }
+import ./helpers/mailboxes { mails_since }
 import ./main { play }
-import ./offers { id_of, offer_to }
+import ./offers { offer_to }
 import ./stocks { count_of, entry_of, recount }
 
 with scenarios
@@ -72,7 +71,7 @@ fn figures_of(client: TestClient, choices: Choices = Choices {}) -> List<Text> {
 
 fn choosing(asker: TestClient, name: Str, is_in: Bool) -> Choices {
   var choices = Choices {}
-  choices.is_in[id_of(asker, name)] = is_in
+  choices.is_in[household_id_of(asker, name)] = is_in
   choices
 }
 
@@ -219,12 +218,6 @@ pub fn try_plans(outsiders: [TestClient]) {
   }
 }
 
-// How many mails Ann, Bo, Cy and Di have been sent.
-pub fn mails_since(since: Checkpoint) -> List<Int> {
-  wait(20s)
-  ["Ann", "Bo", "Cy", "Di"].map(name => Int(since.outgoing_calls("MAIL {name}@example.com").size))
-}
-
 // Oldest first, and from this household's side.
 pub fn offers_of(client: TestClient) -> List<Text> {
   client.send(Server.offers.list()).reversed().map(it => {
@@ -312,8 +305,8 @@ test "only the whole plan that our choices give can be sent, and never an empty 
 test "two housemates send one plan at the same moment, and its offers are made once" {
   set_time_limit(2m)
   play(() => {
-    (ann, al) = (bethel().0, joined("Al"))
-    move_in(ann, al, "Al")
+    ann = bethel().0
+    al = housemate_of(ann, "Al")
     (sending, since) = (Server.plans.send(Choices {}, shown_to(ann), ""), checkpoint())
     racing = [ann.new_call(sending), al.new_call(sending)]
     simulate(only: [], () => {
@@ -338,7 +331,8 @@ test "a crash or a failing disk never leaves part of a plan, or sends it twice" 
 }
 
 pub fn make_and_withdraw(ann: TestClient, count: Int) {
-  asking = Server.offers.propose(id_of(ann, "Di"), Terms { gets: lot(1, :blueberries) }, "")
+  asking =
+    Server.offers.propose(household_id_of(ann, "Di"), Terms { gets: lot(1, :blueberries) }, "")
   for _ in 0..count { ann.send(Server.answers.withdraw(ann.send(asking))) }
 }
 

@@ -6,14 +6,16 @@ import server/two_worlds
 import ../share/foods { Food }
 import ../share/forecasting { Entry }
 import ../share/profile { Profile }
-import ./account { joined, mailed_code, signed_in }
 import ./freezer { lot }
 import ./handovers { accepted_swap, cys_household, hand_over, put_back }
-import ./households { change_details, household }
-import ./housemates { send_invitation }
+import ./helpers/accounts { joined, signed_in }
+import ./helpers/homes { change_details, household, household_id_of, send_invitation }
+import ./helpers/mailboxes { mailed_code }
+import ./households
+import ./housemates
 import ./main { play }
 import ./neighbors { ann_and_bo }
-import ./offers { id_of, offer_to, salmon_for_berries }
+import ./offers { offer_to, salmon_for_berries }
 import ./plans { send_and_withdraw, try_plans }
 import ./reset
 import ./stocks { entry_of, put_away, recount }
@@ -27,7 +29,7 @@ fn try_to_get_in(outsiders: [TestClient], host: TestClient, host_id: Str) {
   send_invitation(host, "Di")
   (_, since) = (joined("mal"), checkpoint())
   anonymous().send(Server.reset.send_link("mal@example.com"))
-  (code, anns_id) = (mailed_code("mal", since), id_of(host, "Ann"))
+  (code, anns_id) = (mailed_code("mal", since), household_id_of(host, "Ann"))
   for outsider in outsiders {
     _ = outsider.post_call(Server.reset.set_password(code, "another-password"))
     expect outsider.send(Server.housemates.join(anns_id)) fails _
@@ -95,7 +97,7 @@ test "nobody else can tell what's in a freezer, beyond its spares and shortages"
     expect offer_to(bo, "Ann", Terms { gets: lot(14, :salmon) }) fails _
     bo.send(Server.answers.accept(offer_to(ann, "Bo", salmon_for_berries(8, 6))))
     _ = offer_to(bo, "Ann", Terms { gets: lot(2, :salmon) })
-    try_to_get_in(outsiders, bo, id_of(ann, "Bo"))
+    try_to_get_in(outsiders, bo, household_id_of(ann, "Bo"))
   })
 }
 
@@ -103,7 +105,7 @@ test "nobody else can tell an offer's terms or note, or who made it" {
   set_time_limit(5m)
   two_worlds.run(play, worlds => {
     ((ann, bo), cy) = (ann_and_bo(), household("Cy"))
-    (anns_id, bos_id) = (id_of(cy, "Ann"), id_of(cy, "Bo"))
+    (anns_id, bos_id) = (household_id_of(cy, "Ann"), household_id_of(cy, "Bo"))
     outsiders = [cy, joined("Di"), signed_in("admin"), anonymous()]
     put_away(cy, :salmon, 2, 1)
     put_away(cy, :blueberries, 37, 3)
@@ -123,7 +125,7 @@ test "nobody else can tell an offer's terms or note, or who made it" {
     _ = offer_to(cy, "Ann", salmon_for_berries(10, 7).flipped())
     _ = offer_to(cy, "Ann", Terms { gets: lot(1, :salmon) })
     _ = offer_to(cy, "Bo", Terms { gets: lot(7, :blueberries) })
-    try_to_get_in(outsiders, cy, id_of(ann, "Cy"))
+    try_to_get_in(outsiders, cy, household_id_of(ann, "Cy"))
   })
 }
 
@@ -157,7 +159,7 @@ test "nobody can tell how to reach a household until an offer between them is ac
     recount(ann, :salmon, 17)
     expect bo.send(Server.offers.list()).map(it => it.stage)
       == [:theirs_to_answer, :yours_to_answer, :withdrawn, :declined, :expired]
-    try_to_get_in(outsiders, bo, id_of(ann, "Bo"))
+    try_to_get_in(outsiders, bo, household_id_of(ann, "Bo"))
   })
 }
 
@@ -184,7 +186,7 @@ test "nobody can tell how to reach a household from an old trade, or from anothe
       () => ann.post_call(Server.households.update(Edit.of(was, first))),
       () => ann.post_call(Server.households.update(Edit.of(was, second))),
     )
-    try_to_get_in(outsiders, bo, id_of(ann, "Bo"))
+    try_to_get_in(outsiders, bo, household_id_of(ann, "Bo"))
   })
 }
 
@@ -204,6 +206,6 @@ test "nobody else can tell whether a household has handed a trade over" {
     hand_over(bo, swap)
     put_back(bo, swap)
     _ = offer_to(bo, "Ann", Terms { gets: lot(1, :salmon) })
-    try_to_get_in(outsiders, bo, id_of(ann, "Bo"))
+    try_to_get_in(outsiders, bo, household_id_of(ann, "Bo"))
   })
 }

@@ -4,6 +4,7 @@ import ../share/foods { Food }
 import ../share/stock { Stock, counted, day }
 import ../share/terms { Terms }
 import ./freezer { holding, lot }
+import ./helpers/homes { Departure }
 
 // Ann, Bo and Cy each have a household, whose id is "anns", "bos" or "cys". Ann and Bo each need
 // 10 packages, so they can just spare what's in Ann's open offer.
@@ -235,8 +236,6 @@ test "an offer is dated when it's made, and answered before it expires" {
     })
   }
 }
-
-type Departure = moves_away | leaves | is_disabled
 
 fn village_after(name: Str, departure: Departure) -> State {
   var db = village()

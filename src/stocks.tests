@@ -3,11 +3,11 @@ import server/scenarios { TestClient, anonymous, kill, move_clock, start, wait }
 import ../share/forecasting { Count }
 import ../share/stock { PerWeek, day }
 import ../share/terms { Terms }
-import ./account { joined }
 import ./answers
 import ./freezer { lot }
 import ./handovers { accepted_swap }
-import ./households { household }
+import ./helpers/accounts { joined }
+import ./helpers/homes { household }
 import ./main { play }
 import ./offers { offer_to }
 
