@@ -4,8 +4,8 @@ import server/scenarios { TestClient, becomes_true, kill, start, wait }
 import ../share/terms { Terms }
 import ./answers
 import ./freezer { lot }
-import ./handovers { counts, stocked }
-import ./helpers/homes { change_details }
+import ./helpers/freezers { counts_of }
+import ./helpers/homes { change_details, household }
 import ./main { play }
 import ./offers { offer_to }
 
@@ -18,8 +18,8 @@ fn moose_for_salmon(bo: TestClient, moose: Int, salmon: Int) -> Text {
 // Ann has Offers open, and Bo replaces the offer that she's reading. Returns his new offer's id
 // too.
 fn replaced_offer() -> (TestClient, TestClient, BrowserTab, Text) {
-  ann = stocked("Ann", [(:salmon, 50), (:moose, 3)])
-  bo = stocked("Bo", [(:salmon, 0), (:moose, 32)])
+  ann = household("Ann", foods: [(:salmon, 50), (:moose, 3)])
+  bo = household("Bo", foods: [(:salmon, 0), (:moose, 32)])
   first = moose_for_salmon(bo, 12, 12)
   tab = ann.open_tab("/offers")
   bo.send(Server.answers.withdraw(first))
@@ -38,15 +38,16 @@ test "Accept asks before it takes an offer that has replaced the one that was re
     if each(false, true) { tab.double_click("Accept") } else { tab.click("Accept") }
     wait(5s)
     asked = "Give Bo's house 30 packages of salmon, and get 1 package of moose?"
-    expect counts(ann, bo) == [50, 3, 0, 32] and question(tab) == asked
+    expect counts_of([ann, bo], [:salmon, :moose]) == [50, 3, 0, 32] and question(tab) == asked
 
     tab.click("Cancel")
     wait(1s)
-    expect counts(ann, bo) == [50, 3, 0, 32] and question(tab) is none
+    expect counts_of([ann, bo], [:salmon, :moose]) == [50, 3, 0, 32] and question(tab) is none
     tab.click("Accept")
     expect question(tab) == asked
     tab.click(yes)
-    expect counts(ann, bo) == [20, 4, 30, 31] and tab.address() == "/offers/{id}"
+    expect counts_of([ann, bo], [:salmon, :moose]) == [20, 4, 30, 31]
+      and tab.address() == "/offers/{id}"
   })
 }
 
@@ -59,7 +60,7 @@ test "pressing Enter twice on Accept doesn't answer its question" {
     wait(each(0s, 1s))
     tab.press("enter")
     wait(5s)
-    expect counts(ann, bo) == [50, 3, 0, 32]
+    expect counts_of([ann, bo], [:salmon, :moose]) == [50, 3, 0, 32]
   })
 }
 
@@ -82,11 +83,11 @@ test "no answer moves any food once the offer in the question is replaced too" {
       expect becomes_true(10s, () => tab.is_visible("This offer has already been withdrawn."))
     }
 
-    expect counts(ann, bo) == [50, 3, 0, 32]
+    expect counts_of([ann, bo], [:salmon, :moose]) == [50, 3, 0, 32]
 
     tab.reload()
     tab.click("Accept")
-    expect counts(ann, bo) == [21, 4, 29, 31]
+    expect counts_of([ann, bo], [:salmon, :moose]) == [21, 4, 29, 31]
   })
 }
 
@@ -99,7 +100,7 @@ test "saying yes accepts the offer in the question alone, though another has com
     _ = offer_to(bo, "Ann", Terms { gets: lot(30, :salmon) })
     wait(1s)
     tab.click(yes)
-    expect counts(ann, bo) == [20, 4, 30, 31]
+    expect counts_of([ann, bo], [:salmon, :moose]) == [20, 4, 30, 31]
   })
 }
 
@@ -122,7 +123,7 @@ test "an offer's own page takes one press, even if it arrived while Offers was o
     wait(1s)
     tab.visit("/offers/{id}")
     tab.click("Accept")
-    expect counts(ann, bo) == [20, 4, 30, 31]
+    expect counts_of([ann, bo], [:salmon, :moose]) == [20, 4, 30, 31]
   })
 }
 
@@ -173,8 +174,8 @@ test "one press accepts just the offers that were there when Offers was opened" 
 ) {
   set_time_limit(5m)
   play(() => {
-    ann = stocked("Ann", [(:salmon, 50), (:moose, 3)])
-    neighbors = Neighbor.all.map(it => stocked(it.name, [(:moose, 32)]))
+    ann = household("Ann", foods: [(:salmon, 50), (:moose, 3)])
+    neighbors = Neighbor.all.map(it => household(it.name, foods: [(:moose, 32)]))
     var waiting = List<Waiting>()
     put_offer(edit waiting, neighbors, first, is_late: false)
     tab = ann.open_tab("/offers")

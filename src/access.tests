@@ -7,12 +7,12 @@ import ../share/terms { Terms }
 import ./answers
 import ./freezer { lot }
 import ./helpers/accounts { invited, joined, signed_in }
+import ./helpers/freezers { put_away }
 import ./helpers/homes { household, household_id_of, move_in, send_invitation }
 import ./main { play }
 import ./offers { offer_to, salmon_for_berries }
 import ./people
 import ./plans { send_and_withdraw, try_plans }
-import ./stocks { put_away }
 
 // This fails if a user can see or change what's another's, or use what's only for staff. It finds
 // each export by itself.

@@ -7,23 +7,14 @@ import ../share/stock { Hundredths }
 import ../share/terms { Terms }
 import ./freezer { lot }
 import ./helpers/accounts { signed_in }
+import ./helpers/freezers { count_of, counts_of, entry_of, put_away, recount }
 import ./helpers/homes { household }
 import ./main { play }
 import ./neighbors { ann_and_bo }
 import ./offers { offer_to, salmon_for_berries }
-import ./stocks { count_of, entry_of, put_away, recount }
+import ./stocks
 
 with scenarios
-
-// Ann's salmon and blueberries, and then Bo's.
-pub fn counts(ann: TestClient, bo: TestClient) -> List<Int> {
-  [
-    count_of(ann, :salmon),
-    count_of(ann, :blueberries),
-    count_of(bo, :salmon),
-    count_of(bo, :blueberries),
-  ]
-}
 
 test "accepting changes both freezers once, and tells each how to reach the other" {
   play(() => {
@@ -35,7 +26,7 @@ test "accepting changes both freezers once, and tells each how to reach the othe
     expect bo.send(Server.answers.accept(id)) fails e
       and e.message == "This offer has already been accepted."
     expect ann.send(Server.answers.withdraw(id)) fails e and e.message.contains("already")
-    expect counts(ann, bo) == [22, 10, 10, 31]
+    expect counts_of([ann, bo], [:salmon, :blueberries]) == [22, 10, 10, 31]
     expect ann.send(Server.offers.one(id)).partner_contact == "Ask for Bo on channel 68"
     expect bo.send(Server.offers.one(id)).partner_contact == "Ask for Ann on channel 68"
   })
@@ -53,18 +44,18 @@ test "accepting rechecks both freezers, and changes neither if one would be left
     recount(ann, :salmon, 28)
     recount(bo, :blueberries, 35)
     expect bo.send(accepting) fails e and e.message.starts_with("You can spare only 5 packages")
-    expect counts(ann, bo) == [28, 4, 2, 35]
+    expect counts_of([ann, bo], [:salmon, :blueberries]) == [28, 4, 2, 35]
 
     recount(bo, :blueberries, 36)
     bo.send(accepting)
-    expect counts(ann, bo) == [20, 10, 10, 30]
+    expect counts_of([ann, bo], [:salmon, :blueberries]) == [20, 10, 10, 30]
   })
 }
 
 test "an offer can't be accepted once the giver's harvest date has come, or after 14 days" {
   play(() => {
     (ann, bo) = ann_and_bo()
-    ann.send(Server.stocks.add(:moose, entry_of(50, 1, 13)))
+    put_away(ann, :moose, 50, 1, harvest_day: 13)
     moose = offer_to(ann, "Bo", Terms { gives: lot(2, :moose) })
     salmon = offer_to(ann, "Bo", Terms { gives: lot(2, :salmon) })
     for (days, id, reason) in [(13, moose, "can't spare any moose"), (1, salmon, "has expired")] {
@@ -107,7 +98,7 @@ test "an offer that was declined or withdrawn moves nothing" {
     expect bo.send(Server.answers.accept(declined)) fails e and e.message.contains("been declined")
     expect bo.send(Server.answers.accept(withdrawn)) fails e
       and e.message.contains("been withdrawn")
-    expect counts(ann, bo) == [30, 4, 2, 37]
+    expect counts_of([ann, bo], [:salmon, :blueberries]) == [30, 4, 2, 37]
   })
 }
 
@@ -158,7 +149,8 @@ test "an acceptance races a withdrawal or a recount, and just one of them works"
 
     expect worked[0] != worked[1]
     untraded = [if is_recount { 20 } else { 30 }, 4, 2, 37]
-    expect counts(ann, bo) == if worked[1] { [22, 10, 10, 31] } else { untraded }
+    expect counts_of([ann, bo], [:salmon, :blueberries])
+      == if worked[1] { [22, 10, 10, 31] } else { untraded }
   })
 }
 
@@ -169,9 +161,9 @@ test "a crash or a failing disk never leaves half of a swap, or makes it twice" 
     accepting = Server.answers.accept(offer_to(ann, "Bo", salmon_for_berries(3, 2)))
     same_call = bo.with_header("idempotency-key", "first-try")
     _ = simulate(() => same_call.post_call(accepting))
-    expect counts(ann, bo) is [30, 4, 2, 37] | [27, 6, 5, 35]
+    expect counts_of([ann, bo], [:salmon, :blueberries]) is [30, 4, 2, 37] | [27, 6, 5, 35]
     same_call.send(accepting)
-    expect counts(ann, bo) == [27, 6, 5, 35]
+    expect counts_of([ann, bo], [:salmon, :blueberries]) == [27, 6, 5, 35]
   })
 }
 
@@ -207,11 +199,11 @@ type DaysOpen = Int where 0 <= it <= 13
 // other.
 data Side { given: Few, kept: Few, has: Few, quarters_a_week: Quarters, harvest_day: Few }
 
-fn stocked_for(name: Str, side: Side, gives: Food, gets: Food) -> TestClient {
+fn household_for(name: Str, side: Side, gives: Food, gets: Food) -> TestClient {
   (client, per_week) = (household(name), Hundredths.units(side.quarters_a_week * 25))
   plenty = side.given + 1 + side.kept + side.quarters_a_week * 2
-  client.send(Server.stocks.add(gives, entry_of(plenty, per_week, 56 - side.harvest_day)))
-  client.send(Server.stocks.add(gets, entry_of(side.has, per_week, side.harvest_day + 1)))
+  put_away(client, gives, plenty, per_week, harvest_day: 56 - side.harvest_day)
+  put_away(client, gets, side.has, per_week, harvest_day: side.harvest_day + 1)
   client
 }
 
@@ -228,8 +220,8 @@ test "each household's preview is what it sees after acceptance" (
 ) with test_tabs {
   set_time_limit(2m)
   play(() => {
-    ann = stocked_for("Ann", anns, gives: :salmon, gets: :blueberries)
-    bo = stocked_for("Bo", bos, gives: :blueberries, gets: :salmon)
+    ann = household_for("Ann", anns, gives: :salmon, gets: :blueberries)
+    bo = household_for("Bo", bos, gives: :blueberries, gets: :salmon)
     id = offer_to(ann, "Bo", salmon_for_berries(anns.given + 1, bos.given + 1))
     move_clock(24h * days)
     (hers, his) = (ann.open_tab("/offers/{id}"), bo.open_tab("/offers/{id}"))
@@ -281,7 +273,8 @@ test "someone whose Accept is overtaken by a recount is told why nothing moved" 
     recount(ann, :salmon, 20)
     refusal = "Ann's house can't spare any salmon. Neither freezer was changed."
     expect becomes_true(10s, () => tab.is_visible(refusal))
-    expect tab.is_disabled("Accept") and counts(ann, bo) == [20, 4, 2, 37]
+    expect tab.is_disabled("Accept")
+      and counts_of([ann, bo], [:salmon, :blueberries]) == [20, 4, 2, 37]
   })
 }
 
@@ -292,6 +285,7 @@ test "a swap is made once, whatever the network does" with test_tabs {
     tab.set_network(each(:lost_request(1), :lost_reply(1), :repeat(5s)))
     tab.click("Accept")
     wait(45s)
-    expect tab.is_visible("Accepted") and counts(ann, bo) == [27, 6, 5, 35]
+    expect tab.is_visible("Accepted")
+      and counts_of([ann, bo], [:salmon, :blueberries]) == [27, 6, 5, 35]
   })
 }

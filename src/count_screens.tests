@@ -7,11 +7,12 @@ import ../share/stock { day }
 import ../share/terms { Terms }
 import ./answers
 import ./freezer { lot }
-import ./handovers { accepted_swap, cys_household, hand_over, put_back, stocked, swap_on_offer }
+import ./handovers { accepted_swap, cys_household, hand_over, put_back, swap_on_offer }
+import ./helpers/freezers { count_of, forecast_of, put_away, recount }
 import ./helpers/homes { household, housemate_of }
 import ./main { play }
 import ./offers { offer_to }
-import ./stocks { count_of, forecast_of, put_away, recount }
+import ./stocks
 
 with scenarios, test_tabs
 
@@ -114,7 +115,8 @@ test "adding a food asks about just the one that's chosen" {
 test "the form totals the trades on our own list, and its box clears when a total changes" {
   set_time_limit(2m)
   play(() => {
-    ((ann, bo, swap), cy, di) = (accepted_swap(), cys_household(), stocked("Di", [(:salmon, 30)]))
+    ((ann, bo, swap), cy, di) =
+      (accepted_swap(), cys_household(), household("Di", foods: [(:salmon, 30)]))
     to_cy = offer_to(ann, "Cy", Terms { gives: lot(5, :salmon) })
     cy.send(Server.answers.accept(to_cy))
     from_di = offer_to(di, "Ann", Terms { gives: lot(3, :salmon) })
@@ -201,8 +203,8 @@ test "whoever counts as the form says is left with what they'll have after their
     + others
     + [Gift { ..last, is_salmon: true }]
   play(() => {
-    ann = stocked("Ann", [(:salmon, 99), (:moose, 99)])
-    bo = stocked("Bo", [(:salmon, 99), (:moose, 99)])
+    ann = household("Ann", foods: [(:salmon, 99), (:moose, 99)])
+    bo = household("Bo", foods: [(:salmon, 99), (:moose, 99)])
     ids = gifts.map(gift => make_gift(ann, bo, gift))
     if is_adding {
       ann.send(Server.stocks.remove(:salmon, Seen.of(forecast_of(ann, :salmon).entry)))
@@ -239,7 +241,7 @@ test "whoever counts as the form says is left with what they'll have after their
 
 // Returns Cy, four weeks after he was handed 12 moose that he didn't list.
 fn cy_with_moose() -> TestClient {
-  (bo, cy) = (stocked("Bo", [(:moose, 32)]), cys_household())
+  (bo, cy) = (household("Bo", foods: [(:moose, 32)]), cys_household())
   gift = offer_to(bo, "Cy", Terms { gives: lot(12, :moose) })
   cy.send(Server.answers.accept(gift))
   hand_over(cy, gift)
@@ -286,7 +288,7 @@ test "a count that has changed behind an open form has to be confirmed afresh" {
   set_time_limit(2m)
   is_corrected = each(true, false)
   play(() => {
-    ann = stocked("Ann", [(:salmon, 50)])
+    ann = household("Ann", foods: [(:salmon, 50)])
     tab = update_form(ann, :salmon)
     tab.type(rate_field, "2")
     if is_corrected { tab.type(count_field, "45") } else { tab.click("I still have 50 packages") }
@@ -319,7 +321,7 @@ test "no new date or rate is saved on a count above 0 that wasn't corrected or c
 ) {
   set_time_limit(5m)
   play(() => {
-    (ann, bo) = (household("Ann"), stocked("Bo", [(:cod, 99)]))
+    (ann, bo) = (household("Ann"), household("Bo", foods: [(:cod, 99)]))
     if origin == :gift {
       gift = offer_to(bo, "Ann", Terms { gives: lot(packages, :cod) })
       ann.send(Server.answers.accept(gift))
@@ -359,7 +361,7 @@ test "no new date or rate is saved on a count above 0 that wasn't corrected or c
 test "a food that a gift has taken past 9,999 can still be updated, but not raised" {
   set_time_limit(2m)
   play(() => {
-    (ann, bo) = (stocked("Ann", [(:cod, 40)]), stocked("Bo", [(:cod, 9_990)]))
+    (ann, bo) = (household("Ann", foods: [(:cod, 40)]), household("Bo", foods: [(:cod, 9_990)]))
     gift = offer_to(ann, "Bo", Terms { gives: lot(20, :cod) })
     bo.send(Server.answers.accept(gift))
     hand_over(bo, gift)

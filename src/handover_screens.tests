@@ -4,9 +4,10 @@ import ../share/terms { Terms }
 import ./answers
 import ./freezer { lot }
 import ./handovers {
-  accepted_swap, counts, cys_household, hand_over, swap_on_offer, to_hand_over, unaccepted_offers,
+  accepted_swap, cys_household, hand_over, swap_on_offer, to_hand_over, unaccepted_offers,
 }
 import ./helpers/accounts { signed_in }
+import ./helpers/freezers { counts_of }
 import ./helpers/homes { change_details, housemate_of }
 import ./main { play }
 import ./offers { offer_to }
@@ -49,7 +50,8 @@ test "an accepted swap is under To hand over for both, until each says that it's
       ]
     }
 
-    expect his.screen() == bos_screen and counts(ann, bo) == [38, 15, 12, 20]
+    expect his.screen() == bos_screen
+      and counts_of([ann, bo], [:salmon, :moose]) == [38, 15, 12, 20]
 
     change_details(bo, contact: "555-0102")
     hers.click("Not handed over yet")

@@ -8,6 +8,7 @@ import ../share/terms { Terms }
 import ./answers
 import ./freezer { lot }
 import ./helpers/accounts { set_disabled, signed_in }
+import ./helpers/freezers { counts_of }
 import ./helpers/homes {
   Departure, change_details, household, housemate_of, move_out, start_household,
 }
@@ -16,24 +17,13 @@ import ./main { play }
 import ./offer { Offer }
 import ./offers { offer_to }
 import ./state { Household, Resident }
-import ./stocks { count_of, entry_of }
 
 with scenarios
 
-// Each food is eaten at 1 a week, with its harvest 140 days off.
-pub fn stocked(name: Str, counts: List<(Food, Size)>) -> TestClient {
-  client = household(name)
-  for (food, packages) in counts {
-    client.send(Server.stocks.add(food, entry_of(packages, 1, 140)))
-  }
-
-  client
-}
-
 // Returns Ann, Bo and the id of her open offer of 12 salmon for 12 of his moose.
 pub fn swap_on_offer() -> (TestClient, TestClient, Text) {
-  ann = stocked("Ann", [(:salmon, 50), (:moose, 3)])
-  bo = stocked("Bo", [(:salmon, 0), (:moose, 32)])
+  ann = household("Ann", foods: [(:salmon, 50), (:moose, 3)])
+  bo = household("Bo", foods: [(:salmon, 0), (:moose, 32)])
   change_details(ann, contact: "555-0101")
   change_details(bo, contact: "Channel 68")
   (ann, bo, offer_to(ann, "Bo", Terms { gives: lot(12, :salmon), gets: lot(12, :moose) }))
@@ -45,7 +35,7 @@ pub fn accepted_swap() -> (TestClient, TestClient, Text) {
   (ann, bo, swap)
 }
 
-pub fn cys_household() -> TestClient { stocked("Cy", [(:salmon, 4)]) }
+pub fn cys_household() -> TestClient { household("Cy", foods: [(:salmon, 4)]) }
 
 // A trade that's listed has to be just as it's shown by itself.
 pub fn to_hand_over(client: TestClient) -> List<Text> {
@@ -75,11 +65,6 @@ fn contacts(client: TestClient) -> List<Text?> {
   client.send(Server.handovers.list()).map(it => it.partner_contact)
 }
 
-// Ann's salmon and moose, and then Bo's.
-pub fn counts(ann: TestClient, bo: TestClient) -> List<Int> {
-  [count_of(ann, :salmon), count_of(ann, :moose), count_of(bo, :salmon), count_of(bo, :moose)]
-}
-
 test "accepting puts a trade on both households' lists, with how to reach each other" {
   play(() => {
     ((ann, bo, swap), cy) = (swap_on_offer(), cys_household())
@@ -91,7 +76,8 @@ test "accepting puts a trade on both households' lists, with how to reach each o
     }
 
     expect contacts(ann) == ["Channel 68"] and contacts(bo) == ["555-0101"]
-    expect counts(ann, bo) == [38, 15, 12, 20] and to_hand_over(cy).is_empty()
+    expect counts_of([ann, bo], [:salmon, :moose]) == [38, 15, 12, 20]
+      and to_hand_over(cy).is_empty()
   })
 }
 
@@ -125,7 +111,7 @@ test "handing over is saved for the whole household, and changes nothing else" {
       expect traded(client) == [swap] and to_hand_over(client).is_empty()
     }
 
-    expect counts(ann, bo) == [38, 15, 12, 20]
+    expect counts_of([ann, bo], [:salmon, :moose]) == [38, 15, 12, 20]
     expect to_hand_over(bo) == [swap] and bo.send(Server.offers.list()) == bos_offers
 
     put_back(di, swap)

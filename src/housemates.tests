@@ -2,6 +2,7 @@ import test_tabs { css }
 import server/scenarios { becomes_true, stored_rows }
 import ./answers
 import ./helpers/accounts { joined, set_disabled }
+import ./helpers/freezers { count_of, put_away }
 import ./helpers/homes {
   household, household_id_of, housemate_of, move_in, move_out, send_invitation,
 }
@@ -9,7 +10,7 @@ import ./households
 import ./main { play }
 import ./neighbors { ann_and_bo }
 import ./offers { offer_to, salmon_for_berries }
-import ./stocks { count_of, put_away }
+import ./stocks
 
 with scenarios
 

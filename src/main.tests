@@ -7,11 +7,12 @@ import ./answers
 import ./freezer { lot }
 import ./handovers { Outstanding, to_hand_over }
 import ./helpers/accounts { joined, signed_in }  // so that stet eval has `joined`
+import ./helpers/freezers { count_of, entry_of, put_away }
 import ./helpers/homes { change_details, household, household_id_of }
 import ./neighbors
 import ./offers
 import ./plans
-import ./stocks { count_of, entry_of }
+import ./stocks
 
 // Starts the server and runs a scene.
 pub fn play(scene: fn()) {
@@ -373,7 +374,7 @@ test "the server agrees with a plain model of a village" (steps: Steps) with sce
     var clients = Who.all.map(who => household(who.name))
     ids = Who.all.map(who => household_id_of(clients[(Int(who) + 1) % 3], who.name))
     for who, house in village.houses {
-      clients[who].send(Server.stocks.add(:salmon, entry_of(house.packages, 2, house.harvest_day)))
+      put_away(clients[who], :salmon, house.packages, 2, harvest_day: house.harvest_day)
     }
 
     // Each run begins with offers that compete for Ann's spares. It ends by trying to accept them

@@ -2,10 +2,10 @@ import test_tabs { css }
 import server/scenarios { TestClient, becomes_true }
 import ./answers
 import ./helpers/accounts { joined }
+import ./helpers/freezers { put_away, recount }
 import ./helpers/homes { household }
 import ./main { play }
 import ./offers { offer_to, salmon_for_berries }
-import ./stocks { put_away, recount }
 
 with scenarios
 

@@ -4,10 +4,10 @@ import ../share/foods { Food }
 import ./answers
 import ./freezer { lot }
 import ./helpers/accounts { signed_in }
+import ./helpers/freezers { count_of, put_away }
 import ./helpers/homes { change_details, household, household_id_of }
 import ./main { play }
 import ./neighbors { ann_and_bo }
-import ./stocks { count_of, put_away }
 
 with scenarios
 

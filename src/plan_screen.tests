@@ -4,12 +4,12 @@ import server/scenarios { TestClient, becomes_true, checkpoint, wait }
 import ../share/terms { Terms }
 import ./answers
 import ./freezer { lot }
+import ./helpers/freezers { recount }
 import ./helpers/homes { household, housemate_of }
 import ./helpers/mailboxes { mails_since }
 import ./main { play }
 import ./offers { offer_to }
 import ./plans { bethel, make_and_withdraw, offers_of, only_blueberries }
-import ./stocks { recount }
 
 with scenarios, test_tabs
 

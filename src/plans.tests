@@ -5,20 +5,13 @@ import ../share/planning { in_words }
 import ../share/terms { Terms }
 import ./answers
 import ./freezer { lot }
+import ./helpers/freezers { counts_of, fill, put_away, recount }
 import ./helpers/homes { change_details, household, household_id_of, housemate_of }
 import ./helpers/mailboxes { mails_since }
 import ./main { play }
 import ./offers { offer_to }
-import ./stocks { count_of, entry_of, recount }
 
 with scenarios
-
-// Each food is eaten at 1 a week, with its harvest 140 days off, so 20 packages are needed.
-fn fill(client: TestClient, counts: List<(Food, Size)>, today: Int = 0) {
-  for (food, packages) in counts {
-    client.send(Server.stocks.add(food, entry_of(packages, 1, today + 140)))
-  }
-}
 
 type Village = (TestClient, TestClient, TestClient, TestClient)
 
@@ -189,9 +182,9 @@ test "of those who have the most to spare, we ask the household that was started
 test "the weeks are the full ones that a food fills, at the rate that it's eaten" {
   play(() => {
     ann = household("Ann")
-    fill(household("Bo"), [(:moose, 24)])
-    ann.send(Server.stocks.add(:moose, entry_of(9, 2.5, 140)))
-    ann.send(Server.stocks.add(:cod, entry_of(20, 1, 140)))
+    _ = household("Bo", foods: [(:moose, 24)])
+    put_away(ann, :moose, 9, 2.5, harvest_day: 140)
+    put_away(ann, :cod, 20, 1, harvest_day: 140)
     move_clock(24h * 7)
     expect figures_of(ann) == ["moose +0 +4 -37, 2 to 4"]
   })
@@ -247,7 +240,7 @@ test "each trade becomes an offer with the note and a mail, and they can be acce
       everyone[[1, 1, 2, 3][i]].send(Server.answers.accept(ids[i]))
     }
 
-    expect [Food.salmon, :moose, :blueberries].map(food => count_of(ann, food)) == [27, 18, 20]
+    expect counts_of([ann], [:salmon, :moose, :blueberries]) == [27, 18, 20]
   })
 }
 

@@ -9,6 +9,7 @@ import ../share/profile { Profile }
 import ./freezer { lot }
 import ./handovers { accepted_swap, cys_household, hand_over, put_back }
 import ./helpers/accounts { joined, signed_in }
+import ./helpers/freezers { entry_of, put_away, recount }
 import ./helpers/homes { change_details, household, household_id_of, send_invitation }
 import ./helpers/mailboxes { mailed_code }
 import ./households
@@ -18,7 +19,6 @@ import ./neighbors { ann_and_bo }
 import ./offers { offer_to, salmon_for_berries }
 import ./plans { send_and_withdraw, try_plans }
 import ./reset
-import ./stocks { entry_of, put_away, recount }
 
 with scenarios
 

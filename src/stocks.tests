@@ -1,43 +1,17 @@
 import test_tabs { css }
-import server/scenarios { TestClient, anonymous, kill, move_clock, start, wait }
-import ../share/forecasting { Count }
-import ../share/stock { PerWeek, day }
+import server/scenarios { anonymous, kill, move_clock, start, wait }
+import ../share/stock { day }
 import ../share/terms { Terms }
 import ./answers
 import ./freezer { lot }
 import ./handovers { accepted_swap }
 import ./helpers/accounts { joined }
+import ./helpers/freezers { count_of, entry_of, forecast_of, outstanding_of, put_away, recount }
 import ./helpers/homes { household }
 import ./main { play }
 import ./offers { offer_to }
 
 with scenarios
-
-// Unless a test says otherwise, the harvest is ten weeks off.
-pub fn entry_of(packages: Count, per_week: PerWeek, harvest_day: Int = 70) -> Entry {
-  Entry { packages, per_week, harvest: day(harvest_day) }
-}
-
-pub fn put_away(client: TestClient, food: Food, packages: Count, per_week: PerWeek) {
-  client.send(Server.stocks.add(food, entry_of(packages, per_week)))
-}
-
-pub fn recount(client: TestClient, food: Food, packages: Count) {
-  was = forecast_of(client, food).entry
-  change = Edit.of(was, Entry { ..was, packages })
-  _ = client.send(Server.stocks.update(food, change, outstanding_of(client, food)))
-}
-
-pub fn outstanding_of(client: TestClient, food: Food) -> Outstanding? {
-  client.send(Server.handovers.totals()).first_where(it => it.food == food)
-}
-
-pub fn forecast_of(client: TestClient, food: Food) -> Forecast {
-  client.send(Server.stocks.outlook()).forecasts.first_where(it => it.food == food)
-    else panic("it isn't listed")
-}
-
-pub fn count_of(client: TestClient, food: Food) -> Int { forecast_of(client, food).entry.packages }
 
 test "an entry that can't be right is refused, with the reason" {
   play(() => {
@@ -56,8 +30,8 @@ test "an entry that can't be right is refused, with the reason" {
         and e.message == reason
     }
 
-    ann.send(Server.stocks.add(:moose, entry_of(9_999, 99, 731)))
-    ann.send(Server.stocks.add(:cod, entry_of(0, 0, 1)))
+    put_away(ann, :moose, 9_999, 99, harvest_day: 731)
+    put_away(ann, :cod, 0, 0, harvest_day: 1)
   })
 }
 
@@ -141,7 +115,7 @@ test "a count lasts through a restart, goes down each week, and starts again fro
 test "the week doesn't turn over until midnight in Alaska" {
   play(() => {
     ann = household("Ann")
-    ann.send(Server.stocks.add(:salmon, entry_of(30, 2, 8)))
+    put_away(ann, :salmon, 30, 2, harvest_day: 8)
     wait(23h)
     expect count_of(ann, :salmon) == 30
     wait(1h)
@@ -205,11 +179,11 @@ test "a household adds a food, corrects it and removes it" with test_tabs {
 test "the freezer shows each food's figures and bar, and the totals" with test_tabs {
   play(() => {
     ann = household("Ann")
-    ann.send(Server.stocks.add(:salmon, entry_of(30, 2, 71)))
-    ann.send(Server.stocks.add(:halibut, entry_of(9, 1.5, 56)))
-    ann.send(Server.stocks.add(:moose, entry_of(5, 2, 28)))
-    ann.send(Server.stocks.add(:blueberries, entry_of(8, 0.5, 112)))
-    ann.send(Server.stocks.add(:rhubarb, entry_of(4, 0, 7)))
+    put_away(ann, :salmon, 30, 2, harvest_day: 71)
+    put_away(ann, :halibut, 9, 1.5, harvest_day: 56)
+    put_away(ann, :moose, 5, 2, harvest_day: 28)
+    put_away(ann, :blueberries, 8, 0.5, harvest_day: 112)
+    put_away(ann, :rhubarb, 4, 0, harvest_day: 7)
     tab = ann.open_tab("/")
     expect tab.texts(css(".stats dd")) == ["12 packages", "6 packages", "Moose"]
     expect tab.texts(css("td .badge"))
@@ -239,7 +213,7 @@ fn bar(tab: test_tabs.BrowserTab, food: Str) -> List<Text> {
 test "a household is asked for a new date once the harvest has come" with test_tabs {
   play(() => {
     ann = household("Ann")
-    ann.send(Server.stocks.add(:salmon, entry_of(30, 2, 1)))
+    put_away(ann, :salmon, 30, 2, harvest_day: 1)
     wait(24h)
     tab = ann.open_tab("/")
     expect tab.is_visible("Needs an update") and tab.has_text(css(".alert"), "Update your salmon.")
@@ -252,7 +226,7 @@ test "putting off a harvest doesn't make spares of the food that was eaten this 
     with test_tabs {
   play(() => {
     ann = household("Ann")
-    ann.send(Server.stocks.add(:salmon, entry_of(30, 7, 21)))
+    put_away(ann, :salmon, 30, 7, harvest_day: 21)
     move_clock(24h * 6)
     tab = ann.open_tab("/")
     tab.click("Update salmon")
@@ -279,7 +253,7 @@ test "however a household changes its plans, what isn't spare feeds it until the
   set_time_limit(3m)
   play(() => {
     (ann, bo) = (household("Ann"), household("Bo"))
-    ann.send(Server.stocks.add(:salmon, entry_of(200, 14, 21)))
+    put_away(ann, :salmon, 200, 14, harvest_day: 21)
     move_clock(24h * waited)
     var real_count = 200 - 2 * waited
     if has_just_traded {

@@ -2,16 +2,24 @@
 import calls { Edit, Seen }
 import email { Email }
 import server/scenarios { TestClient }
+import ../../share/foods { Food }
 import ../../share/profile { Profile }
 import ../households
 import ../housemates
 import ../neighbors
 import ./accounts { joined }
+import ./freezers { fill }
 
-// Has someone join and start a household, which is called "Ann's house" for Ann.
-pub fn household(name: Str, community: Str = "Bethel") -> TestClient {
+// Has someone join and start a household, which is called "Ann's house" for Ann. `fill` says how
+// its foods are eaten.
+pub fn household(
+  name: Str,
+  community: Str = "Bethel",
+  foods: List<(Food, Size)> = [],
+) -> TestClient {
   client = joined(name)
   start_household(client, name, community)
+  fill(client, foods)
   client
 }
 
