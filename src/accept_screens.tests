@@ -6,8 +6,9 @@ import ./answers
 import ./freezer { lot }
 import ./helpers/freezers { counts_of }
 import ./helpers/homes { change_details, household }
+import ./helpers/trades { offer_to }
 import ./main { play }
-import ./offers { offer_to }
+import ./offers
 
 with scenarios, test_tabs
 

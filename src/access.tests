@@ -9,8 +9,9 @@ import ./freezer { lot }
 import ./helpers/accounts { invited, joined, signed_in }
 import ./helpers/freezers { put_away }
 import ./helpers/homes { household, household_id_of, move_in, send_invitation }
+import ./helpers/trades { offer_to, salmon_for_berries }
 import ./main { play }
-import ./offers { offer_to, salmon_for_berries }
+import ./offers
 import ./people
 import ./plans { send_and_withdraw, try_plans }
 

@@ -9,9 +9,9 @@ import ./freezer { lot }
 import ./helpers/accounts { signed_in }
 import ./helpers/freezers { count_of, counts_of, entry_of, put_away, recount }
 import ./helpers/homes { household }
+import ./helpers/trades { offer_to, salmon_for_berries, trade }
 import ./main { play }
 import ./neighbors { ann_and_bo }
-import ./offers { offer_to, salmon_for_berries }
 import ./stocks
 
 with scenarios
@@ -19,8 +19,7 @@ with scenarios
 test "accepting changes both freezers once, and tells each how to reach the other" {
   play(() => {
     (ann, bo) = ann_and_bo()
-    id = offer_to(ann, "Bo", salmon_for_berries(8, 6))
-    bo.send(Server.answers.accept(id))
+    id = trade(ann, bo, salmon_for_berries(8, 6))
     kill()
     start([])
     expect bo.send(Server.answers.accept(id)) fails e
@@ -105,7 +104,7 @@ test "an offer that was declined or withdrawn moves nothing" {
 test "a count that was typed before a trade can't undo it" {
   play(() => {
     (ann, bo) = ann_and_bo()
-    bo.send(Server.answers.accept(offer_to(ann, "Bo", salmon_for_berries(8, 6))))
+    _ = trade(ann, bo, salmon_for_berries(8, 6))
     late = Server.stocks.update(:salmon, Edit.of(entry_of(30, 2), entry_of(30, 1)))
     expect ann.send(late) fails e and e.code == "changed_elsewhere"
   })

@@ -7,11 +7,11 @@ import ../share/stock { day }
 import ../share/terms { Terms }
 import ./answers
 import ./freezer { lot }
-import ./handovers { accepted_swap, cys_household, hand_over, put_back, swap_on_offer }
+import ./handovers { accepted_swap, cys_household, swap_on_offer }
 import ./helpers/freezers { count_of, forecast_of, put_away, recount }
 import ./helpers/homes { household, housemate_of }
+import ./helpers/trades { hand_over, put_back, trade }
 import ./main { play }
-import ./offers { offer_to }
 import ./stocks
 
 with scenarios, test_tabs
@@ -117,10 +117,8 @@ test "the form totals the trades on our own list, and its box clears when a tota
   play(() => {
     ((ann, bo, swap), cy, di) =
       (accepted_swap(), cys_household(), household("Di", foods: [(:salmon, 30)]))
-    to_cy = offer_to(ann, "Cy", Terms { gives: lot(5, :salmon) })
-    cy.send(Server.answers.accept(to_cy))
-    from_di = offer_to(di, "Ann", Terms { gives: lot(3, :salmon) })
-    ann.send(Server.answers.accept(from_di))
+    to_cy = trade(ann, cy, Terms { gives: lot(5, :salmon) })
+    from_di = trade(di, ann, Terms { gives: lot(3, :salmon) })
     housemate = housemate_of(ann, "Ed")
 
     tab = update_form(ann, :salmon)
@@ -138,7 +136,7 @@ test "the form totals the trades on our own list, and its box clears when a tota
     // A trade of another food changes neither total.
     put_away(cy, :cod, 30, 1)
     tab.click(allowed_box)
-    ann.send(Server.answers.accept(offer_to(cy, "Ann", Terms { gives: lot(1, :cod) })))
+    _ = trade(cy, ann, Terms { gives: lot(1, :cod) })
     wait(3s)
     expect tab.is_checked(allowed_box)
 
@@ -165,12 +163,11 @@ fn make_gift(ann: TestClient, bo: TestClient, gift: Gift) -> Text {
   given = Terms { gives: lot(gift.packages, if gift.is_salmon { :salmon } else { :moose }) }
   anns_side = if gift.is_hers { given } else { given.flipped() }
   id = if gift.is_proposer {
-    offer_to(ann, "Bo", anns_side)
+    trade(ann, bo, anns_side)
   } else {
-    offer_to(bo, "Ann", anns_side.flipped())
+    trade(bo, ann, anns_side.flipped())
   }
 
-  (if gift.is_proposer { bo } else { ann }).send(Server.answers.accept(id))
   if gift.is_marked { hand_over(ann, id) }
   id
 }
@@ -242,8 +239,7 @@ test "whoever counts as the form says is left with what they'll have after their
 // Returns Cy, four weeks after he was handed 12 moose that he didn't list.
 fn cy_with_moose() -> TestClient {
   (bo, cy) = (household("Bo", foods: [(:moose, 32)]), cys_household())
-  gift = offer_to(bo, "Cy", Terms { gives: lot(12, :moose) })
-  cy.send(Server.answers.accept(gift))
+  gift = trade(bo, cy, Terms { gives: lot(12, :moose) })
   hand_over(cy, gift)
   move_clock(24h * 28)
   cy
@@ -323,8 +319,7 @@ test "no new date or rate is saved on a count above 0 that wasn't corrected or c
   play(() => {
     (ann, bo) = (household("Ann"), household("Bo", foods: [(:cod, 99)]))
     if origin == :gift {
-      gift = offer_to(bo, "Ann", Terms { gives: lot(packages, :cod) })
-      ann.send(Server.answers.accept(gift))
+      gift = trade(bo, ann, Terms { gives: lot(packages, :cod) })
       hand_over(ann, gift)
     } else {
       put_away(ann, :cod, packages, if origin == :entered_as_eaten { 1 } else { 0 })
@@ -362,8 +357,7 @@ test "a food that a gift has taken past 9,999 can still be updated, but not rais
   set_time_limit(2m)
   play(() => {
     (ann, bo) = (household("Ann", foods: [(:cod, 40)]), household("Bo", foods: [(:cod, 9_990)]))
-    gift = offer_to(ann, "Bo", Terms { gives: lot(20, :cod) })
-    bo.send(Server.answers.accept(gift))
+    gift = trade(ann, bo, Terms { gives: lot(20, :cod) })
     hand_over(bo, gift)
 
     tab = update_form(bo, :cod)

@@ -3,14 +3,13 @@ import server/scenarios { becomes_true, move_clock, wait }
 import ../share/terms { Terms }
 import ./answers
 import ./freezer { lot }
-import ./handovers {
-  accepted_swap, cys_household, hand_over, swap_on_offer, to_hand_over, unaccepted_offers,
-}
+import ./handovers { accepted_swap, cys_household, swap_on_offer, unaccepted_offers }
 import ./helpers/accounts { signed_in }
 import ./helpers/freezers { counts_of }
 import ./helpers/homes { change_details, housemate_of }
+import ./helpers/trades { hand_over, offer_to, to_hand_over, trade }
 import ./main { play }
-import ./offers { offer_to }
+import ./offers
 
 with scenarios, test_tabs
 
@@ -64,11 +63,10 @@ test "To hand over is just below Waiting for you, with the first offer at the to
   play(() => {
     ((ann, bo, swap), cy) = (swap_on_offer(), cys_household())
     move_clock(1h)
-    cy.send(Server.answers.accept(offer_to(ann, "Cy", Terms { gives: lot(5, :salmon) })))
+    _ = trade(ann, cy, Terms { gives: lot(5, :salmon) })
     bo.send(Server.answers.accept(swap))
     asking = Terms { gets: lot(1, :salmon) }
-    done = offer_to(cy, "Ann", asking)
-    ann.send(Server.answers.accept(done))
+    done = trade(cy, ann, asking)
     hand_over(ann, done)
     ann.send(Server.answers.decline(offer_to(cy, "Ann", asking)))
     _ = (offer_to(bo, "Ann", asking), offer_to(ann, "Cy", asking.flipped()))
@@ -153,8 +151,7 @@ test "a double click hands over just one trade, and doesn't put it back" {
   set_time_limit(2m)
   play(() => {
     (ann, bo, swap) = accepted_swap()
-    gift = offer_to(ann, "Bo", Terms { gives: lot(1, :salmon) })
-    bo.send(Server.answers.accept(gift))
+    gift = trade(ann, bo, Terms { gives: lot(1, :salmon) })
     tab = ann.open_tab(if each(false, true) { "/offers/{swap}" } else { "/offers" })
     tab.double_click(css("article:first-of-type button"))
     wait(5s)

@@ -12,10 +12,10 @@ import ./helpers/freezers { counts_of }
 import ./helpers/homes {
   Departure, change_details, household, housemate_of, move_out, start_household,
 }
+import ./helpers/trades { hand_over, offer_to, put_back, to_hand_over, trade }
 import ./households { change_as, midday }
 import ./main { play }
 import ./offer { Offer }
-import ./offers { offer_to }
 import ./state { Household, Resident }
 
 with scenarios
@@ -36,24 +36,6 @@ pub fn accepted_swap() -> (TestClient, TestClient, Text) {
 }
 
 pub fn cys_household() -> TestClient { household("Cy", foods: [(:salmon, 4)]) }
-
-// A trade that's listed has to be just as it's shown by itself.
-pub fn to_hand_over(client: TestClient) -> List<Text> {
-  listed = client.send(Server.handovers.list())
-  for it in listed {
-    expect it.is_to_hand_over and client.send(Server.offers.one(it.id)) == it
-  }
-
-  listed.map(it => it.id)
-}
-
-pub fn hand_over(client: TestClient, id: Str) {
-  client.send(Server.handovers.mark(id, is_handed_over: true))
-}
-
-pub fn put_back(client: TestClient, id: Str) {
-  client.send(Server.handovers.mark(id, is_handed_over: false))
-}
 
 fn traded(client: TestClient) -> List<Text> { traded_among(client.send(Server.offers.list())) }
 
@@ -85,8 +67,7 @@ test "the offer that was made first comes first, whichever was accepted first" {
   play(() => {
     ((ann, bo, swap), cy) = (swap_on_offer(), cys_household())
     move_clock(1h)
-    gift = offer_to(ann, "Cy", Terms { gives: lot(5, :salmon) })
-    cy.send(Server.answers.accept(gift))
+    gift = trade(ann, cy, Terms { gives: lot(5, :salmon) })
     bo.send(Server.answers.accept(swap))
     expect to_hand_over(ann) == [swap, gift] and to_hand_over(cy) == [gift]
   })

@@ -11,9 +11,10 @@ import ./helpers/accounts { join_by_form, joined, set_disabled, signed_in }
 import ./helpers/homes {
   change_details, household, housemate_of, move_in, move_out, start_household,
 }
+import ./helpers/trades { offer_to, salmon_for_berries }
 import ./main { play }
 import ./neighbors { ann_and_bo }
-import ./offers { offer_to, salmon_for_berries }
+import ./offers
 
 test "a newcomer joins and sets up a household" with scenarios, test_tabs {
   set_time_limit(120s)

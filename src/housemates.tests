@@ -6,10 +6,11 @@ import ./helpers/freezers { count_of, put_away }
 import ./helpers/homes {
   household, household_id_of, housemate_of, move_in, move_out, send_invitation,
 }
+import ./helpers/trades { offer_to, salmon_for_berries, trade }
 import ./households
 import ./main { play }
 import ./neighbors { ann_and_bo }
-import ./offers { offer_to, salmon_for_berries }
+import ./offers
 import ./stocks
 
 with scenarios
@@ -91,8 +92,7 @@ test "a household has up to ten invitations waiting" {
 test "a household closes when its last person leaves, and no neighbor can make them" {
   play(() => {
     (ann, bo) = ann_and_bo()
-    earlier = offer_to(ann, "Bo", salmon_for_berries(1, 1))
-    bo.send(Server.answers.accept(earlier))
+    earlier = trade(ann, bo, salmon_for_berries(1, 1))
     id = offer_to(ann, "Bo", salmon_for_berries(8, 6))
     leaving = Server.housemates.remove(Seen.of(ann.send(Server.housemates.roster()).people[0]))
     expect bo.send(leaving) fails e and e.kind is :not_found
@@ -109,8 +109,7 @@ test "a household closes when its last person leaves, and no neighbor can make t
 test "a household can't be seen, traded with or joined while its only person is disabled" {
   play(() => {
     (ann, bo) = ann_and_bo()
-    earlier = offer_to(ann, "Bo", salmon_for_berries(1, 1))
-    bo.send(Server.answers.accept(earlier))
+    earlier = trade(ann, bo, salmon_for_berries(1, 1))
     offer_id = offer_to(ann, "Bo", salmon_for_berries(8, 6))
     joining = Server.housemates.join(household_id_of(bo, "Ann"))
     send_invitation(ann, "Cy")

@@ -5,10 +5,11 @@ import ../share/planning { Choices, Trade }
 import ../share/terms { Terms }
 import ./answers
 import ./freezer { lot }
-import ./handovers { Outstanding, to_hand_over }
+import ./handovers { Outstanding }
 import ./helpers/accounts { joined, signed_in }  // so that stet eval has `joined`
 import ./helpers/freezers { count_of, entry_of, put_away }
 import ./helpers/homes { change_details, household, household_id_of }
+import ./helpers/trades { to_hand_over }
 import ./neighbors
 import ./offers
 import ./plans

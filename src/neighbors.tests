@@ -4,8 +4,8 @@ import ./answers
 import ./helpers/accounts { joined }
 import ./helpers/freezers { put_away, recount }
 import ./helpers/homes { household }
+import ./helpers/trades { offer_to, salmon_for_berries }
 import ./main { play }
-import ./offers { offer_to, salmon_for_berries }
 
 with scenarios
 

@@ -5,9 +5,10 @@ import ./freezer { lot }
 import ./helpers/accounts { joined }
 import ./helpers/homes { household_id_of, housemate_of, move_out, start_household }
 import ./helpers/mailboxes { mails_since }
+import ./helpers/trades { offer_to, salmon_for_berries }
 import ./main { play }
 import ./neighbors { ann_and_bo }
-import ./offers { offer_to, salmon_for_berries }
+import ./offers
 
 test "each housemate hears of an offer, and its proposer hears that it's accepted" with scenarios {
   play(() => {

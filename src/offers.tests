@@ -1,23 +1,15 @@
 import test_tabs { css }
-import server/scenarios { TestClient, becomes_true, move_clock, wait }
+import server/scenarios { becomes_true, move_clock, wait }
 import ../share/foods { Food }
-import ./answers
 import ./freezer { lot }
 import ./helpers/accounts { signed_in }
 import ./helpers/freezers { count_of, put_away }
 import ./helpers/homes { change_details, household, household_id_of }
+import ./helpers/trades { offer_to, salmon_for_berries, trade }
 import ./main { play }
 import ./neighbors { ann_and_bo }
 
 with scenarios
-
-pub fn offer_to(proposer: TestClient, name: Str, deal: Terms, note: Note = "") -> Text {
-  proposer.send(Server.offers.propose(household_id_of(proposer, name), deal, note))
-}
-
-pub fn salmon_for_berries(salmon: Int, berries: Int) -> Terms {
-  Terms { gives: lot(salmon, :salmon), gets: lot(berries, :blueberries) }
-}
 
 test "each household sees an offer from its own side, and nobody else sees it" {
   play(() => {
@@ -86,14 +78,6 @@ test "a household makes up to 20 offers in a day" {
 const reach_ann: Text = "Ask for Ann on channel 68"
 const reach_bo: Text = "Ask for Bo on channel 68"
 
-// Ann offers Bo 2 salmon, and he accepts.
-fn accepted_gift(ann: TestClient, bo: TestClient, after: Duration = 0s) -> Text {
-  id = offer_to(ann, "Bo", Terms { gives: lot(2, :salmon) }, note: "Caught in July")
-  move_clock(after)
-  bo.send(Server.answers.accept(id))
-  id
-}
-
 // An offer as it's shown by itself, which has to be just as it's listed. A session lasts for 30
 // days, so this signs in afresh.
 fn shown_to(name: Str, id: Str) -> OfferView {
@@ -111,7 +95,8 @@ fn contacts_in(id: Str) -> (Text?, Text?) {
 test "an accepted offer shows the current details, until 720 hours after it was sent" {
   play(() => {
     (ann, bo) = ann_and_bo()
-    id = accepted_gift(ann, bo, after: 24h * 13)
+    gift = Terms { gives: lot(2, :salmon) }
+    id = trade(ann, bo, gift, note: "Caught in July", open_for: 24h * 13)
     move_clock(719h - 24h * 13)
     change_details(ann, contact: "555-0142")
     expect contacts_in(id) == (reach_bo, "555-0142")
@@ -127,7 +112,7 @@ test "an accepted offer shows the current details, until 720 hours after it was 
 test "an accepted offer shows no details while the two households live apart" {
   play(() => {
     (ann, bo) = ann_and_bo()
-    id = accepted_gift(ann, bo)
+    id = trade(ann, bo, Terms { gives: lot(2, :salmon) })
     move_clock(24h)
     change_details(ann, community: "Nome", contact: "Blue house, 555-0199")
     expect contacts_in(id) == (none, none)
@@ -141,9 +126,9 @@ test "an accepted offer shows no details while the two households live apart" {
 test "each accepted offer has its own 30 days" {
   play(() => {
     (ann, bo) = ann_and_bo()
-    first = accepted_gift(ann, bo)
+    first = trade(ann, bo, Terms { gives: lot(2, :salmon) })
     move_clock(24h * 25)
-    second = accepted_gift(ann, bo)
+    second = trade(ann, bo, Terms { gives: lot(2, :salmon) })
     move_clock(24h * 15)
     expect contacts_in(first) == (none, none) and contacts_in(second) == (reach_bo, reach_ann)
 
@@ -157,7 +142,8 @@ const cant_show = "This offer can't show how to reach them."
 test "an open screen drops the details at 720 hours, says why and keeps the rest" with test_tabs {
   play(() => {
     (ann, bo) = ann_and_bo()
-    id = accepted_gift(ann, bo, after: 24h * 13)
+    gift = Terms { gives: lot(2, :salmon) }
+    id = trade(ann, bo, gift, note: "Caught in July", open_for: 24h * 13)
     move_clock(719h - 24h * 13)
     address: Text = if each(false, true) { "/offers/{id}" } else { "/offers" }
     (hers, his) = (signed_in("Ann").open_tab(address), signed_in("Bo").open_tab(address))
@@ -179,7 +165,8 @@ test "an offer that's open, or whose details are blank, says nothing about them"
   play(() => {
     (ann, bo) = ann_and_bo()
     change_details(ann, contact: "")
-    _ = (accepted_gift(ann, bo), offer_to(ann, "Bo", salmon_for_berries(1, 1)))
+    _ = trade(ann, bo, Terms { gives: lot(2, :salmon) })
+    _ = offer_to(ann, "Bo", salmon_for_berries(1, 1))
     tab = bo.open_tab("/offers")
     expect tab.texts(css("article .badge")) == ["Your turn", "Accepted"]
     expect not tab.screen().contains(cant_show) and not tab.screen().contains("handoff")

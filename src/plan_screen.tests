@@ -7,8 +7,9 @@ import ./freezer { lot }
 import ./helpers/freezers { recount }
 import ./helpers/homes { household, housemate_of }
 import ./helpers/mailboxes { mails_since }
+import ./helpers/trades { offer_to }
 import ./main { play }
-import ./offers { offer_to }
+import ./offers
 import ./plans { bethel, make_and_withdraw, offers_of, only_blueberries }
 
 with scenarios, test_tabs

@@ -8,8 +8,8 @@ import ./freezer { lot }
 import ./helpers/freezers { counts_of, fill, put_away, recount }
 import ./helpers/homes { change_details, household, household_id_of, housemate_of }
 import ./helpers/mailboxes { mails_since }
+import ./helpers/trades { offer_to }
 import ./main { play }
-import ./offers { offer_to }
 
 with scenarios
 

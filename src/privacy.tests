@@ -7,16 +7,16 @@ import ../share/foods { Food }
 import ../share/forecasting { Entry }
 import ../share/profile { Profile }
 import ./freezer { lot }
-import ./handovers { accepted_swap, cys_household, hand_over, put_back }
+import ./handovers { accepted_swap, cys_household }
 import ./helpers/accounts { joined, signed_in }
 import ./helpers/freezers { entry_of, put_away, recount }
 import ./helpers/homes { change_details, household, household_id_of, send_invitation }
 import ./helpers/mailboxes { mailed_code }
+import ./helpers/trades { hand_over, offer_to, put_back, salmon_for_berries, trade }
 import ./households
 import ./housemates
 import ./main { play }
 import ./neighbors { ann_and_bo }
-import ./offers { offer_to, salmon_for_berries }
 import ./plans { send_and_withdraw, try_plans }
 import ./reset
 
@@ -39,8 +39,7 @@ fn try_to_get_in(outsiders: [TestClient], host: TestClient, host_id: Str) {
   put_away(host, :rhubarb, 0, 1)
   flo = household("Flo")
   put_away(flo, :rhubarb, 13, 1)
-  gift = offer_to(host, "Flo", Terms { gets: lot(1, :rhubarb) })
-  flo.send(Server.answers.accept(gift))
+  gift = trade(host, flo, Terms { gets: lot(1, :rhubarb) })
   for outsider in outsiders { _ = outsider.post_call(Server.handovers.mark(gift, true)) }
   try_plans(outsiders)
 }
@@ -95,7 +94,7 @@ test "nobody else can tell what's in a freezer, beyond its spares and shortages"
 
     expect offer_to(bo, "Ann", Terms { gets: lot(1, :blueberries) }) fails _
     expect offer_to(bo, "Ann", Terms { gets: lot(14, :salmon) }) fails _
-    bo.send(Server.answers.accept(offer_to(ann, "Bo", salmon_for_berries(8, 6))))
+    _ = trade(ann, bo, salmon_for_berries(8, 6))
     _ = offer_to(bo, "Ann", Terms { gets: lot(2, :salmon) })
     try_to_get_in(outsiders, bo, household_id_of(ann, "Bo"))
   })
@@ -147,7 +146,7 @@ test "nobody can tell how to reach a household until an offer between them is ac
 
     // Ann trades with Cy. With Bo, she has an offer at every other stage.
     swap = salmon_for_berries(2, 2)
-    cy.send(Server.answers.accept(offer_to(ann, "Cy", Terms { gives: lot(1, :salmon) })))
+    _ = trade(ann, cy, Terms { gives: lot(1, :salmon) })
     _ = offer_to(ann, "Bo", swap)
     move_clock(24h * 15)
     bo.send(Server.answers.decline(offer_to(ann, "Bo", swap)))
@@ -164,17 +163,18 @@ test "nobody can tell how to reach a household until an offer between them is ac
 }
 
 // Bo's gift is 30 days old. Cy's is new, but then he moves away. Ed's is new too, and he stays, so
-// he may know.
+// he may know. So may Cy if he moves back, which two_worlds can hit upon if he makes more calls
+// here.
 test "nobody can tell how to reach a household from an old trade, or from another place" {
   set_time_limit(5m)
   two_worlds.run(play, worlds => {
     (first_ann, first_bo) = ann_and_bo()
     gift = Terms { gives: lot(1, :salmon) }
-    first_bo.send(Server.answers.accept(offer_to(first_ann, "Bo", gift)))
+    _ = trade(first_ann, first_bo, gift)
     move_clock(720h)
     (ann, bo, cy, ed) = (signed_in("Ann"), signed_in("Bo"), household("Cy"), household("Ed"))
-    cy.send(Server.answers.accept(offer_to(ann, "Cy", gift)))
-    ed.send(Server.answers.accept(offer_to(ann, "Ed", gift)))
+    _ = trade(ann, cy, gift)
+    _ = trade(ann, ed, gift)
     change_details(cy, community: "Nome")
 
     outsiders = [bo, cy, joined("Di"), signed_in("admin"), anonymous()]

@@ -2,14 +2,13 @@ import test_tabs { css }
 import server/scenarios { anonymous, kill, move_clock, start, wait }
 import ../share/stock { day }
 import ../share/terms { Terms }
-import ./answers
 import ./freezer { lot }
 import ./handovers { accepted_swap }
 import ./helpers/accounts { joined }
 import ./helpers/freezers { count_of, entry_of, forecast_of, outstanding_of, put_away, recount }
 import ./helpers/homes { household }
+import ./helpers/trades { trade }
 import ./main { play }
-import ./offers { offer_to }
 
 with scenarios
 
@@ -48,7 +47,7 @@ test "a count is refused just when it's above both 9,999 and the food's current 
     (ann, bo) = (household("Ann"), household("Bo"))
     put_away(ann, :cod, 99, 0)
     put_away(bo, :cod, 9_978, 2)
-    bo.send(Server.answers.accept(offer_to(ann, "Bo", Terms { gives: lot(21 + traded, :cod) })))
+    _ = trade(ann, bo, Terms { gives: lot(21 + traded, :cod) })
     move_clock(24h * 7 * weeks)
 
     current = 9_999 + traded - 2 * weeks
@@ -257,7 +256,7 @@ test "however a household changes its plans, what isn't spare feeds it until the
     move_clock(24h * waited)
     var real_count = 200 - 2 * waited
     if has_just_traded {
-      bo.send(Server.answers.accept(offer_to(ann, "Bo", Terms { gives: lot(5, :salmon) })))
+      _ = trade(ann, bo, Terms { gives: lot(5, :salmon) })
       real_count -= 5
     }
 
