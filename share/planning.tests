@@ -1,4 +1,5 @@
 import random
+import ./helpers { in_words }
 
 // A positive number is a spare, and a negative one is a shortage.
 fn listing_of(foods: List<(Food, Int)>) -> Listing {
@@ -14,16 +15,6 @@ fn prospect(id: Str, foods: List<(Food, Int)>) -> Prospect {
 
 fn basis_for(foods: List<(Food, Int)>, neighbors: List<Prospect>, offers_left: Size = 20) -> Basis {
   Basis { listing: listing_of(foods), counted: [], neighbors, offers_left }
-}
-
-// Such as "12 salmon for 12 moose", "ask 5 blueberries" or "give 7 salmon".
-pub fn in_words(deal: Terms) -> Text {
-  match (deal.gives, deal.gets) {
-    (some(out), some(back)) => "{out.packages} {out.food.name} for {back.packages} {back.food.name}"
-    (some(out), none) => "give {out.packages} {out.food.name}"
-    (none, some(back)) => "ask {back.packages} {back.food.name}"
-    (none, none) => never
-  }
 }
 
 fn planned(basis: Basis, gives_away: Bool = false) -> List<Text> {

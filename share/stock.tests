@@ -1,12 +1,4 @@
-// Day 0 is the day on which every scene starts.
-pub fn day(number: Int) -> Date {
-  Date { year: 2027, month: 3, day: 1 }.plus_days(number) else panic("out of range")
-}
-
-// A stock that was counted on day 0.
-pub fn counted(packages: Size, per_week: PerWeek, harvest_day: Int) -> Stock {
-  Stock { packages, per_week, harvest: day(harvest_day), as_of: day(0) }
-}
+import ./helpers { counted, day }
 
 test "part of a week counts as a whole week" {
   expect counted(10, 2, 1).spare(day(0)) == 8

@@ -1,9 +1,9 @@
 // What it takes to accept an offer on a screen that has changed since it was opened.
 import test_tabs { BrowserTab, css }
 import server/scenarios { TestClient, becomes_true, kill, start, wait }
+import ../share/helpers { lot }
 import ../share/terms { Terms }
 import ./answers
-import ./freezer { lot }
 import ./helpers/freezers { counts_of }
 import ./helpers/homes { change_details, household }
 import ./helpers/trades { offer_to }

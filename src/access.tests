@@ -2,18 +2,18 @@ import server/access_test { Customer }
 import server/scenarios { anonymous }
 import server/two_worlds
 import ../share/foods { Food }
+import ../share/helpers { lot }
 import ../share/planning { Choices }
 import ../share/terms { Terms }
 import ./answers
-import ./freezer { lot }
 import ./helpers/accounts { invited, joined, signed_in }
 import ./helpers/freezers { put_away }
 import ./helpers/homes { household, household_id_of, move_in, send_invitation }
+import ./helpers/sent_plans { send_and_withdraw, try_plans }
 import ./helpers/trades { offer_to, salmon_for_berries }
 import ./main { play }
 import ./offers
 import ./people
-import ./plans { send_and_withdraw, try_plans }
 
 // This fails if a user can see or change what's another's, or use what's only for staff. It finds
 // each export by itself.

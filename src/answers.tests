@@ -3,15 +3,15 @@ import tasks
 import test_tabs { BrowserTab, css }
 import server/scenarios { TestClient, anonymous, becomes_true, kill, move_clock, start, wait }
 import ../share/foods { Food }
+import ../share/helpers { lot }
 import ../share/stock { Hundredths }
 import ../share/terms { Terms }
-import ./freezer { lot }
 import ./helpers/accounts { signed_in }
+import ./helpers/fixtures { ann_and_bo }
 import ./helpers/freezers { count_of, counts_of, entry_of, put_away, recount }
 import ./helpers/homes { household }
 import ./helpers/trades { offer_to, salmon_for_berries, trade }
 import ./main { play }
-import ./neighbors { ann_and_bo }
 import ./stocks
 
 with scenarios

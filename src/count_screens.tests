@@ -3,11 +3,11 @@ import calls { Seen }
 import test_tabs { BrowserTab, css }
 import server/scenarios { TestClient, move_clock, wait }
 import ../share/foods { Food }
-import ../share/stock { day }
+import ../share/helpers { day, lot }
 import ../share/terms { Terms }
 import ./answers
-import ./freezer { lot }
-import ./handovers { accepted_swap, cys_household, swap_on_offer }
+import ./handovers
+import ./helpers/fixtures { accepted_swap, cys_household, swap_on_offer }
 import ./helpers/freezers { count_of, forecast_of, put_away, recount }
 import ./helpers/homes { household, housemate_of }
 import ./helpers/trades { hand_over, put_back, trade }

@@ -1,6 +1,4 @@
-import ../share/stock { counted, day }
-
-pub fn lot(packages: Amount, food: Food) -> Lot { Lot { food, packages } }
+import ../share/helpers { counted, day, lot }
 
 // The harvests are ten weeks off, and the household eats one of each food a week.
 pub fn holding(counts: List<(Food, Size)>) -> Freezer {

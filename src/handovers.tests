@@ -3,39 +3,21 @@ import server/backend { fake_user }
 import server/scenarios {
   TestClient, anonymous, checkpoint, kill, move_clock, start, stored_rows, wait,
 }
+import ../share/helpers { lot }
 import ../share/profile { Profile }
 import ../share/terms { Terms }
 import ./answers
-import ./freezer { lot }
 import ./helpers/accounts { set_disabled, signed_in }
+import ./helpers/fixtures { accepted_swap, cys_household, swap_on_offer, unaccepted_offers }
 import ./helpers/freezers { counts_of }
-import ./helpers/homes {
-  Departure, change_details, household, housemate_of, move_out, start_household,
-}
-import ./helpers/trades { hand_over, offer_to, put_back, to_hand_over, trade }
+import ./helpers/homes { Departure, change_details, housemate_of, move_out, start_household }
+import ./helpers/trades { hand_over, put_back, to_hand_over, trade }
 import ./households { change_as, midday }
 import ./main { play }
 import ./offer { Offer }
 import ./state { Household, Resident }
 
 with scenarios
-
-// Returns Ann, Bo and the id of her open offer of 12 salmon for 12 of his moose.
-pub fn swap_on_offer() -> (TestClient, TestClient, Text) {
-  ann = household("Ann", foods: [(:salmon, 50), (:moose, 3)])
-  bo = household("Bo", foods: [(:salmon, 0), (:moose, 32)])
-  change_details(ann, contact: "555-0101")
-  change_details(bo, contact: "Channel 68")
-  (ann, bo, offer_to(ann, "Bo", Terms { gives: lot(12, :salmon), gets: lot(12, :moose) }))
-}
-
-pub fn accepted_swap() -> (TestClient, TestClient, Text) {
-  (ann, bo, swap) = swap_on_offer()
-  bo.send(Server.answers.accept(swap))
-  (ann, bo, swap)
-}
-
-pub fn cys_household() -> TestClient { household("Cy", foods: [(:salmon, 4)]) }
 
 fn traded(client: TestClient) -> List<Text> { traded_among(client.send(Server.offers.list())) }
 
@@ -153,18 +135,6 @@ test "an outsider is refused just as for an offer that doesn't exist" (is_handed
 
     expect stored_rows("handovers") == rows and to_hand_over(bo) == [swap]
   })
-}
-
-// Returns the ids of Ann's offers that are expired, declined, withdrawn and open.
-pub fn unaccepted_offers() -> (TestClient, TestClient, List<Text>) {
-  (ann, bo, expired) = swap_on_offer()
-  move_clock(24h * 14)
-  gift = Terms { gives: lot(1, :salmon) }
-  declined = offer_to(ann, "Bo", gift)
-  bo.send(Server.answers.decline(declined))
-  withdrawn = offer_to(ann, "Bo", gift)
-  ann.send(Server.answers.withdraw(withdrawn))
-  (ann, bo, [expired, declined, withdrawn, offer_to(ann, "Bo", gift)])
 }
 
 test "an offer that isn't accepted can't be marked" (is_handed_over: Bool) {

@@ -3,17 +3,18 @@ import test_tabs { css, open_tab }
 import server/backend { fake_user }
 import server/saved_state
 import server/scenarios { TestClient, anonymous, move_clock }
-import ../share/stock { day }
+import ../share/helpers { day, lot }
 import ../share/terms { Terms }
 import ./answers
-import ./freezer { holding, lot }
+import ./freezer { holding }
 import ./helpers/accounts { join_by_form, joined, set_disabled, signed_in }
+import ./helpers/fixtures { ann_and_bo }
 import ./helpers/homes {
   change_details, household, housemate_of, move_in, move_out, start_household,
 }
 import ./helpers/trades { offer_to, salmon_for_berries }
 import ./main { play }
-import ./neighbors { ann_and_bo }
+import ./neighbors
 import ./offers
 
 test "a newcomer joins and sets up a household" with scenarios, test_tabs {

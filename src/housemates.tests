@@ -2,6 +2,7 @@ import test_tabs { css }
 import server/scenarios { becomes_true, stored_rows }
 import ./answers
 import ./helpers/accounts { joined, set_disabled }
+import ./helpers/fixtures { ann_and_bo }
 import ./helpers/freezers { count_of, put_away }
 import ./helpers/homes {
   household, household_id_of, housemate_of, move_in, move_out, send_invitation,
@@ -9,7 +10,7 @@ import ./helpers/homes {
 import ./helpers/trades { offer_to, salmon_for_berries, trade }
 import ./households
 import ./main { play }
-import ./neighbors { ann_and_bo }
+import ./neighbors
 import ./offers
 import ./stocks
 

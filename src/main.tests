@@ -1,10 +1,10 @@
 // Scenes run the real main on a simulated network, disk and clock.
 import calls { Edit, Seen }
 import server/scenarios { TestClient, move_clock }
+import ../share/helpers { lot }
 import ../share/planning { Choices, Trade }
 import ../share/terms { Terms }
 import ./answers
-import ./freezer { lot }
 import ./handovers { Outstanding }
 import ./helpers/accounts { joined, signed_in }  // so that stet eval has `joined`
 import ./helpers/freezers { count_of, entry_of, put_away }

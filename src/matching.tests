@@ -1,4 +1,4 @@
-import ./freezer { lot }
+import ../share/helpers { lot }
 
 test "a swap is as large as both spares and both shortages allow" {
   [spare, short, their_spare, their_short] =

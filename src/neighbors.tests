@@ -1,24 +1,14 @@
 import test_tabs { css }
-import server/scenarios { TestClient, becomes_true }
+import server/scenarios { becomes_true }
 import ./answers
 import ./helpers/accounts { joined }
+import ./helpers/fixtures { ann_and_bo }
 import ./helpers/freezers { put_away, recount }
 import ./helpers/homes { household }
 import ./helpers/trades { offer_to, salmon_for_berries }
 import ./main { play }
 
 with scenarios
-
-// Ann can spare 10 salmon and is 6 blueberries short. Bo can spare 7 blueberries and is 8 salmon
-// short.
-pub fn ann_and_bo() -> (TestClient, TestClient) {
-  (ann, bo) = (household("Ann"), household("Bo"))
-  put_away(ann, :salmon, 30, 2)
-  put_away(ann, :blueberries, 4, 1)
-  put_away(bo, :salmon, 2, 1)
-  put_away(bo, :blueberries, 37, 3)
-  (ann, bo)
-}
 
 test "neighbors are the other households in the same place, however it's spelled" {
   play(() => {

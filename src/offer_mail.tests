@@ -1,13 +1,13 @@
 import server/scenarios { checkpoint, last_as_reply, wait }
+import ../share/helpers { lot }
 import ../share/terms { Terms }
 import ./answers
-import ./freezer { lot }
 import ./helpers/accounts { joined }
+import ./helpers/fixtures { ann_and_bo }
 import ./helpers/homes { household_id_of, housemate_of, move_out, start_household }
 import ./helpers/mailboxes { mails_since }
 import ./helpers/trades { offer_to, salmon_for_berries }
 import ./main { play }
-import ./neighbors { ann_and_bo }
 import ./offers
 
 test "each housemate hears of an offer, and its proposer hears that it's accepted" with scenarios {

@@ -1,13 +1,13 @@
 import test_tabs { css }
 import server/scenarios { becomes_true, move_clock, wait }
 import ../share/foods { Food }
-import ./freezer { lot }
+import ../share/helpers { lot }
 import ./helpers/accounts { signed_in }
+import ./helpers/fixtures { ann_and_bo }
 import ./helpers/freezers { count_of, put_away }
 import ./helpers/homes { change_details, household, household_id_of }
 import ./helpers/trades { offer_to, salmon_for_berries, trade }
 import ./main { play }
-import ./neighbors { ann_and_bo }
 
 with scenarios
 
@@ -80,7 +80,7 @@ const reach_bo: Text = "Ask for Bo on channel 68"
 
 // An offer as it's shown by itself, which has to be just as it's listed. A session lasts for 30
 // days, so this signs in afresh.
-fn shown_to(name: Str, id: Str) -> OfferView {
+fn offer_shown_to(name: Str, id: Str) -> OfferView {
   client = signed_in(name)
   shown = client.send(Server.offers.one(id))
   expect client.send(Server.offers.list()).has(shown)
@@ -89,7 +89,7 @@ fn shown_to(name: Str, id: Str) -> OfferView {
 
 // What Ann is shown of Bo's details, and then Bo of Ann's.
 fn contacts_in(id: Str) -> (Text?, Text?) {
-  (shown_to("Ann", id).partner_contact, shown_to("Bo", id).partner_contact)
+  (offer_shown_to("Ann", id).partner_contact, offer_shown_to("Bo", id).partner_contact)
 }
 
 test "an accepted offer shows the current details, until 720 hours after it was sent" {
@@ -103,7 +103,7 @@ test "an accepted offer shows the current details, until 720 hours after it was 
 
     move_clock(1h)
     expect contacts_in(id) == (none, none)
-    his = shown_to("Bo", id)
+    his = offer_shown_to("Bo", id)
     expect his.stage == :accepted and his.terms == Terms { gets: lot(2, :salmon) }
     expect his.partner_name == "Ann's house" and his.note == "Caught in July"
   })

@@ -1,38 +1,18 @@
 import tasks
 import server/scenarios { TestClient, checkpoint, move_clock }
 import ../share/foods { Food }
-import ../share/planning { in_words }
+import ../share/helpers { in_words, lot }
 import ../share/terms { Terms }
 import ./answers
-import ./freezer { lot }
+import ./helpers/fixtures { bethel, fill_all, four_households, only_blueberries }
 import ./helpers/freezers { counts_of, fill, put_away, recount }
 import ./helpers/homes { change_details, household, household_id_of, housemate_of }
 import ./helpers/mailboxes { mails_since }
+import ./helpers/sent_plans { make_and_withdraw, offers_of, plan_shown_to }
 import ./helpers/trades { offer_to }
 import ./main { play }
 
 with scenarios
-
-type Village = (TestClient, TestClient, TestClient, TestClient)
-
-// They start their households in this order.
-fn four_households() -> Village {
-  (household("Ann"), household("Bo"), household("Cy"), household("Di"))
-}
-
-fn fill_all(village: Village, today: Int = 0) {
-  (ann, bo, cy, di) = village
-  fill(ann, [(:salmon, 50), (:moose, 3), (:blueberries, 7)], today: today)
-  fill(bo, [(:salmon, 0), (:moose, 32), (:blueberries, 30)], today: today)
-  fill(cy, [(:salmon, 4), (:moose, 23)], today: today)
-  fill(di, [(:blueberries, 48)], today: today)
-}
-
-pub fn bethel() -> Village {
-  village = four_households()
-  fill_all(village)
-  village
-}
 
 const first_plan: List<Text> = [
   "Bo: 12 salmon for 12 moose",
@@ -164,15 +144,6 @@ test "an offer between two neighbors changes nothing in our plan" {
   })
 }
 
-pub fn only_blueberries() -> TestClient {
-  (ann, bo, cy, di) = four_households()
-  for (client, count) in [(copy ann, 14), (bo, 30), (cy, 40), (di, 40)] {
-    fill(client, [(:blueberries, count)])
-  }
-
-  ann
-}
-
 test "of those who have the most to spare, we ask the household that was started first" {
   play(() => {
     expect plan_of(only_blueberries()) == ["Cy: ask 6 blueberries"]
@@ -192,39 +163,13 @@ test "the weeks are the full ones that a food fills, at the rate that it's eaten
 
 // ## Sending
 
-fn shown_to(client: TestClient, choices: Choices = Choices {}) -> Seen<List<Trade>> {
-  Seen.of(planning.plan(client.send(Server.plans.basis()), choices).trades)
-}
-
-pub fn send_and_withdraw(client: TestClient, choices: Choices = Choices {}, note: Note = "") {
-  for id in client.send(Server.plans.send(choices, shown_to(client, choices: choices), note)) {
-    client.send(Server.answers.withdraw(id))
-  }
-}
-
-// For two_worlds, which can't make up a plan. Each outsider that has one sends it.
-pub fn try_plans(outsiders: [TestClient]) {
-  choices = Choices { gives_away: true }
-  for outsider in outsiders {
-    shown = shown_to(outsider, choices: choices) catch _ { Seen.of(List<Trade>()) }
-    _ = outsider.post_call(Server.plans.send(choices, shown, ""))
-  }
-}
-
-// Oldest first, and from this household's side.
-pub fn offers_of(client: TestClient) -> List<Text> {
-  client.send(Server.offers.list()).reversed().map(it => {
-    "{it.partner_name.replace("'s house", "")}: {in_words(it.terms)}"
-  })
-}
-
 test "each trade becomes an offer with the note and a mail, and they can be accepted in any order" {
   order = each([0, 1, 2, 3], [3, 2, 1, 0], [1, 3, 0, 2], [2, 0, 3, 1])
   play(() => {
     (ann, bo, cy, di) = bethel()
     everyone = [ann, bo, cy, di]
     (freezers, since) = (everyone.map(it => it.send(Server.stocks.outlook())), checkpoint())
-    ids = ann.send(Server.plans.send(Choices {}, shown_to(ann), "Saturday?"))
+    ids = ann.send(Server.plans.send(Choices {}, plan_shown_to(ann), "Saturday?"))
 
     expect offers_of(ann) == first_plan and mails_since(since) == [0, 2, 1, 1]
     expect offers_of(bo) == ["Ann: 12 moose for 12 salmon", "Ann: 8 blueberries for 8 salmon"]
@@ -247,7 +192,7 @@ test "each trade becomes an offer with the note and a mail, and they can be acce
 test "each of a plan's offers is answered or withdrawn by itself" {
   play(() => {
     (ann, bo, _, _) = bethel()
-    ids = ann.send(Server.plans.send(Choices {}, shown_to(ann), ""))
+    ids = ann.send(Server.plans.send(Choices {}, plan_shown_to(ann), ""))
     bo.send(Server.answers.decline(ids[0]))
     bo.send(Server.answers.accept(ids[1]))
     ann.send(Server.answers.withdraw(ids[2]))
@@ -259,7 +204,7 @@ test "each of a plan's offers is answered or withdrawn by itself" {
 test "nothing is sent once the trades have changed, but a recount that leaves them is harmless" {
   play(() => {
     (ann, _, cy, di) = bethel()
-    (sending, since) = (Server.plans.send(Choices {}, shown_to(ann), ""), checkpoint())
+    (sending, since) = (Server.plans.send(Choices {}, plan_shown_to(ann), ""), checkpoint())
     recount(cy, :moose, 22)
     expect ann.send(sending) fails e and e.message == "Your plan has changed, so nothing was sent."
     expect offers_of(ann).is_empty() and mails_since(since) == [0, 0, 0, 0]
@@ -276,7 +221,7 @@ test "nothing is sent once the trades have changed, but a recount that leaves th
 test "only the whole plan that our choices give can be sent, and never an empty one" {
   play(() => {
     (ann, _, _, di) = bethel()
-    (trades, without_bo) = (shown_to(ann).value, choosing(ann, "Bo", is_in: false))
+    (trades, without_bo) = (plan_shown_to(ann).value, choosing(ann, "Bo", is_in: false))
     for (choices, forged) in [
       (Choices {}, trades[..3].list()),
       (Choices {}, trades.reversed()),
@@ -288,9 +233,9 @@ test "only the whole plan that our choices give can be sent, and never an empty 
         and e.code == "changed_elsewhere"
     }
 
-    expect di.send(Server.plans.send(Choices {}, shown_to(di), "")) fails e
+    expect di.send(Server.plans.send(Choices {}, plan_shown_to(di), "")) fails e
       and e.message == "There are no trades in your plan."
-    _ = ann.send(Server.plans.send(without_bo, shown_to(ann, choices: without_bo), ""))
+    _ = ann.send(Server.plans.send(without_bo, plan_shown_to(ann, choices: without_bo), ""))
     expect offers_of(ann) == plan_without_bo
   })
 }
@@ -300,7 +245,7 @@ test "two housemates send one plan at the same moment, and its offers are made o
   play(() => {
     ann = bethel().0
     al = housemate_of(ann, "Al")
-    (sending, since) = (Server.plans.send(Choices {}, shown_to(ann), ""), checkpoint())
+    (sending, since) = (Server.plans.send(Choices {}, plan_shown_to(ann), ""), checkpoint())
     racing = [ann.new_call(sending), al.new_call(sending)]
     simulate(only: [], () => {
       expect tasks.map(racing, call => call.send().status() == 200).count(worked => worked) == 1
@@ -314,19 +259,13 @@ test "a crash or a failing disk never leaves part of a plan, or sends it twice" 
   set_time_limit(5m)
   play(() => {
     ann = bethel().0
-    sending = Server.plans.send(Choices {}, shown_to(ann), "")
+    sending = Server.plans.send(Choices {}, plan_shown_to(ann), "")
     same_call = ann.with_header("idempotency-key", "first-try")
     _ = simulate(() => same_call.post_call(sending))
     expect offers_of(ann).is_empty() or offers_of(ann) == first_plan
     _ = same_call.send(sending)
     expect offers_of(ann) == first_plan
   })
-}
-
-pub fn make_and_withdraw(ann: TestClient, count: Int) {
-  asking =
-    Server.offers.propose(household_id_of(ann, "Di"), Terms { gets: lot(1, :blueberries) }, "")
-  for _ in 0..count { ann.send(Server.answers.withdraw(ann.send(asking))) }
 }
 
 test "a plan stops at the day's limit, and its offers count toward it" {
@@ -337,7 +276,7 @@ test "a plan stops at the day's limit, and its offers count toward it" {
     expect plan_of(ann) == first_plan[..2]
     expect figures_of(ann)[..2] == ["moose +0 +12 -5, 3 to 15", "blueberries +0 +8 -5, 7 to 15"]
 
-    _ = ann.send(Server.plans.send(Choices {}, shown_to(ann), ""))
+    _ = ann.send(Server.plans.send(Choices {}, plan_shown_to(ann), ""))
     expect offer_to(ann, "Di", Terms { gets: lot(1, :blueberries) }) fails e
       and e.message == "You've made 20 offers in a day. Try again tomorrow."
     expect plan_of(ann).is_empty()
@@ -357,7 +296,7 @@ test "the longest plan is sent whole, and its trades leave nobody short of what 
       }
     }
 
-    sent = ann.send(Server.plans.send(Choices {}, shown_to(ann), "a".repeat(500)))
+    sent = ann.send(Server.plans.send(Choices {}, plan_shown_to(ann), "a".repeat(500)))
     expect sent.size == 20
     for client in [bo, cy] {
       was = client.send(Server.stocks.outlook()).listing

@@ -5,19 +5,18 @@ import server/scenarios { Reply, TestClient, anonymous, checkpoint, move_clock }
 import server/two_worlds
 import ../share/foods { Food }
 import ../share/forecasting { Entry }
+import ../share/helpers { lot }
 import ../share/profile { Profile }
-import ./freezer { lot }
-import ./handovers { accepted_swap, cys_household }
 import ./helpers/accounts { joined, signed_in }
+import ./helpers/fixtures { accepted_swap, ann_and_bo, cys_household }
 import ./helpers/freezers { entry_of, put_away, recount }
 import ./helpers/homes { change_details, household, household_id_of, send_invitation }
 import ./helpers/mailboxes { mailed_code }
+import ./helpers/sent_plans { send_and_withdraw, try_plans }
 import ./helpers/trades { hand_over, offer_to, put_back, salmon_for_berries, trade }
 import ./households
 import ./housemates
 import ./main { play }
-import ./neighbors { ann_and_bo }
-import ./plans { send_and_withdraw, try_plans }
 import ./reset
 
 with scenarios

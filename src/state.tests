@@ -1,9 +1,10 @@
 // These tests break each rule in `State.rules` on purpose. The mutations never do, so nothing else
 // would notice if a rule were weakened or removed.
 import ../share/foods { Food }
-import ../share/stock { Stock, counted, day }
+import ../share/helpers { counted, day, lot }
+import ../share/stock { Stock }
 import ../share/terms { Terms }
-import ./freezer { holding, lot }
+import ./freezer { holding }
 import ./helpers/homes { Departure }
 
 // Ann, Bo and Cy each have a household, whose id is "anns", "bos" or "cys". Ann and Bo each need

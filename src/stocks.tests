@@ -1,10 +1,9 @@
 import test_tabs { css }
 import server/scenarios { anonymous, kill, move_clock, start, wait }
-import ../share/stock { day }
+import ../share/helpers { day, lot }
 import ../share/terms { Terms }
-import ./freezer { lot }
-import ./handovers { accepted_swap }
 import ./helpers/accounts { joined }
+import ./helpers/fixtures { accepted_swap }
 import ./helpers/freezers { count_of, entry_of, forecast_of, outstanding_of, put_away, recount }
 import ./helpers/homes { household }
 import ./helpers/trades { trade }

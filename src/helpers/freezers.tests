@@ -3,7 +3,8 @@ import calls { Edit }
 import server/scenarios { TestClient }
 import ../../share/foods { Food }
 import ../../share/forecasting { Count, Entry, Forecast }
-import ../../share/stock { PerWeek, day }
+import ../../share/helpers { day }
+import ../../share/stock { PerWeek }
 import ../handovers { Outstanding }
 import ../stocks
 

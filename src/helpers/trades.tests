@@ -1,8 +1,8 @@
 // Making an offer, accepting it and handing it over.
 import server/scenarios { TestClient, move_clock }
+import ../../share/helpers { lot }
 import ../../share/terms { Terms }
 import ../answers
-import ../freezer { lot }
 import ../handovers
 import ../offers { Note }
 import ./homes { household_id_of }
