@@ -1,9 +1,5 @@
-import ../share/helpers { counted, day, lot }
-
-// The harvests are ten weeks off, and the household eats one of each food a week.
-pub fn holding(counts: List<(Food, Size)>) -> Freezer {
-  Freezer { stocks: Map.of(counts, ((food, packages)) => (food, counted(packages, 1, 70))) }
-}
+import ../share/helpers { day, lot }
+import ./helpers/rows { holding }
 
 test "a listing leaves out a food of which there's just enough" {
   listing = holding([(:moose, 4), (:cod, 10), (:salmon, 11)]).listing(day(0))

@@ -4,18 +4,16 @@ import server/scenarios {
   TestClient, anonymous, checkpoint, kill, move_clock, start, stored_rows, wait,
 }
 import ../share/helpers { lot }
-import ../share/profile { Profile }
 import ../share/terms { Terms }
 import ./answers
 import ./helpers/accounts { set_disabled, signed_in }
 import ./helpers/fixtures { accepted_swap, cys_household, swap_on_offer, unaccepted_offers }
 import ./helpers/freezers { counts_of }
 import ./helpers/homes { Departure, change_details, housemate_of, move_out, start_household }
+import ./helpers/rows { add_household, change_as, midday }
 import ./helpers/trades { hand_over, put_back, to_hand_over, trade }
-import ./households { change_as, midday }
 import ./main { play }
 import ./offer { Offer }
-import ./state { Household, Resident }
 
 with scenarios
 
@@ -167,14 +165,7 @@ test "the list stays with the household when its people come and go" {
 // No scene can save such an offer, so this calls the exports themselves.
 test "a trade that was accepted before there were lists starts as traded, and can be put on one" {
   var db = State {}
-  for who in ["ann", "bo"] {
-    db.households.insert("{who}s", Household {
-      profile: Profile { name: who, community: "Bethel" },
-    })
-
-    db.residents.insert(who, Resident { household_id: "{who}s" })
-  }
-
+  for who in ["ann", "bo"] { add_household(edit db, who, name: who) }
   db.offers.insert("swap", Offer {
     proposer_id: "anns",
     recipient_id: "bos",

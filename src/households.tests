@@ -1,17 +1,16 @@
 import tasks
 import test_tabs { css, open_tab }
 import server/backend { fake_user }
-import server/saved_state
 import server/scenarios { TestClient, anonymous, move_clock }
-import ../share/helpers { day, lot }
+import ../share/helpers { lot }
 import ../share/terms { Terms }
 import ./answers
-import ./freezer { holding }
 import ./helpers/accounts { join_by_form, joined, set_disabled, signed_in }
 import ./helpers/fixtures { ann_and_bo }
 import ./helpers/homes {
   change_details, household, housemate_of, move_in, move_out, start_household,
 }
+import ./helpers/rows { add_household, change_as, holding, midday }
 import ./helpers/trades { offer_to, salmon_for_berries }
 import ./main { play }
 import ./neighbors
@@ -252,8 +251,7 @@ test "both forms say so beside each field that has no letter or digit" with scen
 // No scene can save such a row, so this calls the exports themselves.
 test "a household that was saved with no letter or digit can keep its name and its place" {
   var db = State {}
-  db.households.insert("dis", Household { profile: Profile { name: "🐟", community: "..." } })
-  db.residents.insert("di", Resident { household_id: "dis" })
+  add_household(edit db, "di", "🐟", community: "...")
 
   save_as(edit db, "di", "🐟", community: "...", contact: "555-0142")
   expect save_as(edit db, "di", "🏠", community: "...") fails calls.CallError(e)
@@ -270,28 +268,11 @@ test "a household that was saved with no letter or digit can keep its name and i
 fn two_johnsons() -> State {
   var db = State {}
   for (who, name) in [("ann", "Ann's house"), ("cy", "The Johnsons"), ("di", "The Johnsons")] {
-    db.households.insert("{who}s", Household { profile: Profile { name, community: "Bethel" } })
-    db.residents.insert(who, Resident { household_id: "{who}s" })
+    add_household(edit db, who, name)
   }
 
   db.put_freezer("anns", holding([(:salmon, 30)]))
   db
-}
-
-pub fn midday() -> Moment { day(0).start_of_day() + 21h }
-
-// Makes a change for someone, which has to pass the rules.
-pub fn change_as<T: Owned, E>(
-  edit db: State,
-  who: Str,
-  change: fn(User, edit State, edit Tx) -> T fails E,
-) -> T {
-  before = copy db
-  var tx = saved_state.fake_tx(who, midday())
-  reply = change(fake_user(who), edit db, edit tx)
-  saved_state.run_rules(before, db, edit tx)
-  expect tx.broken_rule is none
-  reply
 }
 
 fn save_as(edit db: State, who: Str, name: Str, community: Str = "Bethel", contact: Str = "") {

@@ -4,18 +4,14 @@ import ../share/foods { Food }
 import ../share/helpers { counted, day, lot }
 import ../share/stock { Stock }
 import ../share/terms { Terms }
-import ./freezer { holding }
 import ./helpers/homes { Departure }
+import ./helpers/rows { add_household, holding, midday }
 
 // Ann, Bo and Cy each have a household, whose id is "anns", "bos" or "cys". Ann and Bo each need
 // 10 packages, so they can just spare what's in Ann's open offer.
 fn village(anns_salmon: Size = 15) -> State {
   var db = State {}
-  for name in ["ann", "bo", "cy"] {
-    db.households.insert("{name}s", named("{name}'s house"))
-    db.residents.insert(name, Resident { household_id: "{name}s" })
-  }
-
+  for name in ["ann", "bo", "cy"] { add_household(edit db, name, "{name}'s house") }
   db.put_freezer("anns", holding([(:salmon, anns_salmon)]))
   db.put_freezer("bos", holding([(:blueberries, 13)]))
   for address in ["", "ed@example.com"] {
@@ -31,15 +27,12 @@ fn named(name: Str, community: Str = "Bethel") -> Household {
   Household { profile: Profile { name, community } }
 }
 
-// When each change is made, which is on day 0 in Alaska too.
-fn now() -> Moment { day(0).start_of_day() + 20h }
-
 fn is_allowed(user_id: Str, role: Int = 0, make_edit: fn(edit State)) -> Bool {
   is_allowed_in(village(), user_id, role, make_edit)
 }
 
 fn is_allowed_in(before: State, user_id: Str, role: Int, make_edit: fn(edit State)) -> Bool {
-  var after = copy before, tx = saved_state.fake_tx(user_id, now(), role)
+  var after = copy before, tx = saved_state.fake_tx(user_id, midday(), role)
   make_edit(edit after)
   saved_state.run_rules(before, after, edit tx)
   tx.broken_rule is none
@@ -71,7 +64,7 @@ test "no household takes a name that another in its place has" {
     expect is_allowed("ann", db => db.households.put("anns", household)) == is_free
     expect is_free == is_allowed("di", db => {
       db.households.insert("dis", household)
-      db.household_starts.put("di", [now()])
+      db.household_starts.put("di", [midday()])
     })
   }
 
@@ -96,7 +89,7 @@ test "a household's new name or place has a letter or a digit" {
     expect not is_allowed("ann", db => db.households.put("anns", household))
     expect not is_allowed("di", db => {
       db.households.insert("dis", household)
-      db.household_starts.put("di", [now()])
+      db.household_starts.put("di", [midday()])
     })
   }
 
@@ -113,12 +106,12 @@ test "a household's new name or place has a letter or a digit" {
 }
 
 test "a person starts only a few households in a day" {
-  oldest = now() - each(24h, 24h - 1ms)
+  oldest = midday() - each(24h, 24h - 1ms)
   var before = village()
-  before.household_starts.put("di", [oldest, now() - 1h, now() - 1h])
-  expect (oldest == now() - 24h) == is_allowed_in(before, "di", 0, db => {
+  before.household_starts.put("di", [oldest, midday() - 1h, midday() - 1h])
+  expect (oldest == midday() - 24h) == is_allowed_in(before, "di", 0, db => {
     db.households.insert("dis", named("A house"))
-    db.household_starts.put("di", db.recent_starts("di", now()) + [now()])
+    db.household_starts.put("di", db.recent_starts("di", midday()) + [midday()])
   })
 
   expect not is_allowed("di", db => db.households.insert("dis", named("A house")))
@@ -190,7 +183,14 @@ test "a count is dated the day that it's saved" {
 // Ann offers Bo 5 salmon for 3 blueberries.
 fn anns_offer(status: offer.Status) -> Offer {
   deal = Terms { gives: lot(5, :salmon), gets: lot(3, :blueberries) }
-  Offer { proposer_id: "anns", recipient_id: "bos", terms: deal, note: "", made_at: now(), status }
+  Offer {
+    proposer_id: "anns",
+    recipient_id: "bos",
+    terms: deal,
+    note: "",
+    made_at: midday(),
+    status,
+  }
 }
 
 test "an offer starts open, in its proposer's name" {
@@ -223,11 +223,11 @@ test "an offer is answered once, unchanged, by the right household" {
 }
 
 test "an offer is dated when it's made, and answered before it expires" {
-  misdated = Offer { ..anns_offer(:open), made_at: now() + each(1ms, -1ms) }
+  misdated = Offer { ..anns_offer(:open), made_at: midday() + each(1ms, -1ms) }
   expect not is_allowed("ann", db => db.offers.put("new", misdated))
 
   for (age, is_in_time) in [(24h * 14 - 1ms, true), (24h * 14, false)] {
-    waiting = Offer { ..anns_offer(:open), made_at: now() - age }
+    waiting = Offer { ..anns_offer(:open), made_at: midday() - age }
     var before = village()
     before.offers.put("open", waiting)
     expect is_in_time == is_allowed_in(before, "bo", 0, db => {
@@ -243,7 +243,7 @@ fn village_after(name: Str, departure: Departure) -> State {
   match departure {
     :moves_away => db.households.put("{name}s", named("A house", community: "Nome"))
     :leaves => _ = db.residents.remove(name)
-    :is_disabled => db.disabled_at.put(name, now())
+    :is_disabled => db.disabled_at.put(name, midday())
   }
 
   db
