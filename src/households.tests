@@ -7,9 +7,7 @@ import ../share/terms { Terms }
 import ./answers
 import ./helpers/accounts { join_by_form, joined, set_disabled, signed_in }
 import ./helpers/fixtures { ann_and_bo }
-import ./helpers/homes {
-  change_details, household, housemate_of, move_in, move_out, start_household,
-}
+import ./helpers/homes { change_details, household, housemate_of, move_in, move_out, start_household }
 import ./helpers/rows { add_household, change_as, holding, midday }
 import ./helpers/trades { offer_to, salmon_for_berries }
 import ./main { play }
