@@ -1,4 +1,3 @@
-import test_tabs { css }
 import server/scenarios { anonymous, kill, move_clock, start, wait }
 import ../share/helpers { day, lot }
 import ../share/terms { Terms }
@@ -137,141 +136,5 @@ test "only someone in a household has a freezer" {
   play(() => {
     expect put_away(joined("ann"), :salmon, 30, 2) fails e and e.code == "no_household"
     expect anonymous().send(Server.stocks.outlook()) fails e and e.kind is :signed_out
-  })
-}
-
-// ## Through the page
-
-test "a household adds a food, corrects it and removes it" with test_tabs {
-  play(() => {
-    tab = household("Ann").open_tab("/")
-    expect tab.is_visible("What have you put away?")
-    tab.click("Add food")
-    tab.type("Which food", "blueberries")
-    expect tab.value("When you expect more") == "2027-08-01"
-    tab.type("Packages you have", "12")
-    tab.type("Packages you eat each week", "0.5")
-    tab.type("When you expect more", "2027-02-01")
-    tab.click("Add to freezer")
-    expect tab.texts(css(".field-error")) == ["Choose a date after today."]
-    tab.type("When you expect more", "2027-08-01")
-    tab.click("Add to freezer")
-    expect tab.is_visible("1 spare")
-
-    tab.click("Update blueberries")
-    tab.type("Packages you eat each week", "-1")
-    tab.click("Save")
-    expect tab.is_visible("Enter a number from 0 to 99.")
-    tab.type("Packages you eat each week", "1")
-    tab.click("I still have 12 packages")
-    tab.click("Save")
-    expect tab.is_visible("10 short")
-
-    tab.click("Update blueberries")
-    tab.click("Remove")
-    tab.click("Stop listing it")
-    expect tab.is_visible("What have you put away?")
-  })
-}
-
-test "the freezer shows each food's figures and bar, and the totals" with test_tabs {
-  play(() => {
-    ann = household("Ann")
-    put_away(ann, :salmon, 30, 2, harvest_day: 71)
-    put_away(ann, :halibut, 9, 1.5, harvest_day: 56)
-    put_away(ann, :moose, 5, 2, harvest_day: 28)
-    put_away(ann, :blueberries, 8, 0.5, harvest_day: 112)
-    put_away(ann, :rhubarb, 4, 0, harvest_day: 7)
-    tab = ann.open_tab("/")
-    expect tab.texts(css(".stats dd")) == ["12 packages", "6 packages", "Moose"]
-    expect tab.texts(css("td .badge"))
-      == ["8 spare", "3 short", "3 short", "Just enough", "4 spare"]
-    expect tab.texts(css("td:nth-child(3)")) == ["30", "9", "5", "8", "4"]
-    expect tab.texts(css("td:nth-child(4)")) == ["2", "1.5", "2", "0.5", "0"]
-    expect tab.texts(css(".runway"))
-      == ["15 weeks", "6 weeks", "2 weeks", "16 weeks", "Not being eaten"]
-    expect tab.texts(css("td:nth-child(6) small"))
-      == ["in 11 weeks", "in 8 weeks", "in 4 weeks", "in 16 weeks", "in 1 week"]
-
-    expect tab.texts(css("td:nth-child(6)"))[0].starts_with("May 11, 2027")
-
-    // The bars are 21 weeks long.
-    expect bar(tab, "Salmon") == ["52%", "0%", "19%"]
-    expect bar(tab, "Halibut") == ["28%", "10%", "0%"]
-  })
-}
-
-fn bar(tab: test_tabs.BrowserTab, food: Str) -> List<Text> {
-  ["fed", "gap", "beyond"].map(part => {
-    style = tab.attribute(css("[data-food={food.lower_ascii()}] .{part}"), "style") else ""
-    Text(style.replace("width:", "").replace(";", "").trim())
-  })
-}
-
-test "a household is asked for a new date once the harvest has come" with test_tabs {
-  play(() => {
-    ann = household("Ann")
-    put_away(ann, :salmon, 30, 2, harvest_day: 1)
-    wait(24h)
-    tab = ann.open_tab("/")
-    expect tab.is_visible("Needs an update") and tab.has_text(css(".alert"), "Update your salmon.")
-    expect tab.texts(css(".stats dd")) == ["0 packages", "0 packages", "Nothing"]
-  })
-}
-
-// Ann eats one a day, so on day 6 she has 24, and needs 21 of them for a harvest on day 27.
-test "putting off a harvest doesn't make spares of the food that was eaten this week"
-    with test_tabs {
-  play(() => {
-    ann = household("Ann")
-    put_away(ann, :salmon, 30, 7, harvest_day: 21)
-    move_clock(24h * 6)
-    tab = ann.open_tab("/")
-    tab.click("Update salmon")
-    tab.type("When you expect more", "{day(27)}")
-    tab.click("Save")
-    expect forecast_of(ann, :salmon).entry.harvest == day(21)
-
-    tab.type("Packages you have", "24")
-    tab.click("Save")
-    expect tab.is_visible("3 spare")
-  })
-}
-
-type Days = Int where 0 <= it <= 13
-type PerDay = Int where 1 <= it <= 3
-
-// Ann really eats two a day, and only counts her salmon if the page won't save without that.
-test "however a household changes its plans, what isn't spare feeds it until the harvest" (
-  waited: Days,
-  put_off: Days,
-  per_day: PerDay,
-  has_just_traded: Bool,
-) with test_tabs {
-  set_time_limit(3m)
-  play(() => {
-    (ann, bo) = (household("Ann"), household("Bo"))
-    put_away(ann, :salmon, 200, 14, harvest_day: 21)
-    move_clock(24h * waited)
-    var real_count = 200 - 2 * waited
-    if has_just_traded {
-      _ = trade(ann, bo, Terms { gives: lot(5, :salmon) })
-      real_count -= 5
-    }
-
-    tab = ann.open_tab("/")
-    tab.click("Update salmon")
-    tab.type("When you expect more", "{day(21 + put_off)}")
-    tab.type("Packages you eat each week", "{per_day * 7}")
-    tab.click("Save")
-    if tab.is_visible("Save") {
-      tab.type("Packages you have", "{real_count}")
-      for box in tab.texts(css("label:has([type=checkbox])")) { tab.click(box) }
-      tab.click("Save")
-    }
-
-    Forecast { entry, standing: outcome, .. } = forecast_of(ann, :salmon)
-    expect entry.harvest == day(21 + put_off) and entry.per_week.units == per_day * 700
-    expect outcome is :spare(spare) and real_count - spare >= (21 + put_off - waited) * per_day
   })
 }

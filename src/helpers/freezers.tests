@@ -1,5 +1,6 @@
 // Stocking a household's freezer, and reading it back.
 import calls { Edit }
+import test_tabs { BrowserTab }
 import server/scenarios { TestClient }
 import ../../share/foods { Food }
 import ../../share/forecasting { Count, Entry, Forecast }
@@ -53,4 +54,16 @@ pub fn count_of(client: TestClient, food: Food) -> Int { forecast_of(client, foo
 // The first household's count of each food, then the second's, and so on.
 pub fn counts_of(clients: [TestClient], foods: [Food]) -> List<Int> {
   clients.flat_map(client => foods.map(food => count_of(client, food)))
+}
+
+// ## The form that updates a food
+
+pub const count_field = "Packages you have"
+pub const rate_field = "Packages you eat each week"
+pub const date_field = "When you expect more"
+
+pub fn update_form(client: TestClient, food: Food) -> BrowserTab {
+  tab = client.open_tab("/")
+  tab.click("Update {food.noun()}")
+  tab
 }

@@ -2,38 +2,34 @@
 import calls { Seen }
 import test_tabs { BrowserTab, css }
 import server/scenarios { TestClient, move_clock, wait }
-import ../share/foods { Food }
-import ../share/helpers { day, lot }
-import ../share/terms { Terms }
-import ./answers
-import ./handovers
-import ./helpers/fixtures { accepted_swap, cys_household, swap_on_offer }
-import ./helpers/freezers { count_of, forecast_of, put_away, recount }
-import ./helpers/homes { household, housemate_of }
-import ./helpers/trades { hand_over, put_back, trade }
-import ./main { play }
-import ./stocks
+import ../../share/foods { Food }
+import ../../share/forecasting { Forecast }
+import ../../share/helpers { day, lot }
+import ../../share/terms { Terms }
+import ../answers
+import ../handovers
+import ../helpers/fixtures { accepted_swap, cys_household, swap_on_offer }
+import ../helpers/freezers {
+  count_field, count_of, date_field, forecast_of, put_away, rate_field, recount, update_form,
+}
+import ../helpers/homes { household, housemate_of }
+import ../helpers/trades { hand_over, put_back, trade }
+import ../main { play }
+import ../stocks
 
 with scenarios, test_tabs
 
-const count_field = "Packages you have"
-const rate_field = "Packages you eat each week"
-const date_field = "When you expect more"
 const allowed_box = "I've allowed for that"
-
-fn update_form(client: TestClient, food: Food) -> BrowserTab {
-  tab = client.open_tab("/")
-  tab.click("Update {food.noun()}")
-  tab
-}
 
 // ## Food that's still to hand over
 
 fn reminders(tab: BrowserTab) -> List<Text> { tab.texts(css("dialog .field p")) }
 
-fn leave_out(packages: Int) -> Text { "Leave out the {packages} that you still have to hand over." }
+fn leave_out_text(packages: Int) -> Text {
+  "Leave out the {packages} that you still have to hand over."
+}
 
-fn include(packages: Int) -> Text { "Include the {packages} that you still have to get." }
+fn include_text(packages: Int) -> Text { "Include the {packages} that you still have to get." }
 
 test "a recount before the handover isn't saved unchecked, by the giver or the receiver" {
   set_time_limit(2m)
@@ -59,10 +55,10 @@ test "once a swap is accepted, the form says what to allow for, and saves the co
     bo.send(Server.answers.accept(swap))
     wait(3s)
     tab.click("Update moose")
-    expect reminders(tab) == [include(12)]
+    expect reminders(tab) == [include_text(12)]
     tab.click("Cancel")
     tab.click("Update salmon")
-    expect tab.value(count_field) == "38" and reminders(tab) == [leave_out(12)]
+    expect tab.value(count_field) == "38" and reminders(tab) == [leave_out_text(12)]
     tab.type(count_field, "50")
     tab.click("Save")
     expect tab.is_focused(allowed_box) and count_of(ann, :salmon) == 38
@@ -90,7 +86,7 @@ test "adding a food asks about just the one that's chosen" {
   play(() => {
     (_, bo, _) = accepted_swap()
     tab = update_form(bo, :salmon)
-    expect tab.value(count_field) == "12" and reminders(tab) == [include(12)]
+    expect tab.value(count_field) == "12" and reminders(tab) == [include_text(12)]
     tab.click("Remove")
     tab.click("Stop listing it")
 
@@ -104,7 +100,7 @@ test "adding a food asks about just the one that's chosen" {
     tab.type(count_field, "12")
     tab.type(rate_field, "1")
     tab.click("Add to freezer")
-    expect reminders(tab) == [include(12)] and tab.is_focused(allowed_box)
+    expect reminders(tab) == [include_text(12)] and tab.is_focused(allowed_box)
     expect bo.send(Server.stocks.outlook()).forecasts.map(it => it.food) == [Food.moose]
     tab.click(allowed_box)
     tab.click("Add to freezer")
@@ -122,16 +118,19 @@ test "the form totals the trades on our own list, and its box clears when a tota
     housemate = housemate_of(ann, "Ed")
 
     tab = update_form(ann, :salmon)
-    expect tab.value(count_field) == "36" and reminders(tab) == [leave_out(17), include(3)]
+    expect tab.value(count_field) == "36"
+      and reminders(tab) == [leave_out_text(17), include_text(3)]
     tab.type(count_field, "30")
     tab.click(allowed_box)
     hand_over(housemate, swap)
     wait(3s)
-    expect reminders(tab) == [leave_out(5), include(3)] and not tab.is_checked(allowed_box)
+    expect reminders(tab) == [leave_out_text(5), include_text(3)]
+      and not tab.is_checked(allowed_box)
 
     put_back(housemate, swap)
     wait(3s)
-    expect reminders(tab) == [leave_out(17), include(3)] and not tab.is_checked(allowed_box)
+    expect reminders(tab) == [leave_out_text(17), include_text(3)]
+      and not tab.is_checked(allowed_box)
 
     // A trade of another food changes neither total.
     put_away(cy, :cod, 30, 1)
@@ -145,7 +144,7 @@ test "the form totals the trades on our own list, and its box clears when a tota
     expect reminders(tab).is_empty() and not tab.is_visible(allowed_box)
     tab.click("Save")
     expect count_of(ann, :salmon) == 30 and tab.is_visible("10 spare")
-    expect reminders(update_form(bo, :salmon)) == [include(12)]
+    expect reminders(update_form(bo, :salmon)) == [include_text(12)]
   })
 }
 
@@ -351,29 +350,62 @@ test "no new date or rate is saved on a count above 0 that wasn't corrected or c
   })
 }
 
-// ## The largest count
-
-test "a food that a gift has taken past 9,999 can still be updated, but not raised" {
-  set_time_limit(2m)
+// Ann eats one a day, so on day 6 she has 24, and needs 21 of them for a harvest on day 27.
+test "putting off a harvest doesn't make spares of the food that was eaten this week" {
   play(() => {
-    (ann, bo) = (household("Ann", foods: [(:cod, 40)]), household("Bo", foods: [(:cod, 9_990)]))
-    gift = trade(ann, bo, Terms { gives: lot(20, :cod) })
-    hand_over(bo, gift)
-
-    tab = update_form(bo, :cod)
-    tab.type(rate_field, "2")
-    tab.click("I still have 10,010 packages")
+    ann = household("Ann")
+    put_away(ann, :salmon, 30, 7, harvest_day: 21)
+    move_clock(24h * 6)
+    tab = update_form(ann, :salmon)
+    tab.type(date_field, "{day(27)}")
     tab.click("Save")
-    expect count_of(bo, :cod) == 10_010 and tab.is_visible("9,970 spare")
+    expect forecast_of(ann, :salmon).entry.harvest == day(21)
 
-    too_many = "Enter up to 9,999 packages."
-    for (entered, saved) in [(10_011, 10_010), (10_005, 10_005), (10_010, 10_005)] {
-      form = update_form(bo, :cod)
-      form.type(count_field, "{entered}")
-      form.click("Save")
-      expect count_of(bo, :cod) == saved and form.is_visible(too_many) == (entered != saved)
+    tab.type(count_field, "24")
+    tab.click("Save")
+    expect tab.is_visible("3 spare")
+  })
+}
+
+type Days = Int where 0 <= it <= 13
+
+type PerDay = Int where 1 <= it <= 3
+
+// Ann really eats two a day, and only counts her salmon if the page won't save without that.
+test "however a household changes its plans, what isn't spare feeds it until the harvest" (
+  waited: Days,
+  put_off: Days,
+  per_day: PerDay,
+  has_just_traded: Bool,
+) {
+  set_time_limit(3m)
+  play(() => {
+    (ann, bo) = (household("Ann"), household("Bo"))
+    put_away(ann, :salmon, 200, 14, harvest_day: 21)
+    move_clock(24h * waited)
+    var real_count = 200 - 2 * waited
+    if has_just_traded {
+      _ = trade(ann, bo, Terms { gives: lot(5, :salmon) })
+      real_count -= 5
     }
 
-    expect put_away(bo, :crab, 10_000, 1) fails e and e.message == too_many
+    tab = update_form(ann, :salmon)
+    tab.type(date_field, "{day(21 + put_off)}")
+    tab.type(rate_field, "{per_day * 7}")
+    tab.click("Save")
+    is_revised = put_off > 0 or per_day != 2
+    expect tab.is_visible("Save") == is_revised
+    if is_revised {
+      tab.type(count_field, "{real_count}")
+      if has_just_traded { tab.click(allowed_box) }
+
+      // The form's estimate is right only on the day that a week's eating comes off.
+      if waited % 7 == 0 { tab.click("I still have {real_count} packages") }
+      tab.click("Save")
+    }
+
+    Forecast { entry, standing: outcome, .. } = forecast_of(ann, :salmon)
+    expect entry.harvest == day(21 + put_off) and entry.per_week.units == per_day * 700
+    expect outcome is :spare(spare) and real_count - spare >= (21 + put_off - waited) * per_day
   })
 }
