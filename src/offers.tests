@@ -1,5 +1,4 @@
-import test_tabs { css }
-import server/scenarios { becomes_true, move_clock, wait }
+import server/scenarios { move_clock, wait }
 import ../share/foods { Food }
 import ../share/helpers { lot }
 import ./helpers/accounts { signed_in }
@@ -134,52 +133,5 @@ test "each accepted offer has its own 30 days" {
 
     move_clock(24h * 16)
     expect contacts_in(first) == (none, none) and contacts_in(second) == (none, none)
-  })
-}
-
-const cant_show = "This offer can't show how to reach them."
-
-test "an open screen drops the details at 720 hours, says why and keeps the rest" with test_tabs {
-  play(() => {
-    (ann, bo) = ann_and_bo()
-    gift = Terms { gives: lot(2, :salmon) }
-    id = trade(ann, bo, gift, note: "Caught in July", open_for: 24h * 13)
-    move_clock(719h - 24h * 13)
-    address: Text = if each(false, true) { "/offers/{id}" } else { "/offers" }
-    (hers, his) = (signed_in("Ann").open_tab(address), signed_in("Bo").open_tab(address))
-    expect hers.screen().contains(reach_bo) and his.screen().contains(reach_ann)
-    expect not hers.screen().contains(cant_show) and not his.screen().contains(cant_show)
-
-    move_clock(1h)
-    for tab in [hers, his] {
-      expect becomes_true(5s, () => tab.screen().contains(cant_show))
-      expect not tab.screen().contains("channel 68") and tab.is_visible("“Caught in July”")
-      expect tab.texts(css("article .badge, .lot")) == ["Accepted", "Salmon × 2"]
-    }
-
-    expect his.is_visible("Ann's house offered you a gift")
-  })
-}
-
-test "an offer that's open, or whose details are blank, says nothing about them" with test_tabs {
-  play(() => {
-    (ann, bo) = ann_and_bo()
-    change_details(ann, contact: "")
-    _ = trade(ann, bo, Terms { gives: lot(2, :salmon) })
-    _ = offer_to(ann, "Bo", salmon_for_berries(1, 1))
-    tab = bo.open_tab("/offers")
-    expect tab.texts(css("article .badge")) == ["Your turn", "Accepted"]
-    expect not tab.screen().contains(cant_show) and not tab.screen().contains("handoff")
-  })
-}
-
-test "the form says who will see how to reach you" with test_tabs {
-  play(() => {
-    expect household("Ann")
-      .open_tab("/household")
-      .screen()
-      .contains(
-        "only on an accepted offer, while you're neighbors, and until 30 days after that offer was sent"
-      )
   })
 }

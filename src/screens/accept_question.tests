@@ -1,14 +1,14 @@
 // What it takes to accept an offer on a screen that has changed since it was opened.
 import test_tabs { BrowserTab, css }
 import server/scenarios { TestClient, becomes_true, kill, start, wait }
-import ../share/helpers { lot }
-import ../share/terms { Terms }
-import ./answers
-import ./helpers/freezers { counts_of }
-import ./helpers/homes { change_details, household }
-import ./helpers/trades { offer_to }
-import ./main { play }
-import ./offers
+import ../../share/helpers { lot }
+import ../../share/terms { Terms }
+import ../answers
+import ../helpers/freezers { counts_of }
+import ../helpers/homes { change_details, household }
+import ../helpers/trades { offer_to }
+import ../main { play }
+import ../offers
 
 with scenarios, test_tabs
 

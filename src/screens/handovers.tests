@@ -1,15 +1,16 @@
+// "To hand over" and "Traded" on the Offers screen, and their two buttons.
 import test_tabs { BrowserTab, css }
 import server/scenarios { becomes_true, move_clock, wait }
-import ../share/helpers { lot }
-import ../share/terms { Terms }
-import ./answers
-import ./helpers/accounts { signed_in }
-import ./helpers/fixtures { accepted_swap, cys_household, swap_on_offer, unaccepted_offers }
-import ./helpers/freezers { counts_of }
-import ./helpers/homes { change_details, housemate_of }
-import ./helpers/trades { hand_over, offer_to, to_hand_over, trade }
-import ./main { play }
-import ./offers
+import ../../share/helpers { lot }
+import ../../share/terms { Terms }
+import ../answers
+import ../helpers/accounts { signed_in }
+import ../helpers/fixtures { accepted_swap, cys_household, swap_on_offer, unaccepted_offers }
+import ../helpers/freezers { counts_of }
+import ../helpers/homes { change_details, housemate_of }
+import ../helpers/trades { hand_over, offer_to, to_hand_over, trade }
+import ../main { play }
+import ../offers
 
 with scenarios, test_tabs
 

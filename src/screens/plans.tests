@@ -1,17 +1,17 @@
 // "Your plan", as it's drawn at the top of Matches.
 import test_tabs { BrowserTab, css }
 import server/scenarios { TestClient, becomes_true, checkpoint, wait }
-import ../share/helpers { lot }
-import ../share/terms { Terms }
-import ./answers
-import ./helpers/fixtures { bethel, only_blueberries }
-import ./helpers/freezers { recount }
-import ./helpers/homes { household, housemate_of }
-import ./helpers/mailboxes { mails_since }
-import ./helpers/sent_plans { make_and_withdraw, offers_of }
-import ./helpers/trades { offer_to }
-import ./main { play }
-import ./offers
+import ../../share/helpers { lot }
+import ../../share/terms { Terms }
+import ../answers
+import ../helpers/fixtures { bethel, only_blueberries }
+import ../helpers/freezers { recount }
+import ../helpers/homes { household, housemate_of }
+import ../helpers/mailboxes { mails_since }
+import ../helpers/sent_plans { make_and_withdraw, offers_of }
+import ../helpers/trades { offer_to }
+import ../main { play }
+import ../offers
 
 with scenarios, test_tabs
 
