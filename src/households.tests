@@ -1,34 +1,19 @@
 import tasks
-import test_tabs { css, open_tab }
 import server/backend { fake_user }
 import server/scenarios { TestClient, anonymous, move_clock }
 import ../share/helpers { lot }
 import ../share/terms { Terms }
 import ./answers
-import ./helpers/accounts { join_by_form, joined, set_disabled, signed_in }
+import ./helpers/accounts { joined, set_disabled, signed_in }
 import ./helpers/fixtures { ann_and_bo }
-import ./helpers/homes { change_details, household, housemate_of, move_in, move_out, start_household }
+import ./helpers/homes {
+  change_details, household, housemate_of, move_in, move_out, name_is_taken, needs_a_letter,
+  neighbor_names, start_household,
+}
 import ./helpers/rows { add_household, change_as, holding, midday }
-import ./helpers/trades { offer_to, salmon_for_berries }
 import ./main { play }
 import ./neighbors
 import ./offers
-
-test "a newcomer joins and sets up a household" with scenarios, test_tabs {
-  set_time_limit(120s)
-  play(() => {
-    tab = open_tab("/")
-    join_by_form(tab, "ann")
-    tab.type("Household name", "The Andrews")
-    tab.type("Town or village", " ")
-    tab.click("Start our household")
-    expect tab.is_visible("Enter a town or village of up to 60 characters.")
-    tab.type("Town or village", "beth")
-    tab.click("Bethel")
-    tab.click("Start our household")
-    expect tab.has_text(css("main"), "The Andrews, Bethel")
-  })
-}
 
 test "nobody starts a second household, or one without an account" with scenarios {
   play(() => {
@@ -58,42 +43,10 @@ test "someone who has started three households in a day waits, or joins another"
   })
 }
 
-test "a household that moves away can't be traded with" with scenarios, test_tabs {
-  set_time_limit(120s)
-  play(() => {
-    (ann, bo) = ann_and_bo()
-    id = offer_to(ann, "Bo", salmon_for_berries(2, 2))
-    tab = ann.open_tab("/household")
-    tab.type("Town or village", "Kwethluk")
-    tab.click("Save")
-    expect tab.is_visible("Your details have been saved.")
-    expect bo.send(Server.neighbors.list()).is_empty()
-    expect bo.send(Server.answers.accept(id)) fails e
-      and e.message.contains("no longer one of your neighbors")
-  })
-}
-
-test "signing out clears the household from every tab" with scenarios, test_tabs {
-  set_time_limit(120s)
-  play(() => {
-    ann = household("Ann")
-    (first, second) = (ann.open_tab("/household"), ann.open_tab("/offers"))
-    second.click("Account menu")
-    second.click("Sign out")
-    expect first.is_visible("Sign in") and not first.is_visible("Your household")
-  })
-}
-
 // ## One household to a name
-
-const name_is_taken = "A household here already has that name. Add something that tells you apart."
 
 fn start_as(client: TestClient, name: Str, community: Str = "Bethel") {
   client.send(Server.households.start(Profile { name, community }))
-}
-
-fn neighbor_names(client: TestClient) -> List<Text> {
-  client.send(Server.neighbors.list()).map(it => it.name)
 }
 
 test "nobody starts a household with a neighbor's name, and trying isn't a start" with scenarios {
@@ -173,29 +126,7 @@ test "two people go for the same name at once, and just one gets it" with scenar
   })
 }
 
-test "both forms show the refusal beside the name, and keep what was typed"
-    with scenarios, test_tabs {
-  set_time_limit(120s)
-  is_new = each(true, false)
-  play(() => {
-    bo = household("Bo")
-    tab = (if is_new { joined("Mal") } else { household("Mal", "Nome") }).open_tab("/household")
-    button = if is_new { "Start our household" } else { "Save" }
-    tab.type("Town or village", "Bethel")
-    tab.type("Household name", "Bo's house")
-    tab.click(button)
-    expect tab.texts(css(".field:first-child .field-error")) == [name_is_taken]
-    expect tab.is_focused("Household name") and tab.value("Household name") == "Bo's house"
-
-    tab.type("Household name", "Bo's house 2")
-    tab.click(button)
-    expect not tab.is_visible(name_is_taken) and neighbor_names(bo) == ["Bo's house 2"]
-  })
-}
-
 // ## A letter or a digit
-
-const needs_a_letter = "Include a letter or a digit."
 
 test "a town or a name with no letter or digit is refused, and trying isn't a start"
     with scenarios {
@@ -218,31 +149,6 @@ test "a town or a name with no letter or digit is refused, and trying isn't a st
     expect change_details(di, community: "...") fails e and e.message == needs_a_letter
     expect change_details(di, name: "🐟") fails e and e.message == needs_a_letter
     expect di.send(Server.households.mine()) == Profile { name: "🐟 Camp", community: "Mile 7" }
-  })
-}
-
-test "both forms say so beside each field that has no letter or digit" with scenarios, test_tabs {
-  set_time_limit(120s)
-  is_new = each(true, false)
-  play(() => {
-    di = if is_new { joined("Di") } else { household("Di") }
-    (tab, button) = (di.open_tab("/household"), if is_new { "Start our household" } else { "Save" })
-    for (name, community, refused) in [
-      ("🐟", "...", [1, 1]),
-      ("🐟 Camp", "-", [0, 1]),
-      ("🐟", "Mile 7", [1, 0]),
-    ] {
-      tab.type("Town or village", community)
-      tab.type("Household name", name)
-      tab.click(button)
-      expect [1, 2].map(
-        n => tab.count(css(".field:nth-child({n}) .field-error", text: needs_a_letter))
-      ) == refused
-    }
-
-    tab.type("Household name", "🐟 Camp")
-    tab.click(button)
-    expect di.send(Server.households.mine()).name == "🐟 Camp"
   })
 }
 

@@ -51,6 +51,16 @@ pub fn household_id_of(asker: TestClient, name: Str) -> Text {
   (everyone.first_where(it => it.name == "{name}'s house") else panic("not a neighbor")).id
 }
 
+pub fn neighbor_names(client: TestClient) -> List<Text> {
+  client.send(Server.neighbors.list()).map(it => it.name)
+}
+
+// The two ways in which a name can be refused.
+pub const name_is_taken =
+  "A household here already has that name. Add something that tells you apart."
+
+pub const needs_a_letter = "Include a letter or a digit."
+
 // ## Housemates
 
 pub fn send_invitation(host: TestClient, name: Str) {
