@@ -6,7 +6,7 @@ import ../../share/foods { Food }
 import ../../share/helpers { lot }
 import ../../share/stock { Hundredths }
 import ../../share/terms { Terms }
-import ../helpers/fixtures { ann_and_bo }
+import ../helpers/fixtures { ann_and_bo, swap_on_offer }
 import ../helpers/freezers { count_of, counts_of, put_away, recount }
 import ../helpers/homes { household }
 import ../helpers/trades { offer_to, salmon_for_berries }
@@ -105,6 +105,43 @@ test "a gift says who offered it or asked for it, and can be declined or withdra
     tab.click("Withdraw")
     expect tab.texts(css("article .badge")) == ["Declined", "Withdrawn"]
     expect tab.count(css(".lasts")) == 0
+  })
+}
+
+test "an offer that nobody answers is closed after 14 days, with no weeks and no buttons" {
+  set_time_limit(2m)
+  play(() => {
+    tab = swap_on_offer().1.open_tab("/offers")
+    expect tab.has_text(css("article"), "open until Mar 15") and tab.texts(css(".count")) == ["1"]
+
+    move_clock(24h * 14)
+    tab.reload()
+    expect tab.texts(css(".group > h2, article .badge")) == ["Closed", "Expired"]
+    expect tab.texts(css(".direction, .lot"))
+      == ["You would have given", "Moose × 12", "You would have gotten", "Salmon × 12"]
+    expect tab.count(css(".lasts, article .status, article button, .count")) == 0
+    expect not tab.screen().contains("open until")
+  })
+}
+
+test "while a recount stops an offer, both cards say why, and it can only be declined" {
+  set_time_limit(2m)
+  play(() => {
+    (ann, bo, _) = swap_on_offer()
+    (hers, his) = (ann.open_tab("/offers"), bo.open_tab("/offers"))
+    recount(ann, :salmon, 25)
+    wait(3s)
+    expect his.texts(css(".alert"))
+      == ["This can't go ahead right now. Ann's house can spare only 5 packages of salmon."]
+    expect hers.texts(css(".alert"))
+      == ["This can't go ahead right now. You can spare only 5 packages of salmon."]
+    expect his.is_disabled("Accept") and his.is_enabled("Decline")
+
+    recount(ann, :salmon, 32)
+    wait(3s)
+    expect his.count(css(".alert")) == 0
+    his.click("Accept")
+    expect counts_of([ann, bo], [:salmon]) == [20, 12]
   })
 }
 

@@ -1,6 +1,7 @@
 // Setting up a household, and changing its details on the Household screen.
 import test_tabs { css, open_tab }
 import server/scenarios
+import ../../share/profile { Profile }
 import ../answers
 import ../helpers/accounts { join_by_form, joined }
 import ../helpers/fixtures { ann_and_bo }
@@ -25,6 +26,26 @@ test "a newcomer joins and sets up a household" {
     tab.click("Bethel")
     tab.click("Start our household")
     expect tab.has_text(css("main"), "The Andrews, Bethel")
+  })
+}
+
+test "a name and contact details that are too long are both refused, and the longest are saved" {
+  set_time_limit(2m)
+  play(() => {
+    ann = household("Ann")
+    (was, tab) = (ann.send(Server.households.mine()), ann.open_tab("/household"))
+    tab.type("Household name", "a".repeat(61))
+    tab.type("How to reach you", "b".repeat(201))
+    tab.click("Save")
+    expect tab.texts(css(".field-error"))
+      == ["Enter a name of up to 60 characters.", "Keep this to 200 characters."]
+    expect ann.send(Server.households.mine()) == was and was.name == "Ann's house"
+
+    longest = Profile { name: "a".repeat(60), community: "Bethel", contact: "b".repeat(200) }
+    tab.type("Household name", longest.name)
+    tab.type("How to reach you", longest.contact)
+    tab.click("Save")
+    expect ann.send(Server.households.mine()) == longest and tab.count(css(".field-error")) == 0
   })
 }
 

@@ -1,6 +1,6 @@
 // The people on the Household screen: inviting one, joining, leaving and removing.
 import test_tabs { css }
-import server/scenarios { becomes_true, stored_rows }
+import server/scenarios { becomes_true, stored_rows, wait }
 import ../helpers/accounts { joined }
 import ../helpers/fixtures { ann_and_bo }
 import ../helpers/freezers { count_of, put_away }
@@ -25,6 +25,25 @@ test "Ann invites Cy, who joins and later leaves" {
     his.click("Yes, leave")
     expect his.is_visible("Set up your household")
     expect becomes_true(5s, () => hers.texts(css("li .housemate, li small")) == ["Ann (you)"])
+  })
+}
+
+test "Ann is asked before she removes Di, whose open screen then has no household" {
+  set_time_limit(2m)
+  play(() => {
+    ann = household("Ann", foods: [(:salmon, 50), (:moose, 3)])
+    (dis, anns) = (housemate_of(ann, "Di").open_tab("/"), ann.open_tab("/household"))
+    anns.click("Remove Di")
+    expect anns.is_visible("Remove Di?")
+    expect anns.is_visible("It takes a new invitation to come back.")
+    anns.click("Cancel")
+    wait(3s)
+    expect anns.texts(css(".housemate")) == ["Ann (you)", "Di"] and dis.is_visible("Your freezer")
+
+    anns.click("Remove Di")
+    anns.click("Yes, remove")
+    expect anns.texts(css(".housemate")) == ["Ann (you)"] and count_of(ann, :salmon) == 50
+    expect becomes_true(5s, () => dis.is_visible("Set up your household"))
   })
 }
 

@@ -56,6 +56,25 @@ test "matches are grouped, largest first, and one leads to its offer" {
   })
 }
 
+test "six gifts show at first and the rest on request, and the first leads to its offer" {
+  set_time_limit(2m)
+  play(() => {
+    ann = household("Ann", foods: [(:salmon, 50)])
+    for packages in reverse 12..=19 { _ = household("Has{packages}", foods: [(:salmon, packages)]) }
+    tab = ann.open_tab("/matches")
+    gifts: List<Text> = [8, 7, 6, 5, 4, 3, 2, 1].map(packages => "Salmon × {packages}")
+    expect tab.texts(css("h2")) == ["Your plan", "Neighbors you could help"]
+    expect tab.texts(css(".lot")) == gifts[..6]
+    tab.click("Show more")
+    expect tab.texts(css(".lot")) == gifts and not tab.is_visible("Show more")
+
+    tab.click(css("article:first-of-type a", text: "Offer this gift"))
+    expect tab.is_visible("Make an offer to Has12's house") and tab.value("Packages to give") == "8"
+    expect tab.texts(css(".lasts")) == ["Lasts 50 → 42 weeks"]
+    expect not tab.screen().contains("barter")
+  })
+}
+
 test "a household writes its own offer, and is told what's wrong with it" {
   play(() => {
     tab = ann_and_bo().0.open_tab("/neighbors")

@@ -4,12 +4,31 @@ import server/scenarios { becomes_true, move_clock }
 import ../../share/helpers { lot }
 import ../../share/terms { Terms }
 import ../helpers/accounts { signed_in }
-import ../helpers/fixtures { ann_and_bo }
+import ../helpers/fixtures { ann_and_bo, swap_on_offer }
 import ../helpers/homes { change_details, household }
 import ../helpers/trades { offer_to, salmon_for_berries, trade }
 import ../main { play }
 
 with scenarios, test_tabs
+
+test "an outsider is shown the same at an offer's address as at one that no offer has" {
+  set_time_limit(2m)
+  play(() => {
+    ((_, _, swap), cy) = (swap_on_offer(), household("Cy"))
+    tab = cy.open_tab("/offers/{swap}")
+    expect tab.texts(css("h1")) == ["Your household has no such offer."]
+
+    // A screen's first line is its address.
+    expect tab.screen().lines()[1..] == cy.open_tab("/offers/no-such-offer").screen().lines()[1..]
+
+    tab.click("Back to your freezer")
+    expect tab.is_visible("Your freezer")
+    tab.click("Offers")
+    expect tab.is_visible("No offers yet")
+  })
+}
+
+// ## How to reach the other household
 
 const cant_show = "This offer can't show how to reach them."
 

@@ -1,6 +1,6 @@
 // The Freezer screen. What its forms ask before they save a count is in count_checks.tests.
 import test_tabs { BrowserTab, css }
-import server/scenarios { wait }
+import server/scenarios { move_clock, wait }
 import ../../share/helpers { lot }
 import ../../share/terms { Terms }
 import ../helpers/freezers { count_field, count_of, date_field, put_away, rate_field, update_form }
@@ -84,6 +84,27 @@ test "a household is asked for a new date once the harvest has come" {
     tab = ann.open_tab("/")
     expect tab.is_visible("Needs an update") and tab.has_text(css(".alert"), "Update your salmon.")
     expect tab.texts(css(".stats dd")) == ["0 packages", "0 packages", "Nothing"]
+  })
+}
+
+test "the freezer words a food that's gone or nearly gone, and moves on with the week" {
+  set_time_limit(2m)
+  play(() => {
+    cy = household("Cy", foods: [(:salmon, 0)])
+    put_away(cy, :cod, 5, 1, harvest_day: 7)
+    put_away(cy, :moose, 1, 2, harvest_day: 140)
+    tab = cy.open_tab("/")
+    expect tab.texts(css(".runway")) == ["None left", "5 weeks", "Under a week"]
+    expect tab.texts(css("td .badge")) == ["20 short", "4 spare", "39 short"]
+    expect tab.texts(css(".stats dd")) == ["4 packages", "59 packages", "Salmon"]
+
+    move_clock(24h * 7)
+    tab.reload()
+    expect tab.texts(css(".runway")) == ["None left", "4 weeks", "None left"]
+    expect tab.texts(css("td .badge")) == ["19 short", "Needs an update", "38 short"]
+    expect tab.texts(css("td:nth-child(6) small"))
+      == ["in 19 weeks", "Set a new date", "in 19 weeks"]
+    expect tab.texts(css(".stats dd")) == ["0 packages", "57 packages", "Salmon"]
   })
 }
 
