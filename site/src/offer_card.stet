@@ -1,17 +1,12 @@
-// One offer, with the answers that this household can give it.
+// One offer, as this household sees it. The screen that draws it passes its buttons.
 import avatar { Avatar }
 import locale
-import router
-import widgets/dialog
 import widgets/relative_time { RelativeTime }
-import widgets/toasts
 import ../../share/forecasting { Forecast }
-import ../../src/answers
-import ../../src/handovers
 import ../../src/offers { OfferView, Stage }
 import ./trade_sides { Progress, TradeSides }
 
-pub view OfferCard(offer: OfferView, forecasts: List<Forecast>, asks_first: Bool) {
+pub view OfferCard(offer: OfferView, forecasts: List<Forecast>, children: view()) {
   progress = progress_at(offer.stage, offer.is_to_hand_over)
 
   <article class="card stack">
@@ -34,7 +29,7 @@ pub view OfferCard(offer: OfferView, forecasts: List<Forecast>, asks_first: Bool
       <p class="alert warning">"This can't go ahead right now. {reason}"</p>
     }
     if offer.stage == :accepted { <Handoff contact={offer.partner_contact}/> }
-    <Answers offer={offer} asks_first={asks_first}/>
+    children()
   </article>
 }
 
@@ -48,59 +43,6 @@ view Handoff(contact: Text?) {
       "It does that only while you're neighbors, and until 30 days after it was sent."
     </p>
   }
-}
-
-view Answers(offer: OfferView, asks_first: Bool) {
-  if offer.stage == :yours_to_answer {
-    <div class="row">
-      <button
-        class="primary"
-        disabled={offer.obstacle is not none}
-        on.click={await accept(offer, asks_first)}
-      >
-        "Accept"
-      </button>
-      <button on.click={await Server.answers.decline(offer.id)}>"Decline"</button>
-    </div>
-  } else if offer.stage == :theirs_to_answer {
-    <div class="row">
-      <button on.click={await Server.answers.withdraw(offer.id)}>"Withdraw"</button>
-    </div>
-  } else if offer.is_to_hand_over {
-    <div class="row">
-      <button
-        class="primary"
-        on.click={await Server.handovers.mark(offer.id, is_handed_over: true)}
-      >
-        "Handed over"
-      </button>
-    </div>
-  } else if offer.stage == :accepted {
-    <div class="row">
-      <button on.click={await Server.handovers.mark(offer.id, is_handed_over: false)}>
-        "Not handed over yet"
-      </button>
-    </div>
-  }
-}
-
-fn accept(offer: OfferView, asks_first: Bool) {
-  if asks_first and not await agrees_to(offer) { return }
-  await Server.answers.accept(offer.id)
-  toasts.show("Both freezers have been updated.", kind: :success)
-  router.push("/offers/{offer.id}")
-}
-
-// If the offer's card goes meanwhile, Stet takes the question away and says so.
-fn agrees_to(offer: OfferView) -> Bool {
-  given = offer.terms.gives?.phrase() else "nothing"
-  gotten = offer.terms.gets?.phrase() else "nothing"
-  await dialog.confirm(
-    "Give {offer.partner_name} {given}, and get {gotten}?",
-    detail: "This offer arrived while you had Offers open. Accepting it can't be undone.",
-    accept: "Yes, accept",
-    is_destructive: true,
-  )
 }
 
 fn headline(offer: OfferView) -> Text {

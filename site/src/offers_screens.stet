@@ -5,15 +5,13 @@ import ../../src/handovers
 import ../../src/offers { OfferView }
 import ../../src/stocks
 import ./layout { Shell }
+import ./offer_buttons { AcceptOrDecline, HandedOver, NotHandedOverYet, Withdraw }
 import ./offer_card { OfferCard }
 
 view OffersScreen() at "/offers" in Shell {
   live all = await Server.offers.list()
   live to_hand_over = await Server.handovers.list()
   live outlook = await Server.stocks.outlook()
-
-  // An offer that comes later may take the place of one that's being read, so its Accept asks
-  // first.
   var ids_at_opening = Set.of(@all.map(it => it.id))
 
   <title>"Offers"</title>
@@ -31,19 +29,30 @@ view OffersScreen() at "/offers" in Shell {
     title="Waiting for you"
     shown={@all.filter(it => it.stage == :yours_to_answer)}
     forecasts={@outlook.forecasts}
-    ids_at_opening={@ids_at_opening}
-  />
-  <OfferGroup title="To hand over" shown={@to_hand_over} forecasts={@outlook.forecasts}/>
+  >
+    // An offer that has come since the screen was opened may have taken the place of one that was
+    // being read, so its Accept asks first.
+    view buttons(offer) {
+      <AcceptOrDecline offer={offer} asks_first={not @ids_at_opening.has(offer.id)}/>
+    }
+  </OfferGroup>
+  <OfferGroup title="To hand over" shown={@to_hand_over} forecasts={@outlook.forecasts}>
+    view buttons(offer) { <HandedOver offer={offer}/> }
+  </OfferGroup>
   <OfferGroup
     title="Waiting for them"
     shown={@all.filter(it => it.stage == :theirs_to_answer)}
     forecasts={@outlook.forecasts}
-  />
+  >
+    view buttons(offer) { <Withdraw offer={offer}/> }
+  </OfferGroup>
   <OfferGroup
     title="Traded"
     shown={@all.filter(it => it.stage == :accepted and not it.is_to_hand_over)}
     forecasts={@outlook.forecasts}
-  />
+  >
+    view buttons(offer) { <NotHandedOverYet offer={offer}/> }
+  </OfferGroup>
   <OfferGroup
     title="Closed"
     shown={@all.filter(it => it.stage is :declined | :withdrawn | :expired)}
@@ -55,7 +64,7 @@ view OfferGroup(
   title: Str,
   shown: List<OfferView>,
   forecasts: List<Forecast>,
-  ids_at_opening: Set<Text> = Set(),
+  buttons: view(OfferView) = view(_) {},
 ) {
   if shown.is_empty() { return }
 
@@ -63,11 +72,7 @@ view OfferGroup(
     <h2>{title}</h2>
     <div class="cards">
       for offer in shown {
-        <OfferCard
-          offer={offer}
-          forecasts={forecasts}
-          asks_first={not ids_at_opening.has(offer.id)}
-        />
+        <OfferCard offer={offer} forecasts={forecasts}>buttons(offer)</OfferCard>
       }
     </div>
   </section>
@@ -81,6 +86,14 @@ view OfferScreen(id: Text) at "/offers/{id}" in Shell {
   <div class="stack reading-width">
     <a href="/offers">"All offers"</a>
     <h1>"A trade with {@offer.partner_name}"</h1>
-    <OfferCard offer={@offer} forecasts={@outlook.forecasts} asks_first={false}/>
+    <OfferCard offer={@offer} forecasts={@outlook.forecasts}>
+      match @offer.stage {
+        :yours_to_answer => <AcceptOrDecline offer={@offer}/>
+        :theirs_to_answer => <Withdraw offer={@offer}/>
+        :accepted if @offer.is_to_hand_over => <HandedOver offer={@offer}/>
+        :accepted => <NotHandedOverYet offer={@offer}/>
+        :declined | :withdrawn | :expired => {}
+      }
+    </OfferCard>
   </div>
 }
