@@ -5,9 +5,10 @@ import locale
 import time { Date }
 import widgets/dialog
 import ../../share/foods { Food, Kind }
-import ../../share/forecasting { Entry, Forecast }
+import ../../share/forecasting { Forecast }
 import ../../src/handovers { Outstanding }
 import ../../src/stocks
+import ./count_checks { EstimateCheck, HandoverCheck, confirmation_for }
 import ./layout { Field }
 
 pub view AddFoodDialog(
@@ -39,31 +40,10 @@ pub view AddFoodDialog(
           }
         </select>
       </label>
-      <Field
-        label="Packages you have"
-        hint={package_hint(@chosen)}
-        name="packages"
-        inputmode="numeric"
-        required
-      />
-      if outstanding.first_where(it => it.food == @chosen) is some(totals) {
-        <HandoverCheck key={totals} totals={totals} is_required={true}/>
-      }
-      <Field
-        label="Packages you eat each week"
-        hint={per_week_hint}
-        name="per_week"
-        inputmode="decimal"
-        required
-      />
-      <Field
-        label="When you expect more"
-        hint={harvest_hint}
-        name="harvest"
-        type="date"
-        value={@chosen.usual_harvest(today)}
-        required
-      />
+      <CountField food={@chosen} name="packages"/>
+      <HandoverCheck food={@chosen} outstanding={outstanding} needed={:handovers}/>
+      <RateField name="per_week"/>
+      <HarvestField name="harvest" value={@chosen.usual_harvest(today)}/>
       <footer>
         <button type="button" on.click={on.close()}>"Cancel"</button>
         <button class="primary">"Add to freezer"</button>
@@ -76,6 +56,7 @@ pub view UpdateFoodDialog(forecast: Forecast, outstanding: List<Outstanding>, on
   live food = forecast.food
   live decision = calls.deciding_on(forecast.entry)
   var draft = Draft.of(forecast.entry)
+  live needed = confirmation_for(@draft, forecast.entry)
 
   action remove() {
     skip if running
@@ -112,37 +93,11 @@ pub view UpdateFoodDialog(forecast: Forecast, outstanding: List<Outstanding>, on
           }
         </p>
       </hgroup>
-      <Field
-        label="Packages you have"
-        hint={package_hint(@food)}
-        value={edit @draft.packages}
-        inputmode="numeric"
-        required
-      />
-      if outstanding.first_where(it => it.food == @food) is some(totals) {
-        <HandoverCheck
-          key={totals}
-          totals={totals}
-          is_required={@draft.packages.value() != forecast.entry.packages}
-        />
-      }
-      <Field
-        label="Packages you eat each week"
-        hint={per_week_hint}
-        value={edit @draft.per_week}
-        inputmode="decimal"
-        required
-      />
-      <Field
-        label="When you expect more"
-        hint={harvest_hint}
-        type="date"
-        value={edit @draft.harvest}
-        required
-      />
-      if rests_on_estimate(@draft, forecast.entry) {
-        <CountCheck key={forecast.entry.packages} shown={forecast.entry}/>
-      }
+      <CountField food={@food} value={edit @draft.packages}/>
+      <HandoverCheck food={@food} outstanding={outstanding} needed={@needed}/>
+      <RateField value={edit @draft.per_week}/>
+      <HarvestField value={edit @draft.harvest}/>
+      <EstimateCheck shown={forecast.entry} needed={@needed}/>
       <footer>
         <button type="button" class="ghost danger apart" on.click={remove()}>"Remove"</button>
         <button type="button" on.click={on.close()}>"Cancel"</button>
@@ -152,50 +107,34 @@ pub view UpdateFoodDialog(forecast: Forecast, outstanding: List<Outstanding>, on
   </dialog.Dialog>
 }
 
-// Its key clears the box when a total changes. The server is sent the totals that were checked.
-view HandoverCheck(totals: Outstanding, is_required: Bool) {
-  var is_checked = false
+// ## The fields that both dialogs have
 
-  <div class="field">
-    if totals.to_give > 0 {
-      <p>"Leave out the {totals.to_give.with_commas()} that you still have to hand over."</p>
-    }
-    if totals.to_get > 0 {
-      <p>"Include the {totals.to_get.with_commas()} that you still have to get."</p>
-    }
-    <label>
-      <input type="checkbox" checked={edit @is_checked} required={is_required}/>
-      "I've allowed for that"
-    </label>
-    if @is_checked {
-      <input type="hidden" name="allowed_for.food" value={totals.food.name}/>
-      <input type="hidden" name="allowed_for.to_give" value={totals.to_give}/>
-      <input type="hidden" name="allowed_for.to_get" value={totals.to_get}/>
-    }
-  </div>
+view CountField(food: Food, ...input) {
+  <Field
+    label="Packages you have"
+    hint="Count a {food.package} as one. Enter 0 if you've run out."
+    inputmode="numeric"
+    required
+    ...
+  />
 }
 
-// The form begins with the app's estimate, which may still hold up to a week's eating, or all of it
-// if the rate is 0. A new date or rate would take that for food that's there.
-fn rests_on_estimate(draft: Draft<Entry>, shown: Entry) -> Bool {
-  has_new_plan = draft.harvest.value() != shown.harvest or draft.per_week.value() != shown.per_week
-  shown.packages > 0 and has_new_plan and draft.packages.value() == shown.packages
+view RateField(...input) {
+  <Field
+    label="Packages you eat each week"
+    hint="For one every other week, enter 0.5."
+    inputmode="decimal"
+    required
+    ...
+  />
 }
 
-view CountCheck(shown: Entry) {
-  <div class="field">
-    <label>
-      <input type="checkbox" required/>
-      "I still have {shown.packages.with_noun("package", "packages")}"
-    </label>
-    <small class="muted">
-      if shown.per_week > 0 { "This week's eating may not have come off yet. " }
-      "If you have fewer, change the count above."
-    </small>
-  </div>
+view HarvestField(...input) {
+  <Field
+    label="When you expect more"
+    hint="If you aren't sure, a later date keeps more for you."
+    type="date"
+    required
+    ...
+  />
 }
-
-fn package_hint(food: Food) -> Text { "Count a {food.package} as one. Enter 0 if you've run out." }
-
-const per_week_hint = "For one every other week, enter 0.5."
-const harvest_hint = "If you aren't sure, a later date keeps more for you."
