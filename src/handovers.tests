@@ -1,6 +1,8 @@
 import tasks
 import server/backend { fake_user }
-import server/scenarios { TestClient, anonymous, checkpoint, kill, move_clock, start, stored_rows, wait }
+import server/scenarios {
+  TestClient, anonymous, checkpoint, kill, move_clock, start, stored_rows, wait,
+}
 import ../share/helpers { lot }
 import ../share/terms { Terms }
 import ./answers

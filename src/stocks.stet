@@ -5,10 +5,10 @@ import server/backend { Now, User }
 import ../share/foods { Food }
 import ../share/forecasting { Entry, Forecast, entry_for, forecast }
 import ../share/stock { Stock }
-import ../share/terms { Listing, packages_of }
-import ./access { Home }
+import ../share/terms { Listing }
+import ./access
 import ./alaska
-import ./handovers { Outstanding, household_of }
+import ./handovers { Outstanding, check_allowed_for, household_of, is_confirmed }
 import ./state { State }
 
 pub data Outlook { today: Date, forecasts: List<Forecast>, listing: Listing }
@@ -79,26 +79,6 @@ export mutation remove(user: User, edit db: State, now: Now, food: Food, seen: S
   db.put_freezer(home.id, mine)
 }
 
-// `allowed_for` is what the form said was still to hand over, if its box was checked. The page may
-// not have heard that the list has changed since.
-fn check_allowed_for(db: State, home: Home, food: Food, allowed_for: Outstanding?, now: Moment) {
-  claim succeeds == is_confirmed(db, home.id, food, allowed_for)
-
-  listed = handovers.views(db, home, now)
-  spec ids = access.ids_to_hand_over(db, home)
-  prove listed.map(it => packages_of(it.terms.gives, food))
-    == ids.map(id => packages_moving(db, id, home.id, food, is_leaving: true))
-  prove listed.map(it => packages_of(it.terms.gets, food))
-    == ids.map(id => packages_moving(db, id, home.id, food, is_leaving: false))
-  current = handovers.outstanding(listed, food) else return
-  if allowed_for != current {
-    fail calls.invalid(
-      "What you still have to hand over or get has changed. Check your count.",
-      field: "packages",
-    )
-  }
-}
-
 // The limits only catch slips of the finger. A trade may take a count past its limit, since
 // refusing one for that would tell a neighbor about the count. It can then be kept or lowered.
 fn counted_today(entry: Entry, today: Date, current_count: Int) -> Stock {
@@ -121,22 +101,4 @@ fn counted_today(entry: Entry, today: Date, current_count: Int) -> Stock {
 
 spec fn own_stock(db: State, user: User, food: Food) -> Stock? {
   db.open_freezer(household_of(db, user)).stocks.get(food)
-}
-
-// `allowed_for` has both of a food's totals, unless there's nothing to allow for. This goes by the
-// saved rows, and not by what the page is shown.
-spec fn is_confirmed(db: State, own: Str, food: Food, allowed_for: Outstanding?) -> Bool {
-  ids = db.handovers.all().under(own).keys().map(key => key.1)
-  to_give = ids.sum(id => packages_moving(db, id, own, food, is_leaving: true))
-  to_get = ids.sum(id => packages_moving(db, id, own, food, is_leaving: false))
-  if to_give == 0 and to_get == 0 { return true }
-  sent = allowed_for else return false
-  sent.food == food and sent.to_give == to_give and sent.to_get == to_get
-}
-
-// How much of a food leaves a household in one trade, or else comes to it.
-spec fn packages_moving(db: State, id: Str, own: Str, food: Food, is_leaving: Bool) -> Int {
-  saved = db.offers.row(id) else return 0
-  lot = if (saved.proposer_id == own) == is_leaving { saved.terms.gives } else { saved.terms.gets }
-  if lot is some(it) and it.food == food { it.packages } else { 0 }
 }
