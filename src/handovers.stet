@@ -11,7 +11,7 @@ import ./state { Handover, State }
 export query list(user: User, db: State, now: Now) -> List<OfferView> {
   claim if succeeds {
     every id: Text {
-      db.handovers.has((household_of(db, user), id)) == any shown in result { shown.id == id }
+      db.handovers.has((db.household_of(user.id), id)) == any shown in result { shown.id == id }
     }
   }
 
@@ -41,7 +41,7 @@ pub fn views(db: State, home: Home, now: Moment) -> List<OfferView> {
 
 // This doesn't toggle, so a housemate who presses the same button doesn't undo it.
 export mutation mark(user: User, edit db: State, id: Text, is_handed_over: Bool) {
-  spec key = (household_of(old db, user), id)
+  spec key = ((old db).household_of(user.id), id)
   claim succeeds == is_own_trade(old db, user, id)
   claim if succeeds { db.handovers.has(key) != is_handed_over } else { identical(db, old db) }
 
@@ -59,10 +59,6 @@ export mutation mark(user: User, edit db: State, id: Text, is_handed_over: Bool)
   } else {
     db.handovers.put((home.id, id), Handover {})
   }
-}
-
-pub spec fn household_of(db: State, user: User) -> Text {
-  db.residents.row(user.id)?.household_id else ""
 }
 
 spec fn is_own_trade(db: State, user: User, id: Str) -> Bool {

@@ -13,7 +13,7 @@ import ./stocks
 export query basis(user: User, db: State, now: Now) -> Basis {
   spec today = alaska.date(now)
   claim if succeeds {
-    identical(result.listing, db.open_freezer(own_id(db, user)).listing(today))
+    identical(result.listing, db.open_freezer(db.household_of(user.id)).listing(today))
       and every neighbor in result.neighbors {
         identical(neighbor.listing, db.open_freezer(neighbor.id).listing(today))
       }
@@ -26,8 +26,6 @@ export query basis(user: User, db: State, now: Now) -> Basis {
     now,
   )
 }
-
-spec fn own_id(db: State, user: User) -> Text { db.residents.row(user.id)?.household_id else "" }
 
 fn basis_from(own: stocks.Outlook, nearby: [Neighbor], ours: [OfferView], now: Moment) -> Basis {
   open = ours.filter(it => is_open(it.stage))
@@ -98,7 +96,7 @@ spec fn has_added(
     before.offers.row(ids[i]) is none
       and (every j in 0..i { ids[j] != ids[i] })
       and after.offers.row(ids[i]) is some(made)
-      and made.proposer_id == own_id(before, user)
+      and made.proposer_id == before.household_of(user.id)
       and made.recipient_id == trades[i].neighbor_id
       and made.terms == trades[i].terms
       and made.note == note

@@ -19,7 +19,7 @@ import ./state { State }
 import ./stocks
 
 pub spec fn look_alike(one: State, other: State, user: User, now: Moment) -> Bool {
-  look_alike_to(one, other, one.residents.row(user.id)?.household_id else "", alaska.date(now))
+  look_alike_to(one, other, one.household_of(user.id), alaska.date(now))
 }
 
 // The states differ only in other households' lists to hand over, and in their freezers, each of

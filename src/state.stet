@@ -243,6 +243,12 @@ pub fn State.lives_in(self, user_id: Str, household_id: Str) -> Bool {
   @residents.get(user_id) is some(resident) and resident.household_id == household_id
 }
 
+// For claims, and "" for someone who has no household. It mustn't share any code with `access.home`,
+// which those claims check.
+pub spec fn State.household_of(self, user_id: Str) -> Text {
+  @residents.row(user_id)?.household_id else ""
+}
+
 pub fn State.resident_ids(self, household_id: Str) -> List<Text> {
   @residents.all_with_key(it => it.household, household_id).keys()
 }

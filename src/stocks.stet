@@ -8,7 +8,7 @@ import ../share/stock { Stock }
 import ../share/terms { Listing }
 import ./access
 import ./alaska
-import ./handovers { Outstanding, check_allowed_for, household_of, is_confirmed }
+import ./handovers { Outstanding, check_allowed_for, is_confirmed }
 import ./state { State }
 
 pub data Outlook { today: Date, forecasts: List<Forecast>, listing: Listing }
@@ -31,7 +31,7 @@ export mutation add(
   allowed_for: Outstanding? = none,
 ) {
   claim if succeeds {
-    is_confirmed(old db, household_of(old db, user), food, allowed_for)
+    is_confirmed(old db, (old db).household_of(user.id), food, allowed_for)
   }
 
   home = access.home(db, user)
@@ -57,7 +57,7 @@ export mutation update(
   spec count_before = own_stock(old db, user, food)?.on_hand(alaska.date(now))
   claim if succeeds {
     own_stock(db, user, food)?.packages == count_before
-      or is_confirmed(old db, household_of(old db, user), food, allowed_for)
+      or is_confirmed(old db, (old db).household_of(user.id), food, allowed_for)
   }
 
   (home, today) = (access.home(db, user), alaska.date(now))
@@ -100,5 +100,5 @@ fn counted_today(entry: Entry, today: Date, current_count: Int) -> Stock {
 }
 
 spec fn own_stock(db: State, user: User, food: Food) -> Stock? {
-  db.open_freezer(household_of(db, user)).stocks.get(food)
+  db.open_freezer(db.household_of(user.id)).stocks.get(food)
 }
