@@ -191,9 +191,8 @@ pub data Partner { id: Text, name: Text, contact: Text? }
 // From when an offer was sent. That leaves at least 16 days for the handoff.
 const contact_lifetime = 24h * 30
 
+// The claim on `offers.view_of` says exactly when this has contact details.
 pub fn partner(db: State, mine: Home, saved: Offer, now: Moment) -> Partner {
-  claim if saved.status != :accepted { result.contact is none }
-
   id = if saved.proposer_id == mine.id { saved.recipient_id } else { saved.proposer_id }
   theirs = db.profile_of(id)
   may_reach = saved.status == :accepted

@@ -19,10 +19,7 @@ pub fn Freezer.shortage(self, food: Food, today: Date) -> Size {
 }
 
 pub fn Freezer.listing(self, today: Date) -> Listing {
-  claim every lot in result.spares { lot.packages == @spare(lot.food, today) }
-  claim every lot in result.shortages { lot.packages == @shortage(lot.food, today) }
-
-  // Nothing is left out, or listed twice.
+  // Each amount is exact, and nothing is left out or listed twice.
   claim every food: Food { result.spare(food) == @spare(food, today) }
   claim every food: Food { result.shortage(food) == @shortage(food, today) }
   claim result.has_each_food_once()
