@@ -87,8 +87,8 @@ test "a household with no neighbors or no food has no trades" {
 
 // ## A plain model
 
-// It's written from the ticket, and calls none of the planner's code. A household is a row of
-// numbers, one for each of these foods, as in `listing_of`.
+// It's written from the rules for plans in NOTES.md, and calls none of the planner's code. A
+// household is a row of numbers, one for each of these foods, as in `listing_of`.
 const columns: List<Food> = [:salmon, :cod, :moose, :deer, :blueberries]
 
 // Returns the neighbor, the food that we get, the food that we give and the size. A gift has -1 for

@@ -14,18 +14,18 @@ fn is_name(text: Str) -> Bool {
 pub data Profile { name: HouseholdName, community: Community, contact: Contact = "" }
 
 pub fn Profile.is_near(self, other: Profile) -> Bool {
-  community_key(@community) == community_key(other.community)
+  spelling_key(@community) == spelling_key(other.community)
 }
 
-// Names are compared just as places are.
 pub fn Profile.place_and_name(self) -> (Text, Text) {
-  (community_key(@community), community_key(@name))
+  (spelling_key(@community), spelling_key(@name))
 }
 
-// "St. Mary's" and "st marys" are the same place, so they have the same key.
-pub fn community_key(community: Str) -> Text {
+// Two spellings of one place, or of one household's name, have the same key, as "St. Mary's" and
+// "st marys" do.
+pub fn spelling_key(text: Str) -> Text {
   var key = ""
-  for letter in text_search.fold(community).chars {
+  for letter in text_search.fold(text).chars {
     if unicode.is_letter(letter) or unicode.is_digit(letter) { key.push_char(letter) }
   }
 
@@ -35,9 +35,9 @@ pub fn community_key(community: Str) -> Text {
 // This isn't part of the types above, since a household that was saved without one still has to
 // open. Unicode counts a few invisible fillers as letters, but no reader would.
 pub fn has_letter_or_digit(text: Str) -> Bool {
-  community_key(text).chars.any(it => not unicode.is_default_ignorable(it))
+  spelling_key(text).chars.any(it => not unicode.is_default_ignorable(it))
 }
 
-expect community_key(" St. Mary’s") == community_key("st marys")
-expect community_key("Utqiaġvik") == community_key("UTQIAGVIK")
-expect community_key("Homer") != community_key("Hope")
+expect spelling_key(" St. Mary’s") == spelling_key("st marys")
+expect spelling_key("Utqiaġvik") == spelling_key("UTQIAGVIK")
+expect spelling_key("Homer") != spelling_key("Hope")

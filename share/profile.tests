@@ -13,14 +13,14 @@ test "no space, punctuation or invisible character makes another place" {
   for mark in all_chars() {
     kind = unicode.category(mark).label
     if kind.starts_with("Z") or kind.starts_with("P") or kind is "Sk" | "Cf" | "Cc" {
-      expect community_key("{mark}Hooper{mark}Bay{mark}") == community_key("Hooper Bay")
+      expect spelling_key("{mark}Hooper{mark}Bay{mark}") == spelling_key("Hooper Bay")
     }
   }
 }
 
 test "another letter or digit does make another place" {
   places = "abcdefghijklmnopqrstuvwxyz0123456789жк村".chars.list().map(it => Text("Mile {it}"))
-  expect Set.of(places.map(place => community_key(place))).size == places.size
+  expect Set.of(places.map(place => spelling_key(place))).size == places.size
 }
 
 // The okina and the modifier apostrophe are typed as punctuation, and the tatweel only stretches a

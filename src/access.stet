@@ -4,7 +4,7 @@ import calls
 import time { Date }
 import server/backend { User }
 import server/members { Members }
-import ../share/profile { Profile, community_key }
+import ../share/profile { Profile, spelling_key }
 import ../share/terms { Listing }
 import ./freezer { Freezer }
 import ./offer { Offer, Status }
@@ -71,7 +71,7 @@ pub fn find_neighbor(db: State, mine: Home, id: Str, today: Date) -> Neighbor? {
   claim (result is not none)
     == (id != mine.id
       and db.households.row(id) is some(found)
-      and community_key(found.profile.community) == community_key(mine.profile.community)
+      and spelling_key(found.profile.community) == spelling_key(mine.profile.community)
       and db.is_active(id))
   claim if result is some(found) {
     found.id == id and identical(found.listing, db.open_freezer(id).listing(today))
@@ -105,7 +105,7 @@ pub fn neighbors(db: State, mine: Home, today: Date) -> List<Neighbor> {
   ids = nearby_ids(db, mine)
   prove every id: Text {
     if db.households.row(id) is some(theirs)
-        and community_key(theirs.profile.community) == community_key(mine.profile.community) {
+        and spelling_key(theirs.profile.community) == spelling_key(mine.profile.community) {
       ids.has(id)
     }
   }
@@ -118,7 +118,7 @@ pub fn neighbors(db: State, mine: Home, today: Date) -> List<Neighbor> {
 }
 
 pub fn nearby_ids(db: State, mine: Home) -> List<Text> {
-  db.households.all_with_key(it => it.community, community_key(mine.profile.community)).keys()
+  db.households.all_with_key(it => it.community, spelling_key(mine.profile.community)).keys()
 }
 
 pub fn neighbor(db: State, mine: Home, id: Str, today: Date) -> Neighbor {

@@ -6,7 +6,10 @@ import ../share/terms { Terms }
 import ./answers
 import ./helpers/accounts { joined, set_disabled, signed_in }
 import ./helpers/fixtures { ann_and_bo }
-import ./helpers/homes { change_details, household, housemate_of, move_in, move_out, name_is_taken, needs_a_letter, neighbor_names, start_household }
+import ./helpers/homes {
+  change_details, household, housemate_of, move_in, move_out, name_is_taken, needs_a_letter,
+  neighbor_names, start_household,
+}
 import ./helpers/rows { add_household, change_as, holding, midday }
 import ./main { play }
 import ./neighbors

@@ -13,7 +13,7 @@ pub data Housemate { key id: Text, name: Text, is_you: Bool, is_last: Bool }
 pub data Roster { people: List<Housemate>, invited: List<Text> }
 
 // An invitation as its guest sees it. Anyone can take a name, so it has the inviter's address too.
-pub data Welcome { key household_id: Text, household_name: Text, inviter_email: Text }
+pub data ReceivedInvitation { key household_id: Text, household_name: Text, inviter_email: Text }
 
 const max_invitations = 10
 
@@ -30,13 +30,14 @@ fn housemate(db: State, user: User, id: Str, among: [Text]) -> Housemate {
   Housemate { id, name: name_of(db, id), is_you: id == user.id, is_last: among.size == 1 }
 }
 
-export query my_invitations(user: User) -> List<Welcome> {
+export query my_invitations(user: User) -> List<ReceivedInvitation> {
   db = database.state()
-  access.invitations_for(db, database.members(), user).map((household_id, invitation) => Welcome {
-    household_id,
-    household_name: db.profile_of(household_id).name,
-    inviter_email: invitation.inviter_email,
-  })
+  access.invitations_for(db, database.members(), user)
+    .map((household_id, invitation) => ReceivedInvitation {
+      household_id,
+      household_name: db.profile_of(household_id).name,
+      inviter_email: invitation.inviter_email,
+    })
 }
 
 // This works alike whether or not the address has an account, so it can't be used to look for one.

@@ -3,7 +3,9 @@ import ./answers
 import ./helpers/accounts { joined, set_disabled }
 import ./helpers/fixtures { ann_and_bo }
 import ./helpers/freezers { count_of }
-import ./helpers/homes { household, household_id_of, housemate_of, move_in, move_out, send_invitation }
+import ./helpers/homes {
+  household, household_id_of, housemate_of, move_in, move_out, send_invitation,
+}
 import ./helpers/trades { offer_to, salmon_for_berries, trade }
 import ./main { play }
 import ./neighbors

@@ -2,7 +2,7 @@
 import calls
 import time { Date }
 import server/backend { Now, Tx, User }
-import ../share/profile { community_key }
+import ../share/profile { spelling_key }
 import ../share/terms { Terms, max_offers_a_day }
 import ./access { Home }
 import ./alaska
@@ -58,7 +58,7 @@ pub spec fn OfferView.leaks_no_contact(self, db: State, user: User, now: Moment)
     and (parties == (own_id, @partner_id) or parties == (@partner_id, own_id))
     and saved.status == :accepted
     and now < saved.made_at + 720h
-    and community_key(own.community) == community_key(theirs.community)
+    and spelling_key(own.community) == spelling_key(theirs.community)
     and db.is_active(@partner_id)
 }
 

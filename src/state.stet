@@ -5,7 +5,7 @@ import server/members
 import server/private_rows { Private }
 import server/saved_state
 import server/store
-import ../share/profile { Profile, community_key }
+import ../share/profile { Profile, spelling_key }
 import ./alaska
 import ./freezer { Freezer }
 import ./offer { Offer }
@@ -23,7 +23,7 @@ pub data HouseholdIndexes { community: store.Index<Text>, name: store.Index<(Tex
 
 pub HouseholdIndexes is store.Indexes<Text, Household> {
   fn add_keys(edit self, _id: Text, household: Household) {
-    @community.add(community_key(household.profile.community))
+    @community.add(spelling_key(household.profile.community))
     @name.add(household.profile.place_and_name())
   }
 }
@@ -37,6 +37,7 @@ pub ResidentIndexes is store.Indexes<Text, Resident> {
   fn add_keys(edit self, _id: Text, resident: Resident) { @household.add(resident.household_id) }
 }
 
+// An invitation to join a household.
 pub data Invitation { inviter_id: Text, inviter_email: Text }
 
 pub data InvitationIndexes { address: store.Index<Text> }
@@ -243,8 +244,8 @@ pub fn State.lives_in(self, user_id: Str, household_id: Str) -> Bool {
   @residents.get(user_id) is some(resident) and resident.household_id == household_id
 }
 
-// For claims, and "" for someone who has no household. It mustn't share any code with `access.home`,
-// which those claims check.
+// For claims, and "" for someone who has no household. It mustn't share any code with
+// `access.home`, which those claims check.
 pub spec fn State.household_of(self, user_id: Str) -> Text {
   @residents.row(user_id)?.household_id else ""
 }
@@ -272,8 +273,8 @@ pub fn State.is_name_taken(self, profile: Profile, own_id: Str) -> Bool {
   claim result == any id: Text {
     id != own_id
       and @households.row(id) is some(other)
-      and community_key(other.profile.community) == community_key(profile.community)
-      and community_key(other.profile.name) == community_key(profile.name)
+      and spelling_key(other.profile.community) == spelling_key(profile.community)
+      and spelling_key(other.profile.name) == spelling_key(profile.name)
       and @has_people(id)
   }
 

@@ -2,7 +2,7 @@
 import editing { Draft }
 import ../../share/profile { Profile }
 import ../../src/households
-import ../../src/housemates { Welcome }
+import ../../src/housemates { ReceivedInvitation }
 import ./layout { Brand }
 import ./profile_fields { ProfileFields }
 
@@ -34,7 +34,7 @@ pub view SetUp() {
   </main>
 }
 
-view InvitationCard(invitation: Welcome) {
+view InvitationCard(invitation: ReceivedInvitation) {
   <div class="card stack">
     <p class="note">
       "{invitation.inviter_email} has invited you to share a freezer with "
