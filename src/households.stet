@@ -20,7 +20,11 @@ export mutation start(user: User, edit db: State, edit tx: Tx, profile: Profile)
   db.household_starts.put(tx.user_id, earlier + [tx.now])
   db.households.insert(id, Household { profile })
   db.residents.put(user.id, Resident { household_id: id })
-  check_name_is_free(db, profile, id)  // A refusal undoes all of that, so it isn't a start.
+
+  // This comes last so that it asks just what `rules.takes_only_free_names` does, of the same rows.
+  // That rule isn't proved if it comes first. A refusal undoes the edits above, so it isn't a
+  // start.
+  check_name_is_free(db, profile, id)
 }
 
 export mutation update(user: User, edit db: State, change: Edit<Profile>) -> Profile {
