@@ -1,12 +1,41 @@
 # Enough Until Next Season
 
-A freezer swap for Alaskan households. Each lists its packages, how many it eats a week and when it expects more. The app works out what's spare and what will run out, matches neighbors who can help each other, plans a few trades that fit together, and changes both freezers when a swap or a gift is accepted. Each then keeps a list of the trades that it still has to hand over. Several people can share a household. NOTES.md has the rules.
+This web app helps Alaskan households trade frozen food, so that it lasts until their next harvest. A household lists how many packages it has of each food, how many it eats a week and when it expects more. The app works out what it can spare and what it will be short of. Its neighbors, who are the other households in the same town or village, see those spares and shortages but not its counts.
 
-    stet run --watch    # serves it at http://127.0.0.1:8081, and prints the mail that it would send
-    stet test           # runs the tests, which need Node 22.15 or later, and Chromium
-    stet prove          # proves the claims
+The app suggests swaps and gifts between neighbors, and can also make a plan, which is a few trades that fit together. One household makes an offer, and when the other accepts it, both freezers' counts change. The trade then stays on each household's "To hand over" list until they say that the food has changed hands.
 
-To try a swap, join in two browsers, and give both households the same town. Anyone can join, with a code that's mailed to them. Staff can invite people and disable them. Admins also give roles, and can demote or disable each other.
+Anyone can join, and several people can share a household. Staff can invite people and disable them. Admins also give roles, and can demote or disable each other. SPEC.md is the owner's brief, and NOTES.md has the rules.
+
+## Try a swap
+Start the server from this folder. It sends no mail when it's run this way, but prints each one in the terminal.
+
+    stet run --watch
+
+1. Open http://127.0.0.1:8081, and press "Create an account". Enter `ann@example.com`, the name `Ann` and the password `a-password`, and press "Join".
+2. The terminal prints a mail like this one. Enter the code from its second line, which is different each time, and press "Join" again.
+
+       mail: not sent, to "ann@example.com": "Your code to join"
+       mail:   uea8-6ck2-vn3d
+
+3. Name the household `Ann's house`, choose `Bethel` as its town, and press "Start our household".
+4. In another browser or a private window, do the same for `bo@example.com`, `Bo` and `Bo's house`, also in Bethel.
+5. In each window, use "Add food" to enter that household's two foods from the table. For every food, enter `1` under "Packages you eat each week", and a date 137 days from today under "When you expect more". That counts as 20 weeks, so a household needs 20 packages of each.
+
+   | Household | Food | Packages you have | The freezer then shows |
+   |-|-|-|-|
+   | Ann's house | Salmon | 50 | 30 spare |
+   | Ann's house | Moose | 3 | 17 short |
+   | Bo's house | Salmon | 0 | 20 short |
+   | Bo's house | Moose | 32 | 12 spare |
+
+6. As Ann, open "Matches". It suggests 12 of her salmon for 12 of Bo's moose, which is all that he can spare. Press "Propose this swap", and then "Send the offer".
+7. As Bo, open "Offers", and press "Accept".
+
+The offer now shows each household how long its own food lasts. Ann's salmon lasts 38 weeks, and her moose lasts 15 where it lasted 3. Bo's moose lasts 20 weeks, and his salmon lasts 12 where he had none. Both still have enough of the food that they gave.
+
+## Check it
+    stet test     # runs the tests, which need Node 22.15 or later, and Chromium
+    stet prove    # proves the claims
 
 ## Limits
 - **Nobody's identity is checked,** and nor is where they live. A household can't take a neighbor's name, but look-alike names aren't caught, such as "B0's house" for "Bo's house". Anyone can take a name once it's free, and households that already shared one still do. Those that were saved in a town with no letter or digit are each other's neighbors until they move.
@@ -23,9 +52,7 @@ To try a swap, join in two browsers, and give both households the same town. Any
 - **Barter law is only a reminder.** It depends on how and where a food was taken, which the app can't know.
 
 ## What's proved
-The proofs are about the saved counts, and not the food that's really in a freezer. Accepting changes the counts before any food moves (see Limits).
-
-The proofs also trust Stet's store, and say nothing of a call that panics.
+Stet's prover shows that each statement in this section holds for every input. The proofs are about the saved counts, and not the food that's really in a freezer, since accepting changes the counts before any food moves. They trust Stet's store, and say nothing of a call that panics. Below, "we" means any one household.
 
 ### Every change that the server makes
 - Accepting an offer takes only what each household can spare on that day, and changes both freezers by just what was offered.
@@ -40,7 +67,7 @@ The proofs also trust Stet's store, and say nothing of a call that panics.
 - An account starts a household at most three times in any 24 hours.
 - Accepting puts a trade on both households' lists to hand over. Apart from that, only a household's own people change its list, and they can add only its own accepted trades.
 
-These rules don't look at rows that an earlier release saved. They go by the server's clock, and a server that refused everything would keep them. Four jobs are only tested: showing each household an offer's saved terms the right way round, telling which email address is whose, telling what's a letter or a digit, and refusing the invitations of someone who is disabled.
+These rules don't look at rows that an earlier release saved. They go by the server's clock, and a server that refused everything would keep them.
 
 ### The arithmetic
 - Each time the harvest comes a week closer, a week's eating comes off a count, until none is left. Rounding never adds up to a whole package, and a trade doesn't change when or how much comes off.
@@ -50,14 +77,12 @@ These rules don't look at rows that an earlier release saved. They go by the ser
 - The weeks that a food lasts are the full weeks that it fills.
 - The figures worked out for a preview are those that the trade would give, if it were accepted that day and the freezer hadn't changed.
 
-All of that assumes that a household eats what it said it would. Three jobs around the arithmetic are only tested: saving just what was entered, asking for a fresh count when a date or a rate changes, and giving a household today's figures for its own freezer.
+All of that assumes that a household eats what it said it would.
 
 ### Neighbors and suggestions
 - A household's neighbors are all the others in the same place that have someone who isn't disabled. Each one's list has all of its spares and shortages, exactly, once each and in a fixed order.
 - If one household can spare a food that a neighbor is short of, that food is in exactly one of their suggestions. A swap is package for package, and each suggestion is as large as the spares and shortages allow.
 - A gift is suggested only when every food that could come back is already in a swap, even if that swap uses only some of it.
-
-Which foods are paired, and gathering the suggestions into one list without those already on offer, are only tested.
 
 ### Plans
 - A plan's trades together give only what we can spare and get only what we're short of, after allowing for our open offers that could go ahead. They keep within each neighbor's spares and shortages too. That holds for the freezers as they are when it's sent.
@@ -65,15 +90,11 @@ Which foods are paired, and gathering the suggestions into one list without thos
 - Until we run out of offers, a plan goes on while any neighbor in it can spare something that we're still short of. With "Give away what's left", it also goes on while we can spare something that one of them is short of.
 - Sending a plan adds one new offer for each trade that the page sent, with that neighbor, those terms and the note. It changes no other offer, and no freezer.
 
-Gathering what a plan starts from is only tested: that no neighbor is missed, which open offers could go ahead, who has an open offer or a recent decline, and how many offers are left. So are the order and size of the trades, the figures under them, refusing a plan that has changed, the mail, and that a refusal or a crash leaves none of the offers.
-
 ### Handing over
 - What the server sends for "To hand over" has every trade on the household's list, however old, and no others.
 - A household can mark any of its own accepted trades either way, even twice, and can mark nothing else. That takes the trade off its list or puts it back, and changes no freezer, no offer and no other list.
 - The server adds a food, or changes its count by a form, only if it's sent the totals that the household still has to give and to get of it, or there are none.
 - What a household has handed over makes no difference to the replies that others get, for the calls named under Private counts.
-
-It's only tested that a form shows those totals, and sends them only once its box is checked. So are the list's order, and which of the two buttons a trade has. It's also only tested that marking sends no mail, and that nothing else a household does takes a trade off its list.
 
 ### Private counts
 - A reply or a refusal reveals nothing of another household's freezer beyond its spares and shortages. That covers reading our freezer, neighbors, matches, offers, and trades to hand over with their totals, and proposing, accepting or marking a trade.
@@ -85,22 +106,38 @@ That's about one call at a time. It doesn't cover timing, mail, a new offer's id
 - An offer shows us how to reach a household only if it's between them and us, is accepted, and was sent less than 30 days (720 hours) ago. They also have to be our neighbors still.
 - The details that it shows are their current ones.
 
-That's proved of the part of an offer that holds those details, in every list and on its own page, even if an earlier release saved it. It's only tested that they're sent nowhere else, and that they do show when they should.
+That's proved of the part of an offer that holds those details, in every list and on its own page, even if an earlier release saved it.
 
 ## What's checked at each change
-Only staff set someone else's name, or disable or enable someone. A change that breaks either rule isn't saved.
+Only staff set someone else's name, or disable or enable someone. Those two rules aren't proved, but a change that breaks either isn't saved.
 
 ## What's only tested
-- That an offer which ought to work does, and that each refusal says why. Generated runs of gifts, plans, handovers, recounts, moves, renamings and waits are compared with a plain model. Plans of several foods are compared with another.
-- That only its two households see an offer. Scenes that differ only in an offer, in contact details, in a freezer's counts or in what's been handed over compare what outsiders get from each route.
-- That Offers asks before it accepts an offer that arrived while it was open, and that a new date or rate needs a corrected or confirmed count. The page does both, and the server doesn't check them. Generated runs try them on many kinds of offer and food.
-- That a name which is free can be taken, and that households which already share one, or have one with no letter or digit, carry on. That a trade from before "To hand over" starts under "Traded". Those tests call the exports on rows in memory, and don't open an older release's files.
-- The date in Alaska, which spellings are the same place or name, the other limits, signing in, disabling an account, what's erased when someone leaves and the warning of it, and mail.
-- Screens that are out of date, people who act at the same time, lost replies, crashes and restarts. A race is tried in only some of its orders.
-- Everything that the page shows.
+Tests try chosen and generated cases, so they can miss a mistake that a proof would find. Nothing in this section is proved.
+
+- **The page.** Everything that it shows is only tested, including the example above. So are the two questions that it asks, which the server doesn't check: whether to accept an offer that arrived while Offers was open, and whether a count is still right when its date or rate changes.
+- **Accounts.** The tests cover signing in, disabling an account, and telling which email address is whose. They also check that a disabled person's invitations are refused.
+- **Households.** The tests check which spellings are the same name or place, what counts as a letter or a digit, and that a free name can be taken. They also check what's erased when the last person leaves, and that they're warned first.
+- **Counts.** The tests check that just what was entered is saved, and that a household is given today's figures for its own freezer, by the date in Alaska.
+- **Suggestions.** The tests check which foods are paired, and that the suggestions are gathered into one list without those that are already on offer.
+- **Offers.** The tests check that an offer which ought to work does, that each refusal says why, and that each household is shown the terms the right way round.
+- **Plans.** The tests check what a plan starts from: that no neighbor is missed, which open offers could go ahead, who has an open offer or a recent decline, and how many offers are left. They also check the order and size of its trades and the figures under them, that a plan which has changed is refused, and that a refusal or a crash leaves none of its offers.
+- **Handing over.** The tests check the list's order and which button each trade has, that marking a trade sends no mail, and that nothing else a household does takes one off its list. They also check that a food's form shows the totals still to hand over, and sends them only once its box is checked.
+- **Privacy.** The tests check that only its two households see an offer, and that contact details show when they should and are sent nowhere else. To look for leaks, they run the server twice with one secret changed, and compare what outsiders get from each route. The secret is an offer, contact details, a freezer's counts or what's been handed over.
+- **Mail and limits.** All mail is only tested, and so is every limit that "What's proved" doesn't name, such as the largest count.
+- **Bad timing.** The tests try screens that are out of date, people who act at the same time, lost replies, crashes and restarts. A race is tried in only some of its orders.
+- **Older data.** Households that already share a name, or have one with no letter or digit, carry on. A trade from before there was a "To hand over" starts under "Traded". Those tests build the rows in memory, and don't open an older release's files.
+
+Two tests compare the program with plain models, which are written separately from the rules. One takes generated runs of gifts, plans, handovers, recounts, moves, renamings and waits. The other takes plans of several foods.
 
 ## Reading the code
-Start with share/stock.stet, which is the arithmetic, and then src/freezer.stet and src/matching.stet. share/planning.stet chooses a plan's trades, on the page and again in src/plans.stet when it's sent. src/state.stet is what's saved, src/rules.stet is how it may change, and src/access.stet is who may see it. src/privacy.stet proves that counts stay private. Most of the other files in src/ export what the screens in site/src/ call.
+The server is in src/, the page is in site/src/, and what both use is in share/.
+
+Start with share/stock.stet, which is the arithmetic, and then src/freezer.stet and src/matching.stet. share/planning.stet chooses a plan's trades, on the page and again in src/plans.stet when it's sent. Its promises, its search and its figures each have a file in share/planning/. src/state.stet is what's saved, src/rules.stet is how it may change, and src/access.stet is who may see it. src/privacy.stet proves that counts stay private. Most of the other files in src/ export what the screens call.
+
+A rule's tests are named for the file that has the rule. For example, src/answers.tests tests src/answers.stet by calling the server, and src/screens/answers.tests tests it through the page.
+- Every test that opens the page is in src/screens/. The page's two questions have their own files there, accept_question.tests and count_checks.tests, and so does the example above.
+- A helper that several files use is in src/helpers/, by subject, or in share/helpers.tests if it only makes a plain value. The exception is `play`, in src/main.tests, which starts the server for a test.
+- The plain models are in src/village_model.tests and share/planning.tests.
 
 The page uses Stet's look, data tables, dialogs, toasts, menus, combobox, avatars and icons. It leaves out these parts, which might have fitted:
 - Matches and offers are cards and not data tables, since each is a decision with two sides, and there are no columns to compare.
